@@ -1,0 +1,22 @@
+test "the tree has fifty thousand species, and every fork has two or three branches" {
+  tree = tree_of_life()
+  expect tree.size() == 50_000
+  expect tree.species.all(species => species.children.size is 0 | 2 | 3)
+}
+
+test "every species still has a change from each branch that leads to it" {
+  tree = tree_of_life()
+  gains = List.filled_by(tree.size(), id => if id == root { [] } else { tree.changes(id) })
+  for id in 0..tree.size() {
+    for step in tree.lineage(id)[1..] {
+      expect gains[step].any(change => tree.genome(id).has(change.to))
+    }
+  }
+}
+
+test "a tree of any size has just that many species" (size: u8, from_seed: u16) {
+  count = Int(size) + 3
+  tree = grow(count, from_seed)
+  expect tree.size() == count
+  expect tree.species.all(species => species.children.size != 1)
+}
