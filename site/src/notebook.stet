@@ -1,0 +1,73 @@
+// What the naturalist has collected, and how she's getting on with the specimen in hand.
+import json { Json }
+import ./evolution { species_count }
+import ./specimens { can_be_specimen }
+import ./tree { Tree }
+
+pub type SpeciesId = Int where 0 <= it < species_count
+
+// The first specimen has six legs and a striped shell.
+const first_specimen = 0
+
+// A specimen in the cabinet, with the wrong guesses and the hints that it took.
+pub data Entry { key species: SpeciesId, misses: Size, hints: Size }
+pub Entry is Json
+
+// Three stars, less one for each wrong guess or hint, but never fewer than one.
+pub fn Entry.stars(self) -> Int { max(1, 3 - @misses - @hints) }
+
+pub type Notebook {
+  pub readonly cabinet: List<Entry> = [],
+  pub readonly ruled_out: List<SpeciesId> = [],
+  pub readonly hints: Size = 0,
+  // Only the place to look is saved, so even a saved specimen has to pass `specimens.choose`.
+  search_from: SpeciesId = first_specimen,
+}
+  // Nothing is in the cabinet twice.
+  // allow(slow-guard): a cabinet is filled by hand, a specimen at a time.
+  claim every later in 0..@cabinet.size {
+    every earlier in 0..later { @cabinet[earlier].species != @cabinet[later].species }
+  }
+
+pub Notebook is Json
+
+pub fn Notebook.new() -> Notebook { Notebook {} }
+
+pub fn Notebook.collected(self) -> List<Int> { @cabinet.map(entry => Int(entry.species)) }
+
+// The specimen in hand, or none once all have been collected.
+pub fn Notebook.specimen(self, tree: Tree) -> Size? {
+  require tree.size() == species_count
+  claim if result is some(id) { can_be_specimen(tree, id, @collected()) }
+
+  specimens.choose(tree, @search_from, @collected())
+}
+
+pub fn Notebook.count_hint(edit self) { @hints += 1 }
+
+// Tries the specimen at `guess`, and returns whether it belongs there. If so it goes in the
+// cabinet, and the search for the next begins at `next`.
+pub fn Notebook.place(edit self, tree: Tree, guess: SpeciesId, next: SpeciesId) -> Bool {
+  require tree.size() == species_count
+  claim result == (old @specimen(tree) == some(guess))
+
+  // Whoever finds an animal that looks exactly like the specimen is never told that she's wrong.
+  claim if old @specimen(tree) is some(id) { result == (tree.genome(guess) == tree.genome(id)) }
+  claim if result {
+    @cabinet
+      == old @cabinet + [Entry { species: guess, misses: old @ruled_out.size, hints: old @hints }]
+  } else {
+    @cabinet == old @cabinet and @search_from == old @search_from
+  }
+
+  if @specimen(tree) != some(guess) {
+    if not @ruled_out.has(guess) { @ruled_out.push(guess) }
+    return false
+  }
+
+  @cabinet.push(Entry { species: guess, misses: @ruled_out.size, hints: @hints })
+  @ruled_out = []
+  @hints = 0
+  @search_from = next
+  true
+}
