@@ -20,3 +20,11 @@ test "a change starts as the parent and ends as the child" (
   expect draw(Look { from, to, progress: 0.0 }) == draw(Look.of(from))
   expect draw(Look { from, to, progress: 1.0 }) == draw(Look.of(to))
 }
+
+test "every feature can be seen, whatever else the animal has" (features: List<Feature>) {
+  genome = Genome.first().gaining(features)
+  drawing = draw(Look.of(genome))
+  for feature in Feature.all {
+    expect genome.has(feature) or draw(Look.of(genome.gaining([feature]))) != drawing
+  }
+}

@@ -9,6 +9,7 @@ pub const ink = hex(0x33261d)
 pub const white = hex(0xfffdf6)
 pub const bone = hex(0xf1e2bd)
 pub const glow = hex(0xffe96b)
+pub const sky = hex(0xdff3f7)
 
 pub fn Color.toward(self, other: Color, share: F64) -> Color { self + (other - self) * share }
 pub fn Color.darker(self, share: F64) -> Color { @toward(ink, share) }
