@@ -9,7 +9,7 @@ import ./tree { Tree, root }
 pub const species_count = 50_000
 
 // Saved cabinets name species by id, so a change to this seed or to the growing spoils them.
-const seed = 1859
+const seed = 1988
 
 const three_way_chance = 0.45
 const second_change_chance = 0.55
