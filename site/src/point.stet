@@ -17,6 +17,13 @@ pub fn Point.quarter_turn(self) -> Point { point(-@y, @x) }
 
 pub fn Point.toward(self, other: Point, share: F64) -> Point { self + (other - self) * share }
 
+// The middle of the box around some points.
+pub fn middle_of(points: [Point]) -> Point {
+  point(midrange(points.map(it => it.x)), midrange(points.map(it => it.y)))
+}
+
+fn midrange(numbers: [F64]) -> F64 { ((numbers.min() else 0.0) + (numbers.max() else 0.0)) / 2.0 }
+
 // How a point is written in a path. Whole numbers are much quicker to print than fractions, so
 // paths are in tenths of a unit, and whatever draws one scales it by `path_scale`.
 pub fn Point.in_path(self) -> Text {

@@ -1,7 +1,7 @@
 // The strokes that animals are drawn with. Each is a smooth curve that's pulled toward a list of
 // points, and has a corner wherever a point is repeated.
 import math { pi }
-import ../point { Point, point, polar }
+import ../point { Point, middle_of, point, polar }
 import ./color { Color, ink }
 
 const pen_width = 1.5
@@ -83,13 +83,11 @@ pub fn placed(shapes: [Shape], at: Point, scale: F64 = 1.0, angle: F64 = 0.0) ->
 // Centers a drawing on the origin, and shrinks it if it reaches past `radius`.
 pub fn fitted(shapes: [Shape], radius: F64) -> List<Shape> {
   all = shapes.flat_map(shape => shape.points)
-  center = point(midrange(all.map(it => it.x)), midrange(all.map(it => it.y)))
+  center = middle_of(all)
   reach = all.map(it => (it - center).length()).max() else 0.0
   scale = radius / max(reach, radius * 0.8)
   placed(shapes, center * -scale, scale)
 }
-
-fn midrange(numbers: [F64]) -> F64 { ((numbers.min() else 0.0) + (numbers.max() else 0.0)) / 2.0 }
 
 pub fn Shape.path(self) -> Text {
   count = @points.size

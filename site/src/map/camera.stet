@@ -1,0 +1,92 @@
+// What part of the tree is in view, and how to get from one view to another.
+import ../point { Point, middle_of, point, polar }
+import ./layout { Place }
+
+// `span` is how much of the tree fits across the shorter side of the frame.
+pub data Camera { center: Point, span: F64 }
+
+// The size of the map on the screen, in pixels.
+pub data Frame { width: F64, height: F64 }
+
+pub const whole_tree = Camera { center: point(0.0, -0.9), span: 2.9 }
+
+const narrowest_span = 0.0001
+const widest_span = 4.0
+
+// The middle of the view stays this near the middle of the tree, so the tree can't be lost.
+const leash = 1.8
+
+// The view of a fork and its branches, or of a tip among its neighbors.
+pub fn Camera.on(place: Place, is_living: Bool) -> Camera {
+  if is_living {
+    return Camera { center: place.at.toward(place.base, 0.3), span: place.size * 3.2 }
+  }
+
+  Camera { center: place.at + polar(place.heading, place.size * 0.42), span: place.size * 1.75 }
+}
+
+// The view that has all of these places in it.
+pub fn Camera.around(places: [Place]) -> Camera {
+  center = middle_of(places.map(place => place.at))
+  reach = places.map(place => (place.at - center).length() + place.size * 0.5).max() else 1.0
+  Camera { center, span: min(reach * 2.2, widest_span) }
+}
+
+pub fn Frame.middle(self) -> Point { point(@width, @height) / 2.0 }
+
+// Pixels for each unit of the tree.
+pub fn Camera.scale(self, frame: Frame) -> F64 { min(frame.width, frame.height) / @span }
+
+pub fn Camera.to_screen(self, at: Point, frame: Frame) -> Point {
+  frame.middle() + (at - @center) * @scale(frame)
+}
+
+pub fn Camera.to_tree(self, pixel: Point, frame: Frame) -> Point {
+  @center + (pixel - frame.middle()) / @scale(frame)
+}
+
+// Moves what was at the pixel `from` to the pixel `to`, and magnifies everything about it.
+pub fn Camera.moved(self, from: Point, to: Point, zoom: F64, frame: Frame) -> Camera {
+  span = (@span / zoom).clamp(narrowest_span, widest_span)
+  center = @to_tree(from, frame) - (to - frame.middle()) / Camera { ..self, span }.scale(frame)
+  stray = center - whole_tree.center
+  if stray.length() <= leash { return Camera { center, span } }
+  Camera { center: whole_tree.center + stray.unit() * leash, span }
+}
+
+// The view partway through a flight. A long one backs out until both ends are in sight and then
+// dives, along the path in van Wijk and Nuij's "Smooth and efficient zooming and panning".
+pub fn Camera.toward(self, end: Camera, share: F64) -> Camera {
+  if share >= 1.0 { return end }
+  distance = (end.center - @center).length()
+  if distance < max(@span, end.span) * 0.001 {
+    span = @span * (end.span / @span).pow(share)
+    return Camera { center: @center.toward(end.center, share), span }
+  }
+
+  // The path is an arc of a circle, in the plane of position and half the span.
+  (from, to) = (@span / 2.0, end.span / 2.0)
+  apex = (to * to - from * from + distance * distance) / (2.0 * distance)
+  (first, last) = ((-apex / from).asinh(), ((distance - apex) / to).asinh())
+  now = first + (last - first) * share
+  radius = from * first.cosh()
+  Camera {
+    center: @center.toward(end.center, (apex + radius * now.tanh()) / distance),
+    span: 2.0 * radius / now.cosh(),
+  }
+}
+
+// A nearby view from a coarse grid of them. The tree is only drawn afresh when this changes, and in
+// between that drawing is slid and stretched.
+pub fn Camera.snapped(self) -> Camera {
+  span = ((@span.log2() * 2.0).round() / 2.0).exp2()
+  cell = span / 2.0
+  Camera { center: point((@center.x / cell).round(), (@center.y / cell).round()) * cell, span }
+}
+
+// How far from its middle a snapped view has to be drawn, in its own pixels, to fill the frame for
+// every view that snaps to it.
+pub fn Frame.overscan(self) -> Point {
+  slack = min(@width, @height) / 4.0
+  @middle() * 1.2 + point(slack, slack)
+}
