@@ -2,4 +2,20 @@
 
 @palette { color: #2f6b55; gray: warm }
 
-.plates { display: grid; grid-template-columns: repeat(8, 1fr); background: #f7efdc }
+:root {
+  --paper: #f7efdc;
+  --plate: #fdf8ea;
+  --ink: #33261d;
+  --faint-ink: #6f604e;
+  --rule: #d9caa8;
+  --night: #12241f;
+  --gold: #f4c95d;
+  --font-sans: "Iowan Old Style", "Palatino Linotype", Palatino, Georgia, "Liberation Serif", serif;
+  --font-heading: var(--font-sans);
+  --font-size: 16px;
+  --radius: 6px;
+}
+
+body { background: var(--paper); color: var(--ink) }
+
+.desk { display: grid; grid-template-rows: auto 1fr; height: 100dvh }

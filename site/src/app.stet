@@ -1,17 +1,8 @@
-import ./art/look { Look }
-import ./evolution
-import ./names { name_of }
-import ./portrait { Portrait }
-
-live tree = evolution.tree_of_life()
+import ./map/map { TreeMap }
 
 view Page() {
-  <main class="plates">
-    for i in 0..40 {
-      <figure>
-        <Portrait look={Look.of(@tree.genome(i * 1249))}/>
-        <figcaption>{name_of(@tree, i * 1249)}</figcaption>
-      </figure>
-    }
-  </main>
+  <div class="desk light">
+    <header><h1>"An Invented Tree of Life"</h1></header>
+    <TreeMap/>
+  </div>
 }

@@ -1,0 +1,88 @@
+// The zoomable tree.
+import icons { Icon }
+import page
+import extra/gestures
+import ../art/animal
+import ../art/look { Look, pigment }
+import ../point { path_scale, point }
+import ../portrait { Animal }
+import ../world
+import ./camera { whole_tree }
+import ./scene { Spot }
+import ./viewport
+
+pub view TreeMap() {
+  var pointers = gestures.Pointers.new()
+
+  task measure {
+    await page.watch_rect("#map", rect => if rect is some(box) {
+      viewport.resize(box.width, box.height)
+    })
+  }
+
+  <section class="map" aria-label="The tree of life">
+    <svg
+      id="map"
+      tabindex="0"
+      role="application"
+      aria-label="Map. The arrow keys move it, and + and - zoom."
+      on.pointerdown={if event.button == 0 { @pointers.press(event) }}
+      on.pointermove={if @pointers.move(event) is some(motion) { viewport.follow(motion) }}
+      on.pointerup={@pointers.lift(event)}
+      on.pointercancel={@pointers.cancel(event)}
+      on.wheel.prevent={viewport.follow(gestures.wheel(event, always_zooms: true))}
+      on.keydown={press(event)}
+    >
+      <Drawing/>
+    </svg>
+    <div class="map-buttons">
+      <button class="icon" aria-label="Zoom in" on.click={viewport.zoom(2.0)}>
+        <Icon name={icons.plus}/>
+      </button>
+      <button class="icon" aria-label="Zoom out" on.click={viewport.zoom(0.5)}>
+        <Icon name={icons.minus}/>
+      </button>
+      <button class="icon" aria-label="Whole tree" on.click={viewport.fly_to(whole_tree)}>
+        <Icon name={icons.tree_deciduous}/>
+      </button>
+    </div>
+  </section>
+}
+
+fn press(event: KeyEvent) {
+  motion = gestures.key(event, viewport.frame.width, viewport.frame.height) else return
+  event.prevent_default()
+  if event.key == "0" { viewport.fly_to(whole_tree) } else { viewport.follow(motion) }
+}
+
+view Drawing() {
+  live origin = viewport.camera.to_screen(viewport.scene.camera.center, viewport.frame)
+  live stretch = viewport.scene.camera.span / viewport.camera.span
+  live pictures = viewport.scene.pictures()
+
+  <g class="drawing" transform="translate({@origin.x} {@origin.y}) scale({@stretch})">
+    <g transform="scale({path_scale})">
+      <path class="wood" d={viewport.scene.wood}/>
+      for coat, leaves in viewport.scene.foliage {
+        color = pigment(coat)
+        <path class="foliage" d={leaves} fill="rgb({color.red} {color.green} {color.blue})"/>
+      }
+    </g>
+    for spot in @pictures { <Medallion spot={spot}/> }
+  </g>
+}
+
+view Medallion(spot: Spot) {
+  live at = viewport.scene.position(spot.place.at)
+  live scale = viewport.scene.radius(spot) / animal.radius
+  live look = Look.of(world.tree.genome(spot.id))
+
+  <g
+    class="medallion"
+    data-species={spot.id}
+    transform="translate({@at.x} {@at.y}) scale({@scale})"
+  >
+    <circle r={animal.radius}/>
+    <g transform="scale(0.92)"><Animal look={@look}/></g>
+  </g>
+}

@@ -1,0 +1,100 @@
+// What there is to draw from one view. Only the part of the tree that's in sight is visited, and a
+// clade that's too small to make out is drawn as a single leaf, so the work is much the same at
+// any depth.
+import ../features { Feature }
+import ../point { Point, polar }
+import ../tree { Tree, root }
+import ./camera { Camera, Frame }
+import ./layout { Place, root_place }
+
+// These are sizes on the screen, in pixels.
+const smallest_fork = 2.2
+const smallest_picture = 11.0
+const smallest_target = 5.0
+
+// A species that's large enough to be clicked.
+pub data Spot { key id: Size, place: Place, is_living: Bool }
+
+// The paths are in pixels from the middle of the frame.
+pub type Scene {
+  pub readonly camera: Camera,
+  frame: Frame,
+  pub readonly wood: Text = "",
+  // Each leaf has the color of its species' coat, and there's a path for each color.
+  pub readonly foliage: Map<Feature, Text> = Map(),
+  pub readonly spots: List<Spot> = [],
+}
+
+pub fn Scene.of(tree: Tree, camera: Camera, frame: Frame) -> Scene {
+  var scene = Scene { camera, frame }
+  scene.visit(tree, root, root_place)
+  scene
+}
+
+fn Scene.visit(edit self, tree: Tree, id: Size, place: Place) {
+  if not @is_in_sight(place.at, place.reach()) { return }
+  size = @pixels(place.size)
+  children = tree.children(id)
+  is_near = @is_in_sight(place.at, place.size * 1.6)
+
+  if is_near { @wood.add(@branch(place)) }
+  if is_near and size >= smallest_target {
+    @spots.push(Spot { id, place, is_living: children.is_empty() })
+  }
+
+  if children.is_empty() or size < smallest_fork {
+    leaf = @leaf(place, is_whole_clade: not children.is_empty())
+    @foliage.get_or_insert(tree.genome(id).feature(:coat), "").add(leaf)
+    return
+  }
+
+  for index, child in children { @visit(tree, child, place.child(index, children.size)) }
+}
+
+pub fn Scene.pixels(self, length: F64) -> F64 { length * @camera.scale(@frame) }
+
+pub fn Scene.position(self, at: Point) -> Point { (at - @camera.center) * @camera.scale(@frame) }
+
+fn Scene.is_in_sight(self, at: Point, reach: F64) -> Bool {
+  (position, margin) = (@position(at), @pixels(reach))
+  position.x.abs() < @frame.overscan().x + margin
+    and position.y.abs() < @frame.overscan().y + margin
+}
+
+fn Scene.write(self, at: Point) -> Text { @position(at).in_path() }
+
+// A tapering curve from the parent to this place.
+fn Scene.branch(self, place: Place) -> Text {
+  (base, bend, tip) = (place.base, place.bend, place.at)
+  side = (tip - base).unit().quarter_turn() * place.size
+  (wide, narrow) = (side * 0.115, side * 0.06)
+  "M{@write(base + wide)}Q{@write(bend + narrow)} {@write(tip + narrow)}"
+    + "L{@write(tip - narrow)}Q{@write(bend - narrow)} {@write(base - wide)}Z"
+}
+
+fn Scene.leaf(self, place: Place, is_whole_clade: Bool) -> Text {
+  ahead = polar(place.heading, place.size * (if is_whole_clade { 3.0 } else { 1.0 }))
+  (stem, tip, side) =
+    (place.at - ahead * 0.55, place.at + ahead * 0.95, ahead.quarter_turn() * 0.95)
+  "M{@write(stem)}Q{@write(place.at + side)} {@write(tip)}Q{@write(place.at - side)} {@write(stem)}"
+}
+
+pub fn Scene.radius(self, spot: Spot) -> F64 { @pixels(spot.place.radius(spot.is_living)) }
+
+// The species that are large enough to be drawn as animals.
+pub fn Scene.pictures(self) -> List<Spot> {
+  @spots.filter(
+    spot => @radius(spot) >= smallest_picture
+      and @is_in_sight(spot.place.at, spot.place.radius(spot.is_living))
+  )
+}
+
+// The species whose edge is nearest to a point of the tree, if it's within a finger's width.
+pub fn Scene.species_at(self, at: Point) -> Size? {
+  nearest = try @spots.min_by(spot => @gap(spot, at).to_int_clamped())
+  if @gap(nearest, at) < 24.0 { nearest.id } else { none }
+}
+
+fn Scene.gap(self, spot: Spot, at: Point) -> F64 {
+  @pixels((spot.place.at - at).length()) - @radius(spot)
+}
