@@ -18,4 +18,19 @@
 
 body { background: var(--paper); color: var(--ink) }
 
-.desk { display: grid; grid-template-rows: auto 1fr; height: 100dvh }
+.desk { display: grid; grid-template-rows: auto minmax(0, 1fr); height: 100dvh; background: var(--paper) }
+.desk > main { display: grid; grid-template-columns: minmax(0, 1fr) 360px }
+
+.latin { font-style: italic }
+.portrait { display: block; width: 100%; aspect-ratio: 1 }
+
+.eyebrow {
+  margin: 0;
+  color: var(--faint-ink);
+  font-size: 0.74rem;
+  font-weight: 600;
+  letter-spacing: 0.09em;
+  text-transform: uppercase;
+}
+
+@keyframes fade-in { from { opacity: 0 } }

@@ -8,7 +8,7 @@ pub data Camera { center: Point, span: F64 }
 // The size of the map on the screen, in pixels.
 pub data Frame { width: F64, height: F64 }
 
-pub const whole_tree = Camera { center: point(0.0, -0.9), span: 2.9 }
+pub const whole_tree = Camera { center: point(-0.14, -0.85), span: 2.9 }
 
 const narrowest_span = 0.0001
 const widest_span = 4.0
@@ -22,7 +22,7 @@ pub fn Camera.on(place: Place, is_living: Bool) -> Camera {
     return Camera { center: place.at.toward(place.base, 0.3), span: place.size * 3.2 }
   }
 
-  Camera { center: place.at + polar(place.heading, place.size * 0.42), span: place.size * 1.75 }
+  Camera { center: place.at + polar(place.heading, place.size * 0.42), span: place.size * 1.95 }
 }
 
 // The view that has all of these places in it.

@@ -9,6 +9,7 @@ pub data Place {
   // The branch that leads here leaves the parent at `base`, and curves toward `bend`.
   base: Point,
   bend: Point,
+  parent_radius: F64,
   heading: F64,
   size: F64,
   // This is 1 or -1. Mirroring a pattern now and then keeps the boughs from curling up.
@@ -34,6 +35,7 @@ pub const root_place = Place {
   at: Point {},
   base: point(0.0, 0.62),
   bend: point(0.04, 0.3),
+  parent_radius: 0.0,
   heading: -pi / 2.0,
   size: 1.0,
   hand: 1.0,
@@ -48,6 +50,7 @@ pub fn Place.child(self, index: Int, count: Int) -> Place {
     at: @at + polar(@heading + turn, size * shoot.stalk),
     base: @at,
     bend: @at + polar(@heading + turn * 0.72 + 0.1 * @hand, size * shoot.stalk * 0.5),
+    parent_radius: @radius(false),
     heading: @heading + turn,
     size,
     hand: @hand * shoot.mirror,
@@ -61,6 +64,16 @@ pub fn Place.radius(self, is_living: Bool) -> F64 {
 
 // A species' branch and all of its descendants lie within this distance of it.
 pub fn Place.reach(self) -> F64 { @size * 2.7 }
+
+// How much of the branch is left bare by the pictures at its ends.
+pub fn Place.bare_length(self, is_living: Bool) -> F64 {
+  (@at - @base).length() - @parent_radius - @radius(is_living)
+}
+
+pub fn Place.middle_of_bare_branch(self, is_living: Bool) -> Point {
+  share = (@parent_radius + @bare_length(is_living) / 2.0) / (@at - @base).length()
+  @base.toward(@bend, share).toward(@bend.toward(@at, share), share)
+}
 
 // The places along the line from the root to a species.
 pub fn places_to(tree: Tree, id: Size) -> List<Place> {

@@ -63,6 +63,14 @@ fn Scene.is_in_sight(self, at: Point, reach: F64) -> Bool {
 
 fn Scene.write(self, at: Point) -> Text { @position(at).in_path() }
 
+// The branches to these places, to be drawn over the rest in another color.
+pub fn Scene.route(self, places: [Place]) -> Text {
+  places
+    .filter(place => @is_in_sight(place.at, place.reach()))
+    .map(place => @branch(place))
+    .join("")
+}
+
 // A tapering curve from the parent to this place.
 fn Scene.branch(self, place: Place) -> Text {
   (base, bend, tip) = (place.base, place.bend, place.at)

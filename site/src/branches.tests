@@ -1,0 +1,23 @@
+import ./helpers { small_tree }
+
+test "a branch counts its species, and those that still have what it gained" {
+  // Species 7 has lost the six legs that species 1 gained.
+  expect branches_at(small_tree(), 0) == [
+    Branch {
+      id: 1,
+      species: 5,
+      clues: [Clue { change: Change { from: :two_legs, to: :six_legs }, carriers: 4 }],
+    },
+    Branch {
+      id: 2,
+      species: 3,
+      clues: [Clue { change: Change { from: :unmarked, to: :stripes }, carriers: 3 }],
+    },
+  ]
+  expect branches_at(small_tree(), 8).is_empty()
+}
+
+test "nearly all isn't all, and nearly none isn't none" {
+  shares = [0, 1, 500, 999, 1000].map(part => share_in_words(part, 1000))
+  expect shares == ["none", "under 1%", "50%", "99%", "all"]
+}

@@ -1,0 +1,21 @@
+// Where the naturalist is in the tree.
+import ./map/camera { Camera, whole_tree }
+import ./map/layout
+import ./map/viewport
+import ./tree { root }
+import ./world
+
+pub var selected: Size = root
+pub live lineage = world.tree.lineage(@selected)
+
+pub fn visit(id: Size) {
+  @selected = id
+  viewport.fly_to(view_of(id))
+}
+
+pub fn go_back() { visit(world.tree.parent(@selected)) }
+
+pub fn view_of(id: Size) -> Camera {
+  if id == root { return whole_tree }
+  Camera.on(layout.place_of(world.tree, id), world.tree.is_living(id))
+}

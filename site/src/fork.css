@@ -1,0 +1,37 @@
+.fork {
+  display: flex;
+  flex-direction: column;
+  gap: 10px;
+  padding: 14px 16px;
+  overflow-y: auto;
+  outline: none;
+}
+
+header { display: grid; grid-template-columns: 136px 1fr; gap: 12px; align-items: center }
+h2 { margin: 2px 0 4px; font-size: 1.25rem; line-height: 1.15 }
+h3 { margin-top: 4px; padding-top: 12px; border-top: 1px solid var(--rule) }
+.origin { margin: 0; color: var(--faint-ink); font-size: 0.9rem; line-height: 1.3 }
+.origin b { color: var(--ink) }
+
+.actions { display: flex; flex-wrap: wrap; gap: 6px }
+.actions button { flex: auto }
+
+.branch {
+  display: grid;
+  flex: none;
+  grid-template-columns: 124px 1fr;
+  gap: 10px;
+  align-items: center;
+  padding: 2px 8px;
+  border: 1px solid var(--rule);
+  border-radius: 10px;
+  background: var(--plate);
+  text-align: start;
+  transition: box-shadow 0.15s, border-color 0.15s;
+}
+
+.branch:hover { border-color: var(--primary); box-shadow: 0 3px 12px #33261d26 }
+
+.about { display: grid; line-height: 1.35 }
+.about small { color: var(--faint-ink); font-size: 0.86rem }
+.name { margin-top: 6px }

@@ -1,0 +1,78 @@
+// The panel about the selected species, and the branches that lead on from it.
+import icons { Icon }
+import ./art/look { Look }
+import ./branches { Branch, Clue, branches_at, share_in_words }
+import ./explorer
+import ./names { name_of }
+import ./portrait { Portrait }
+import ./tree { root }
+import ./world
+
+pub view ForkPanel() {
+  live id = explorer.selected
+  live branches = branches_at(world.tree, @id)
+
+  <section class="fork" aria-label="Selected species" tabindex="-1">
+    <Heading id={@id} descendants={@branches.sum(branch => branch.species)}/>
+    <div class="actions">
+      <button class="small" disabled={@id == root} on.click={explorer.go_back()}>
+        <Icon name={icons.corner_left_up}/>"Its parent"
+      </button>
+    </div>
+    if not @branches.is_empty() {
+      <h3 class="eyebrow">"Which way from this fork?"</h3>
+      // A card is keyed by its position, so that the focus stays on it from one fork to the next.
+      for i, branch in @branches key i { <BranchCard branch={branch}/> }
+    }
+  </section>
+}
+
+view Heading(id: Size, descendants: Int) {
+  <header aria-live="polite">
+    <Portrait look={Look.of(world.tree.genome(id))}/>
+    <div>
+      <p class="eyebrow rank">
+        if descendants == 0 { "Living species" } else { "Ancestor of {descendants.with_commas()}" }
+      </p>
+      <h2 class="latin">{name_of(world.tree, id)}</h2>
+      if id == root {
+        <p class="origin">"The first animal. All the rest descend from it."</p>
+      } else {
+        for change in world.tree.changes(id) key Int(change.to) {
+          <p class="origin">"{change.from.label} → " <b>{change.to.label}</b></p>
+        }
+      }
+    </div>
+  </header>
+}
+
+view BranchCard(branch: Branch) {
+  live name = name_of(world.tree, branch.id)
+
+  // The second half of a double click would land on the next fork's card.
+  <button class="plain branch" on.click={if event.click_count < 2 { explorer.visit(branch.id) }}>
+    <Portrait look={Look.of(world.tree.genome(branch.id))}/>
+    <span class="about">
+      for clue in branch.clues key Int(clue.change.to) {
+        <ClueLine clue={clue} species={branch.species}/>
+      }
+      <small class="name latin">{@name}</small>
+      <small class="size">
+        if branch.species == 1 {
+          "Living species"
+        } else {
+          "{branch.species.with_commas()} species this way"
+        }
+      </small>
+    </span>
+  </button>
+}
+
+view ClueLine(clue: Clue, species: Int) {
+  <span class="clue">
+    <b>{clue.change.to.label}</b>
+    if species > 1 {
+      <small>" in {share_in_words(clue.carriers, species)}"</small>
+    }
+  </span>
+}

@@ -1,0 +1,57 @@
+import test_tabs { css, open_tab, wait }
+import ./pages { climb, open_still, selected_name }
+
+with test_tabs
+
+test "the first fork shows three branches that add up to the whole tree" {
+  tab = open_still()
+  expect selected_name(tab) == "Mater omnium"
+  expect tab.texts(css(".rank")) == ["Ancestor of 49,999"]
+  expect tab.texts(css(".branch .name")) == ["Alaba hexapus", "Alaba ungulata", "Alaba palmipes"]
+  expect tab.texts(css(".branch .size"))
+    == ["19,999 species this way", "15,715 species this way", "14,285 species this way"]
+  expect tab.texts(css(".clue b")) == ["six legs", "hooves", "lantern", "flippers"]
+  expect tab.is_disabled("Its parent")
+}
+
+test "a branch's changes are the same in the panel and on the map" {
+  tab = open_still()
+  climb(tab, [2])
+  expect tab.texts(css(".origin")) == ["peg feet → hooves", "bare head → lantern"]
+  expect tab.texts(css(".marks[data-species='20000'] > div")) == ["hooves", "lantern"]
+  expect tab.attribute(css(".medallion.selected"), "data-species") == "20000"
+}
+
+test "a species is picked on the map, and the trail leads back" {
+  tab = open_still()
+  tab.click(css(".medallion[data-species='2'] > circle"))
+  expect selected_name(tab) == "Halacera fulgurata"
+  expect tab.count(css(".trail button")) == 3
+  tab.click("Its parent")
+  expect selected_name(tab) == "Alaba hexapus"
+  tab.click(css(".trail button:first-child"))
+  expect selected_name(tab) == "Mater omnium"
+}
+
+test "a double click takes one branch, and a drag that ends on a species doesn't pick it" {
+  tab = open_still()
+  tab.drag(
+    css(".medallion[data-species='1'] > circle"),
+    css(".medallion[data-species='2'] > circle"),
+  )
+  expect selected_name(tab) == "Mater omnium"
+  tab.double_click(css(".branch:nth-of-type(1)"))
+  expect selected_name(tab) == "Alaba hexapus"
+}
+
+test "a flight that's interrupted by another ends at the second species" {
+  tab = open_tab("/")
+  tab.set_frame_rate(10)
+  climb(tab, [1])
+  wait(400ms)
+  climb(tab, [2])
+  wait(2s)
+  (map, species) = (tab.bounding_box(css("#map")), tab.bounding_box(css(".selected > circle")))
+  expect selected_name(tab) == "Halacera turrita"
+  expect map.overlaps(species) and species.width > 80.0
+}

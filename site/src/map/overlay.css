@@ -1,0 +1,40 @@
+.labels { position: absolute; inset: 0; pointer-events: none }
+
+.marks {
+  position: absolute;
+  translate: -50% -50%;
+  padding: 2px 7px;
+  border: 1px solid #ffffff2e;
+  background: #0c1a16e6;
+  color: #fdf1cf;
+  border-radius: 9px;
+  font-size: 0.8rem;
+  line-height: 1.15;
+  text-align: center;
+  white-space: nowrap;
+  animation: fade-in 0.4s;
+}
+
+.trail {
+  position: absolute;
+  inset: auto 60px 12px 12px;
+  display: flex;
+  gap: 3px;
+  pointer-events: none;
+}
+
+.trail button {
+  flex: 0 1 46px;
+  min-width: 0;
+  min-height: 0;
+  align-self: center;
+  padding: 1px;
+  border-radius: 50%;
+  background: var(--paper);
+  box-shadow: 0 0 0 2px var(--night);
+  pointer-events: auto;
+  animation: fade-in 0.4s;
+}
+
+.trail button:hover { background: white }
+.trail button[aria-current] { box-shadow: 0 0 0 3px var(--gold) }

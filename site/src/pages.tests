@@ -1,0 +1,18 @@
+// Steps that the page tests share.
+import test_tabs { BrowserTab, css, open_blank_tab }
+
+// Opens the page with flights turned off, which most tests needn't sit through.
+pub fn open_still() -> BrowserTab {
+  tab = open_blank_tab()
+  tab.resize(1400, 860)
+  tab.set_reduced_motion(true)
+  tab.visit("/")
+  tab
+}
+
+// Takes the given branch, counting from 1, at each fork in turn.
+pub fn climb(tab: BrowserTab, branches: [Int]) {
+  for branch in branches { tab.click(css(".branch:nth-of-type({branch})")) }
+}
+
+pub fn selected_name(tab: BrowserTab) -> Text { tab.texts(css(".fork h2")).join("") }
