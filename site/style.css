@@ -19,7 +19,30 @@
 body { background: var(--paper); color: var(--ink) }
 
 .desk { display: grid; grid-template-rows: auto minmax(0, 1fr); height: 100dvh; background: var(--paper) }
-.desk > main { display: grid; grid-template-columns: minmax(0, 1fr) 360px }
+.desk > main { display: grid; grid-template-columns: 290px minmax(0, 1fr) 350px }
+
+.desk > header {
+  display: flex;
+  gap: 8px;
+  align-items: center;
+  padding: 8px 16px;
+  border-bottom: 3px double var(--rule);
+}
+
+h1 { margin: 0 auto 0 0; color: var(--ink); font-size: 1.5rem; font-style: italic; font-weight: 500; letter-spacing: 0 }
+
+.desk {
+  --background: var(--paper);
+  --foreground: var(--ink);
+  --popover: var(--plate);
+  --card: var(--plate);
+  --secondary: #eadfc3;
+  --accent: #eadfc3;
+  --muted: #eadfc3;
+  --border: var(--rule);
+}
+
+.toasts { --toasts-inset: 72px 366px auto auto }
 
 .latin { font-style: italic }
 .portrait { display: block; width: 100%; aspect-ratio: 1 }
@@ -34,3 +57,17 @@ body { background: var(--paper); color: var(--ink) }
 }
 
 @keyframes fade-in { from { opacity: 0 } }
+
+.chip {
+  display: inline-block;
+  min-height: 0;
+  padding: 2px 9px;
+  border: 1px solid var(--rule);
+  border-radius: 1em;
+  background: var(--plate);
+  color: var(--ink);
+  font-size: 0.9rem;
+  line-height: 1.4;
+}
+
+.chip.shared { border-color: #7fae8c; background: #d9ead3 }

@@ -1,4 +1,6 @@
+import widgets/toasts
 import widgets/tooltips
+import ./tray { Tray }
 import ./fork { ForkPanel }
 import ./map/map { TreeMap }
 
@@ -6,9 +8,11 @@ view Page() {
   <div class="desk light">
     <header><h1>"An Invented Tree of Life"</h1></header>
     <main>
+      <Tray/>
       <TreeMap/>
       <ForkPanel/>
     </main>
+    <toasts.ToastList/>
     <tooltips.Tooltips/>
   </div>
 }

@@ -1,5 +1,5 @@
 // What a naturalist weighs at a fork: each branch's changes, and how well they've lasted.
-import ./genome { Change }
+import ./genome { Change, Genome }
 import ./tree { Tree }
 
 // `species` counts the child at `id` and all of its descendants.
@@ -15,6 +15,11 @@ pub fn branches_at(tree: Tree, fork: Size) -> List<Branch> {
       .map(change => Clue { change, carriers: tree.tally(genome => genome.has(change.to))[id] })
     Branch { id, species: sizes[id], clues }
   })
+}
+
+// An animal can't belong on a branch if it lacks something that every species there has.
+pub fn Branch.rules_out(self, sought: Genome) -> Bool {
+  @clues.any(clue => clue.carriers == @species and not sought.has(clue.change.to))
 }
 
 // A share in words. "All" and "none" are evidence, so nothing is ever rounded to either.

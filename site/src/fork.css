@@ -35,3 +35,11 @@ h3 { margin-top: 4px; padding-top: 12px; border-top: 1px solid var(--rule) }
 .about { display: grid; line-height: 1.35 }
 .about small { color: var(--faint-ink); font-size: 0.86rem }
 .name { margin-top: 6px }
+
+.match, .mismatch { display: inline-block; width: 1.15em; font-weight: 700 }
+.match { color: #1f7a4d }
+.mismatch { color: #b5402f }
+.ruled-out { border-style: dashed; background: none }
+
+.advice { margin: 0; padding: 6px 10px; border-radius: 6px; background: #f6e2ad; font-size: 0.88rem; line-height: 1.3 }
+.advice:empty { display: none }

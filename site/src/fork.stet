@@ -2,6 +2,7 @@
 import icons { Icon }
 import ./art/look { Look }
 import ./branches { Branch, Clue, branches_at, share_in_words }
+import ./desk
 import ./explorer
 import ./names { name_of }
 import ./portrait { Portrait }
@@ -21,6 +22,7 @@ pub view ForkPanel() {
     </div>
     if not @branches.is_empty() {
       <h3 class="eyebrow">"Which way from this fork?"</h3>
+      <Advice branches={@branches}/>
       // A card is keyed by its position, so that the focus stays on it from one fork to the next.
       for i, branch in @branches key i { <BranchCard branch={branch}/> }
     }
@@ -46,11 +48,28 @@ view Heading(id: Size, descendants: Int) {
   </header>
 }
 
+view Advice(branches: List<Branch>) {
+  <p class="advice" role="status">
+    if desk.sought is some(sought) {
+      match branches.count(branch => not branch.rules_out(sought)) {
+        0 => "None of these fits. A lookalike led you astray, so go back and try another way."
+        1 => ""
+        else => "More than one fits, so beware of a lookalike. The next fork may tell."
+      }
+    }
+  </p>
+}
+
 view BranchCard(branch: Branch) {
+  live is_ruled_out = desk.sought is some(sought) and branch.rules_out(sought)
   live name = name_of(world.tree, branch.id)
 
   // The second half of a double click would land on the next fork's card.
-  <button class="plain branch" on.click={if event.click_count < 2 { explorer.visit(branch.id) }}>
+  <button
+    class="plain branch"
+    class.ruled-out={@is_ruled_out}
+    on.click={if event.click_count < 2 { explorer.visit(branch.id) }}
+  >
     <Portrait look={Look.of(world.tree.genome(branch.id))}/>
     <span class="about">
       for clue in branch.clues key Int(clue.change.to) {
@@ -70,6 +89,13 @@ view BranchCard(branch: Branch) {
 
 view ClueLine(clue: Clue, species: Int) {
   <span class="clue">
+    if desk.sought is some(sought) {
+      if sought.has(clue.change.to) {
+        <span class="match" role="img" aria-label="The specimen has">"✓"</span>
+      } else {
+        <span class="mismatch" role="img" aria-label="The specimen lacks">"✗"</span>
+      }
+    }
     <b>{clue.change.to.label}</b>
     if species > 1 {
       <small>" in {share_in_words(clue.carriers, species)}"</small>

@@ -6,8 +6,9 @@ import ./tree { Tree }
 
 pub type SpeciesId = Int where 0 <= it < species_count
 
-// The first specimen has six legs and a striped shell.
-const first_specimen = 0
+// The first specimen has six legs and a striped shell. It isn't from the bough that's known for six
+// legs, so it makes a first lesson in lookalikes.
+const first_specimen = 25_795
 
 // A specimen in the cabinet, with the wrong guesses and the hints that it took.
 pub data Entry { key species: SpeciesId, misses: Size, hints: Size }

@@ -1,6 +1,9 @@
 // Steps that the page tests share.
 import test_tabs { BrowserTab, css, open_blank_tab }
 
+// The branches that lead to the first specimen.
+pub const way_to_first = [2, 1, 2, 2, 1, 2, 3, 3, 2, 2]
+
 // Opens the page with flights turned off, which most tests needn't sit through.
 pub fn open_still() -> BrowserTab {
   tab = open_blank_tab()

@@ -1,0 +1,38 @@
+// The naturalist's work, which is kept in the browser from one visit to the next.
+import storage
+import widgets/toasts
+import ./explorer
+import ./notebook { Notebook }
+import ./specimens
+import ./world
+
+live saved = storage.slot("notebook", Notebook.new())
+live match_setting = storage.slot("marks matches", true)
+
+pub live notebook = @saved.value
+pub live specimen = @notebook.specimen(world.tree)
+pub live marks_matches = @match_setting.value
+
+// What the branches' changes are checked against, unless she's chosen to go by eye.
+pub live sought = if @marks_matches { @specimen.map(id => world.tree.genome(id)) } else { none }
+
+pub fn set_marks_matches(is_on: Bool) { @match_setting.set(is_on) }
+
+pub fn take_hint() {
+  match specimens.hint(world.tree, explorer.selected, @specimen else return) {
+    :arrived => {
+      toasts.show("You've found it. Place the specimen here.")
+      return
+    }
+    :back_to(fork) => {
+      toasts.show("You turned the wrong way at this fork.")
+      explorer.visit(fork)
+    }
+    :on_to(child) => {
+      toasts.show("You were on the right line, and it goes on this way.")
+      explorer.visit(child)
+    }
+  }
+
+  @saved.change(it => it.count_hint())
+}

@@ -1,0 +1,58 @@
+// The tray that holds the mystery specimen.
+import icons { Icon }
+import ./art/look { Look }
+import ./desk
+import ./explorer
+import ./features { part_count }
+import ./genome { Genome }
+import ./portrait { Portrait }
+import ./world
+
+pub view Tray() {
+  <section class="tray" aria-label="Mystery specimen">
+    if desk.specimen is some(id) {
+      <Specimen key={id} genome={world.tree.genome(id)}/>
+    } else {
+      <p>"Every species that can be told from the rest is in your cabinet."</p>
+    }
+  </section>
+}
+
+view Specimen(genome: Genome) {
+  <figure>
+    <Portrait look={Look.of(genome)}/>
+    <figcaption>
+      <h2>"Specimen no. {desk.notebook.cabinet.size + 1}"</h2>
+      <p>"One living species has all of its features. Follow them up the tree."</p>
+    </figcaption>
+  </figure>
+  if desk.marks_matches {
+    <p class="eyebrow progress">
+      "Selected species has {genome.likeness(world.tree.genome(explorer.selected))} of {part_count}"
+    </p>
+  }
+  <ul class="features" aria-label="Its features">
+    for feature in genome.features key Int(feature) {
+      <li
+        class="chip"
+        class.shared={desk.marks_matches and world.tree.genome(explorer.selected).has(feature)}
+      >
+        {feature.label}
+      </li>
+    }
+  </ul>
+  <footer>
+    <label class="setting">
+      <input
+        type="checkbox"
+        role="switch"
+        checked={desk.marks_matches}
+        on.change={desk.set_marks_matches(checked)}
+      />
+      "Mark matches"
+    </label>
+    <button class="small" data-tip="Costs a star" on.click={desk.take_hint()}>
+      <Icon name={icons.lightbulb}/>"Hint"
+    </button>
+  </footer>
+}

@@ -1,0 +1,46 @@
+import test_tabs { css }
+import ./pages { climb, open_still, selected_name, way_to_first }
+
+with test_tabs
+
+test "the first specimen has six legs and a striped shell" {
+  tab = open_still()
+  expect tab.texts(css(".tray h2")) == ["Specimen no. 1"]
+  expect tab.texts(css(".features li")) == [
+    "plump body", "six legs", "stilts", "hooves", "spiral shell", "stripes", "teal coat",
+    "gold trim", "stout neck", "tusks", "two eyes", "lantern", "frill", "stub tail", "no wings",
+    "smooth belly",
+  ]
+}
+
+test "matches are marked on the branches and in the tray, until that's turned off" {
+  tab = open_still()
+  expect tab.texts(css(".clue [role=img]")) == ["✓", "✓", "✓", "✗"]
+  expect tab.texts(css(".ruled-out .name")) == ["Alaba palmipes"]
+  climb(tab, [2])
+  expect tab.texts(css(".features .shared"))
+    == ["hooves", "lantern", "stub tail", "no wings", "smooth belly"]
+  expect tab.texts(css(".progress")) == ["Selected species has 5 of 16"]
+
+  tab.click("Mark matches")
+  tab.reload()
+  expect tab.count(css(".clue [role=img], .ruled-out, .shared, .progress")) == 0
+}
+
+test "following the six legs leads to a dead end, and a hint leads back" {
+  tab = open_still()
+  expect tab.has_text(css(".advice"), "More than one fits")
+  climb(tab, [1])
+  expect tab.has_text(css(".advice"), "None of these fits")
+  tab.click("Hint")
+  expect selected_name(tab) == "Mater omnium"
+  tab.click("Hint")
+  expect selected_name(tab) == "Alaba ungulata"
+}
+
+test "the way to the first specimen ends at a species with all of its features" {
+  tab = open_still()
+  climb(tab, way_to_first)
+  expect selected_name(tab) == "Oradilla grallator"
+  expect tab.texts(css(".progress")) == ["Selected species has 16 of 16"]
+}
