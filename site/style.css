@@ -58,6 +58,9 @@ h1 { margin: 0 auto 0 0; color: var(--ink); font-size: 1.5rem; font-style: itali
 
 @keyframes fade-in { from { opacity: 0 } }
 
+.chips { display: flex; flex-wrap: wrap; gap: 5px; margin: 0; padding: 0; list-style: none }
+.chips > li { margin: 0 }
+
 .chip {
   display: inline-block;
   min-height: 0;

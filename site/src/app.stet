@@ -1,6 +1,8 @@
 import widgets/toasts
 import widgets/tooltips
+import ./sheets
 import ./tray { Tray }
+import ./comparison { Miss }
 import ./fork { ForkPanel }
 import ./map/map { TreeMap }
 
@@ -12,6 +14,10 @@ view Page() {
       <TreeMap/>
       <ForkPanel/>
     </main>
+    match sheets.current {
+      some(:miss(guess, specimen)) => <Miss guess={guess} specimen={specimen}/>
+      none => {}
+    }
     <toasts.ToastList/>
     <tooltips.Tooltips/>
   </div>

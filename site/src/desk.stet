@@ -1,9 +1,12 @@
 // The naturalist's work, which is kept in the browser from one visit to the next.
 import storage
 import widgets/toasts
+import ./evolution { species_count }
 import ./explorer
 import ./notebook { Notebook }
+import ./sheets
 import ./specimens
+import ./tree { root }
 import ./world
 
 live saved = storage.slot("notebook", Notebook.new())
@@ -17,6 +20,17 @@ pub live marks_matches = @match_setting.value
 pub live sought = if @marks_matches { @specimen.map(id => world.tree.genome(id)) } else { none }
 
 pub fn set_marks_matches(is_on: Bool) { @match_setting.set(is_on) }
+
+// Tries the specimen at the selected species.
+pub fn place() {
+  specimen_id = @specimen else return
+  (tree, guess, next) = (world.tree, explorer.selected, Random.below(species_count))
+  if @saved.change(it => it.place(tree, guess, next)) {
+    explorer.visit(root)
+  } else {
+    sheets.open(:miss(guess, specimen_id))
+  }
+}
 
 pub fn take_hint() {
   match specimens.hint(world.tree, explorer.selected, @specimen else return) {

@@ -43,3 +43,7 @@ h3 { margin-top: 4px; padding-top: 12px; border-top: 1px solid var(--rule) }
 
 .advice { margin: 0; padding: 6px 10px; border-radius: 6px; background: #f6e2ad; font-size: 0.88rem; line-height: 1.3 }
 .advice:empty { display: none }
+
+.plate { padding: 6px 22px; border: 1px solid var(--rule); border-radius: 10px; background: var(--plate) }
+.plate :global(.portrait) { max-height: 36vh }
+.verdict { margin: 0; color: var(--faint-ink); text-align: center }

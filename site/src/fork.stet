@@ -20,7 +20,9 @@ pub view ForkPanel() {
         <Icon name={icons.corner_left_up}/>"Its parent"
       </button>
     </div>
-    if not @branches.is_empty() {
+    if @branches.is_empty() {
+      <Tip id={@id}/>
+    } else {
       <h3 class="eyebrow">"Which way from this fork?"</h3>
       <Advice branches={@branches}/>
       // A card is keyed by its position, so that the focus stays on it from one fork to the next.
@@ -46,6 +48,21 @@ view Heading(id: Size, descendants: Int) {
       }
     </div>
   </header>
+}
+
+// A tip of the tree, where the specimen might belong.
+view Tip(id: Size) {
+  <h3 class="eyebrow">"The end of this branch"</h3>
+  <div class="plate"><Portrait look={Look.of(world.tree.genome(id))}/></div>
+  if desk.notebook.collected().has(id) {
+    <p class="verdict">"This one is in your cabinet."</p>
+  } else if desk.notebook.ruled_out.has(id) {
+    <p class="verdict">"You've tried the specimen here, and it didn't belong."</p>
+  } else if desk.specimen is not none {
+    <button class="primary" on.click={if event.click_count < 2 { desk.place() }}>
+      "Place the specimen here"
+    </button>
+  }
 }
 
 view Advice(branches: List<Branch>) {

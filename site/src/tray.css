@@ -17,8 +17,5 @@ figcaption { color: var(--ink) }
 h2 { margin: 0; font-size: 1.15rem }
 figcaption p { margin: 2px 0 0; color: var(--faint-ink); font-size: 0.88rem; line-height: 1.3 }
 
-.features { display: flex; flex-wrap: wrap; gap: 5px; margin: 0; padding: 0; list-style: none }
-.features li { margin: 0 }
-
 footer { display: flex; justify-content: space-between; align-items: center; margin-top: auto }
 .setting { font-size: 0.92rem }

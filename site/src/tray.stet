@@ -31,7 +31,7 @@ view Specimen(genome: Genome) {
       "Selected species has {genome.likeness(world.tree.genome(explorer.selected))} of {part_count}"
     </p>
   }
-  <ul class="features" aria-label="Its features">
+  <ul class="features chips" aria-label="Its features">
     for feature in genome.features key Int(feature) {
       <li
         class="chip"

@@ -1,0 +1,8 @@
+// Which sheet lies over the desk. There's never more than one.
+
+pub type Sheet = miss(guess: Size, specimen: Size)
+
+pub var current: Sheet? = none
+
+pub fn open(sheet: Sheet) { @current = sheet }
+pub fn close() { @current = none }
