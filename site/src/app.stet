@@ -3,6 +3,7 @@ import widgets/tooltips
 import ./sheets
 import ./tray { Tray }
 import ./comparison { Miss }
+import ./film { Film }
 import ./fork { ForkPanel }
 import ./map/map { TreeMap }
 
@@ -16,6 +17,7 @@ view Page() {
     </main>
     match sheets.current {
       some(:miss(guess, specimen)) => <Miss guess={guess} specimen={specimen}/>
+      some(:film(id, is_just_placed)) => <Film key={id} id={id} is_just_placed={is_just_placed}/>
       none => {}
     }
     <toasts.ToastList/>

@@ -3,10 +3,9 @@ import storage
 import widgets/toasts
 import ./evolution { species_count }
 import ./explorer
-import ./notebook { Notebook }
+import ./notebook { Entry, Notebook }
 import ./sheets
 import ./specimens
-import ./tree { root }
 import ./world
 
 live saved = storage.slot("notebook", Notebook.new())
@@ -19,6 +18,8 @@ pub live marks_matches = @match_setting.value
 // What the branches' changes are checked against, unless she's chosen to go by eye.
 pub live sought = if @marks_matches { @specimen.map(id => world.tree.genome(id)) } else { none }
 
+pub fn entry_for(id: Size) -> Entry? { @notebook.cabinet.first_where(entry => entry.species == id) }
+
 pub fn set_marks_matches(is_on: Bool) { @match_setting.set(is_on) }
 
 // Tries the specimen at the selected species.
@@ -26,7 +27,7 @@ pub fn place() {
   specimen_id = @specimen else return
   (tree, guess, next) = (world.tree, explorer.selected, Random.below(species_count))
   if @saved.change(it => it.place(tree, guess, next)) {
-    explorer.visit(root)
+    sheets.open(:film(guess, true))
   } else {
     sheets.open(:miss(guess, specimen_id))
   }

@@ -6,6 +6,7 @@ import ./desk
 import ./explorer
 import ./names { name_of }
 import ./portrait { Portrait }
+import ./sheets
 import ./tree { root }
 import ./world
 
@@ -18,6 +19,9 @@ pub view ForkPanel() {
     <div class="actions">
       <button class="small" disabled={@id == root} on.click={explorer.go_back()}>
         <Icon name={icons.corner_left_up}/>"Its parent"
+      </button>
+      <button class="small" disabled={@id == root} on.click={sheets.open(:film(@id, false))}>
+        <Icon name={icons.play}/>"Ancestry"
       </button>
     </div>
     if @branches.is_empty() {

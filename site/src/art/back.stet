@@ -27,8 +27,8 @@ fn Shell.at(self, along: F64, up: F64) -> Point {
   point((along * girth - 0.75 * up * up * @steeple) * @width, -up * @height)
 }
 
-// Heights from the bottom of a surface to its top.
-const levels = List.filled_by(17, i => F64(i) / 16.0)
+// Heights from the bottom of a surface to its top, with more of them where a dome rounds off.
+const levels = List.filled_by(16, i => F64(i) / 16.0) + [0.975, 0.995, 1.0]
 
 fn Surface.band(self, from: F64, to: F64) -> List<Point> {
   levels.map(up => @at(from, up)) + levels.reversed().map(up => @at(to, up))

@@ -80,12 +80,13 @@ pub fn placed(shapes: [Shape], at: Point, scale: F64 = 1.0, angle: F64 = 0.0) ->
   })
 }
 
-// Centers a drawing on the origin, and shrinks it if it reaches past `radius`.
+// Centers a drawing on the origin, and scales it to reach `radius`. A small one stays a bit
+// smaller.
 pub fn fitted(shapes: [Shape], radius: F64) -> List<Shape> {
   all = shapes.flat_map(shape => shape.points)
   center = middle_of(all)
   reach = all.map(it => (it - center).length()).max() else 0.0
-  scale = radius / max(reach, radius * 0.8)
+  scale = radius / max(reach, radius * 0.7)
   placed(shapes, center * -scale, scale)
 }
 

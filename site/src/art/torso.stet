@@ -49,7 +49,7 @@ pub fn Torso.neck(self, look: Look) -> Shape {
   tube(spine, 12.0 - 3.0 * curve, 12.0 - 7.0 * curve, look.coat())
 }
 
-// One side's legs, and then their feet. A new leg grows at the front as the others make room.
+// One side's legs, and then their feet. A new leg buds from the front one, as the rest make room.
 pub fn Torso.legs(self, look: Look, color: Color, offset: F64) -> (List<Shape>, List<Shape>) {
   count = look.measure([(:two_legs, 1), (:four_legs, 2), (:six_legs, 3), (:eight_legs, 4)])
   spacing = @length * 1.2 / max(count - 1.0, 1.2)
@@ -59,7 +59,10 @@ pub fn Torso.legs(self, look: Look, color: Color, offset: F64) -> (List<Shape>, 
   var legs = List<Shape>(), feet = List<Shape>()
   for i in 0..4 {
     growth = (count - F64(i)).clamp(0.0, 1.0)
-    hip = point(spacing * (F64(i) - (count - 1.0) / 2.0) + offset * 0.4, @height * 0.35)
+    hip = point(
+      spacing * (min(F64(i), count - 1.0) - (count - 1.0) / 2.0) + offset * 0.4,
+      @height * 0.35,
+    )
     splay = hip.x * 0.1 * count * 40.0 / @length
     ankle = point(splay + offset, @ground(look) - hip.y - 5.0)
     knee = ankle * 0.55 - point(knee_bend, 0.0)

@@ -18,7 +18,7 @@ pub fn resize(width: F64, height: F64) {
 pub action fly_to(end: Camera, duration: Duration = 900ms) {
   restart if running
 
-  if Window.matches_media("(prefers-reduced-motion: reduce)") {
+  if prefers_stillness() {
     @camera = end
     return
   }
@@ -31,6 +31,14 @@ pub action fly_to(end: Camera, duration: Duration = 900ms) {
     if share == 1.0 { return }
   }
 }
+
+// Shows one moment of a flight that something else is timing.
+pub fn track(start: Camera, end: Camera, share: F64) {
+  fly_to.stop()
+  @camera = if prefers_stillness() { end } else { start.toward(end, share) }
+}
+
+fn prefers_stillness() -> Bool { Window.matches_media("(prefers-reduced-motion: reduce)") }
 
 // A hand on the map takes over from any flight.
 pub fn follow(motion: Motion) {
