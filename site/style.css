@@ -74,3 +74,5 @@ h1 { margin: 0 auto 0 0; color: var(--ink); font-size: 1.5rem; font-style: itali
 }
 
 .chip.shared { border-color: #7fae8c; background: #d9ead3 }
+
+.count { min-width: 1.5em; border-radius: 1em; background: var(--primary); color: white; font-size: 0.85rem; text-align: center }

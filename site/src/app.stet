@@ -1,7 +1,10 @@
+import icons { Icon }
 import widgets/toasts
 import widgets/tooltips
 import ./sheets
 import ./tray { Tray }
+import ./cabinet { Cabinet }
+import ./desk
 import ./comparison { Miss }
 import ./film { Film }
 import ./fork { ForkPanel }
@@ -9,7 +12,12 @@ import ./map/map { TreeMap }
 
 view Page() {
   <div class="desk light">
-    <header><h1>"An Invented Tree of Life"</h1></header>
+    <header>
+      <h1>"An Invented Tree of Life"</h1>
+      <button on.click={sheets.open(:cabinet)}>
+        <Icon name={icons.archive}/>"Cabinet " <b class="count">{desk.notebook.cabinet.size}</b>
+      </button>
+    </header>
     <main>
       <Tray/>
       <TreeMap/>
@@ -18,6 +26,7 @@ view Page() {
     match sheets.current {
       some(:miss(guess, specimen)) => <Miss guess={guess} specimen={specimen}/>
       some(:film(id, is_just_placed)) => <Film key={id} id={id} is_just_placed={is_just_placed}/>
+      some(:cabinet) => <Cabinet/>
       none => {}
     }
     <toasts.ToastList/>
