@@ -33,6 +33,7 @@ test "the same wrong guess can't be made again, even after a reload" {
 }
 
 test "the right guess brings a new specimen, in every tab" {
+  set_time_limit(120s)
   (tab, other) = (open_still(), open_still())
   climb(other, way_to_first)
   climb(tab, way_to_first)

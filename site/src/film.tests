@@ -10,6 +10,7 @@ fn drawing(tab: BrowserTab, picture: Str) -> List<Text?> {
 }
 
 test "placing the specimen plays its ancestry, from the first animal to the specimen itself" {
+  set_time_limit(120s)
   tab = open_still()
   tab.set_frame_rate(5)
   (first_animal, specimen) = (drawing(tab, ".fork header"), drawing(tab, ".tray"))

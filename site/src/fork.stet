@@ -5,6 +5,7 @@ import ./branches { Branch, Clue, branches_at, share_in_words }
 import ./desk
 import ./explorer
 import ./names { name_of }
+import ./notebook { SpeciesId }
 import ./portrait { Portrait }
 import ./sheets
 import ./tree { root }
@@ -60,7 +61,7 @@ view Tip(id: Size) {
   <div class="plate"><Portrait look={Look.of(world.tree.genome(id))}/></div>
   if desk.notebook.collected().has(id) {
     <p class="verdict">"This one is in your cabinet."</p>
-  } else if desk.notebook.ruled_out.has(id) {
+  } else if desk.notebook.ruled_out.has(SpeciesId(id)) {
     <p class="verdict">"You've tried the specimen here, and it didn't belong."</p>
   } else if desk.specimen is not none {
     <button class="primary" on.click={if event.click_count < 2 { desk.place() }}>

@@ -17,7 +17,8 @@
 .medallion > circle { fill: var(--plate); stroke: #b99b6b; stroke-width: 5 }
 .medallion.selected > circle { stroke: var(--gold); stroke-width: 8 }
 .medallion > :not(circle) { pointer-events: none }
-.medallion text { fill: var(--faint-ink); font-size: 18px; font-style: italic; text-anchor: middle }
+/* Without geometricPrecision, the browser lays each name out again at every step of a zoom. */
+.medallion text { fill: var(--faint-ink); font-size: 18px; font-style: italic; text-anchor: middle; text-rendering: geometricPrecision }
 .medallion:hover > circle { fill: white; stroke: var(--gold) }
 
 .map-buttons { position: absolute; right: 12px; bottom: 12px; display: grid; gap: 6px }

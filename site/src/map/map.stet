@@ -1,6 +1,6 @@
 // The zoomable tree.
+import browser
 import icons { Icon }
-import page
 import extra/gestures
 import ../art/animal
 import ../art/look { Look, pigment }
@@ -21,13 +21,7 @@ const smallest_named_radius = 42.0
 pub view TreeMap() {
   var pointers = gestures.Pointers.new()
 
-  task measure {
-    await page.watch_rect("#map", rect => if rect is some(box) {
-      viewport.resize(box.width, box.height)
-    })
-  }
-
-  <section class="map" aria-label="The tree of life">
+  <section class="map" aria-label="The tree of life" on.mount={measure(element)}>
     <svg
       id="map"
       tabindex="0"
@@ -70,6 +64,13 @@ pub view TreeMap() {
       </button>
     </div>
   </section>
+}
+
+fn measure(element: HTMLElement) {
+  ResizeObserver(_ => {
+    box = element.get_bounding_client_rect()
+    viewport.resize(box.width, box.height)
+  }).observe(element)
 }
 
 fn tap(event: PointerEvent) {

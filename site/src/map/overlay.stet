@@ -9,7 +9,7 @@ import ./scene { Spot }
 import ./viewport
 
 // A branch needs this many bare pixels to hold a label.
-const room_for_marks = 50.0
+const room_for_marks = 70.0
 
 pub view Labels() {
   live marked = viewport.scene.spots.filter(
