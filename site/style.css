@@ -9,6 +9,8 @@
   --faint-ink: #6f604e;
   --rule: #d9caa8;
   --night: #12241f;
+  --traced: #7fe6f2;
+  --pinned: #ff9e8a;
   --gold: #f4c95d;
   --font-sans: "Iowan Old Style", "Palatino Linotype", Palatino, Georgia, "Liberation Serif", serif;
   --font-heading: var(--font-sans);
@@ -74,5 +76,7 @@ h1 { margin: 0 auto 0 0; color: var(--ink); font-size: 1.5rem; font-style: itali
 }
 
 .chip.shared { border-color: #7fae8c; background: #d9ead3 }
+button.chip:hover { border-color: var(--ink) }
+.chip[aria-pressed=true] { border-color: var(--night); background: var(--night); color: var(--traced) }
 
 .count { min-width: 1.5em; border-radius: 1em; background: var(--primary); color: white; font-size: 0.85rem; text-align: center }

@@ -5,7 +5,7 @@ import ./sheets
 import ./tray { Tray }
 import ./cabinet { Cabinet }
 import ./desk
-import ./comparison { Miss }
+import ./comparison { Comparison, Miss }
 import ./film { Film }
 import ./fork { ForkPanel }
 import ./map/map { TreeMap }
@@ -27,6 +27,7 @@ view Page() {
       some(:miss(guess, specimen)) => <Miss guess={guess} specimen={specimen}/>
       some(:film(id, is_just_placed)) => <Film key={id} id={id} is_just_placed={is_just_placed}/>
       some(:cabinet) => <Cabinet/>
+      some(:comparison(first, second)) => <Comparison first={first} second={second}/>
       none => {}
     }
     <toasts.ToastList/>

@@ -9,6 +9,19 @@ import ./portrait { Portrait }
 import ./sheets
 import ./world
 
+pub view Comparison(first: Size, second: Size) {
+  live found = kinship.compare(world.tree, first, second)
+
+  <dialog.Dialog class="comparison" aria-label="Side by side" on.close={sheets.close()}>
+    <h2>"Side by side"</h2>
+    <Findings kinship={@found} first_name={name_of(world.tree, first)}/>
+    <footer>
+      <button on.click={go_to(@found.ancestor)}>"Go to where they parted"</button>
+      <button class="primary" autofocus on.click={sheets.close()}>"See both on the tree"</button>
+    </footer>
+  </dialog.Dialog>
+}
+
 // What's shown when the specimen is put in the wrong place. It keeps the specimen's name secret.
 pub view Miss(guess: Size, specimen: Size) {
   live found = kinship.compare(world.tree, specimen, guess)

@@ -14,7 +14,8 @@ h3 { margin-top: 4px; padding-top: 12px; border-top: 1px solid var(--rule) }
 .origin b { color: var(--ink) }
 
 .actions { display: flex; flex-wrap: wrap; gap: 6px }
-.actions button { flex: auto }
+.actions button { flex: auto; padding-inline: 6px }
+.actions [aria-pressed=true] { background: var(--night); color: var(--pinned) }
 
 .branch {
   display: grid;
@@ -47,3 +48,4 @@ h3 { margin-top: 4px; padding-top: 12px; border-top: 1px solid var(--rule) }
 .plate { padding: 6px 22px; border: 1px solid var(--rule); border-radius: 10px; background: var(--plate) }
 .plate :global(.portrait) { max-height: 36vh }
 .verdict { margin: 0; color: var(--faint-ink); text-align: center }
+.about .carriers { color: #0b6875; font-weight: 600 }

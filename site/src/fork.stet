@@ -6,8 +6,10 @@ import ./desk
 import ./explorer
 import ./names { name_of }
 import ./notebook { SpeciesId }
+import ./pairing
 import ./portrait { Portrait }
 import ./sheets
+import ./tracer
 import ./tree { root }
 import ./world
 
@@ -23,6 +25,9 @@ pub view ForkPanel() {
       </button>
       <button class="small" disabled={@id == root} on.click={sheets.open(:film(@id, false))}>
         <Icon name={icons.play}/>"Ancestry"
+      </button>
+      <button class="small" aria-pressed={pairing.pinned is not none} on.click={pairing.toggle()}>
+        <Icon name={icons.git_fork}/>"Compare"
       </button>
     </div>
     if @branches.is_empty() {
@@ -105,6 +110,9 @@ view BranchCard(branch: Branch) {
           "{branch.species.with_commas()} species this way"
         }
       </small>
+      if tracer.spread is some(spread) {
+        <small class="carriers">"{spread.carriers[branch.id].with_commas()} of them lit"</small>
+      }
     </span>
   </button>
 }

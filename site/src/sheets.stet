@@ -1,6 +1,10 @@
 // Which sheet lies over the desk. There's never more than one.
 
-pub type Sheet = miss(guess: Size, specimen: Size) | film(id: Size, is_just_placed: Bool) | cabinet
+pub type Sheet =
+  | miss(guess: Size, specimen: Size)
+  | film(id: Size, is_just_placed: Bool)
+  | cabinet
+  | comparison(Size, Size)
 
 pub var current: Sheet? = none
 

@@ -15,7 +15,7 @@ figure {
 figure :global(.portrait) { max-height: 31vh }
 figcaption { color: var(--ink) }
 h2 { margin: 0; font-size: 1.15rem }
-figcaption p { margin: 2px 0 0; color: var(--faint-ink); font-size: 0.88rem; line-height: 1.3 }
+figcaption p, .note { margin: 2px 0 0; color: var(--faint-ink); font-size: 0.88rem; line-height: 1.3 }
 
 footer { display: flex; justify-content: space-between; align-items: center; margin-top: auto }
 .setting { font-size: 0.92rem }

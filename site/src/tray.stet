@@ -3,9 +3,10 @@ import icons { Icon }
 import ./art/look { Look }
 import ./desk
 import ./explorer
-import ./features { part_count }
+import ./features { Feature, part_count }
 import ./genome { Genome }
 import ./portrait { Portrait }
+import ./tracer
 import ./world
 
 pub view Tray() {
@@ -32,15 +33,9 @@ view Specimen(genome: Genome) {
     </p>
   }
   <ul class="features chips" aria-label="Its features">
-    for feature in genome.features key Int(feature) {
-      <li
-        class="chip"
-        class.shared={desk.marks_matches and world.tree.genome(explorer.selected).has(feature)}
-      >
-        {feature.label}
-      </li>
-    }
+    for feature in genome.features key Int(feature) { <li><FeatureChip feature={feature}/></li> }
   </ul>
+  <p class="note">"Press up to {tracer.most_traced} features to trace them through the tree."</p>
   <footer>
     <label class="setting">
       <input
@@ -55,4 +50,15 @@ view Specimen(genome: Genome) {
       <Icon name={icons.lightbulb}/>"Hint"
     </button>
   </footer>
+}
+
+view FeatureChip(feature: Feature) {
+  <button
+    class="plain chip"
+    class.shared={desk.marks_matches and world.tree.genome(explorer.selected).has(feature)}
+    aria-pressed={tracer.traced.has(feature)}
+    on.click={tracer.toggle(feature)}
+  >
+    {feature.label}
+  </button>
 }

@@ -38,3 +38,26 @@
 
 .trail button:hover { background: white }
 .trail button[aria-current] { box-shadow: 0 0 0 3px var(--gold) }
+
+.pin {
+  --pin-color: var(--gold);
+  position: absolute;
+  width: 62px;
+  padding: 3px;
+  translate: -50% calc(-100% - 10px);
+  border: 3px solid var(--pin-color);
+  border-radius: 50%;
+  background: var(--plate);
+  animation: fade-in 0.3s 0.5s backwards;
+}
+
+.pin.pinned { --pin-color: var(--pinned) }
+
+.pin::after {
+  content: "";
+  position: absolute;
+  top: 100%;
+  left: calc(50% - 7px);
+  border: 7px solid transparent;
+  border-top: 13px solid var(--pin-color);
+}

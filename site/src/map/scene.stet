@@ -3,6 +3,7 @@
 // any depth.
 import ../features { Feature }
 import ../point { Point, polar }
+import ../spread { Spread }
 import ../tree { Tree, root }
 import ./camera { Camera, Frame }
 import ./layout { Place, root_place }
@@ -15,40 +16,56 @@ const smallest_target = 5.0
 // A species that's large enough to be clicked.
 pub data Spot { key id: Size, place: Place, is_living: Bool }
 
+// A leaf has the color of its species' coat, unless features are being traced. Then it's lit if
+// they're found there.
+pub type Tint = coat(Feature) | lit | unlit
+
 // The paths are in pixels from the middle of the frame.
 pub type Scene {
   pub readonly camera: Camera,
   frame: Frame,
   pub readonly wood: Text = "",
-  // Each leaf has the color of its species' coat, and there's a path for each color.
-  pub readonly foliage: Map<Feature, Text> = Map(),
+  // The branches to species that have the traced features.
+  pub readonly lit_wood: Text = "",
+  pub readonly foliage: Map<Tint, Text> = Map(),
   pub readonly spots: List<Spot> = [],
 }
 
-pub fn Scene.of(tree: Tree, camera: Camera, frame: Frame) -> Scene {
+pub fn Scene.of(tree: Tree, camera: Camera, frame: Frame, traced: read Spread?) -> Scene {
   var scene = Scene { camera, frame }
-  scene.visit(tree, root, root_place)
+  scene.visit(tree, traced, root, root_place)
   scene
 }
 
-fn Scene.visit(edit self, tree: Tree, id: Size, place: Place) {
+fn Scene.visit(edit self, tree: Tree, traced: read Spread?, id: Size, place: Place) {
   if not @is_in_sight(place.at, place.reach()) { return }
   size = @pixels(place.size)
   children = tree.children(id)
   is_near = @is_in_sight(place.at, place.size * 1.6)
 
-  if is_near { @wood.add(@branch(place)) }
+  if is_near {
+    is_lit = traced is some(spread) and spread.includes(tree.genome(id))
+    if is_lit { @lit_wood.add(@branch(place)) } else { @wood.add(@branch(place)) }
+  }
+
   if is_near and size >= smallest_target {
     @spots.push(Spot { id, place, is_living: children.is_empty() })
   }
 
   if children.is_empty() or size < smallest_fork {
     leaf = @leaf(place, is_whole_clade: not children.is_empty())
-    @foliage.get_or_insert(tree.genome(id).feature(:coat), "").add(leaf)
+    @foliage.get_or_insert(tint(tree, traced, id), "").add(leaf)
     return
   }
 
-  for index, child in children { @visit(tree, child, place.child(index, children.size)) }
+  for index, child in children {
+    @visit(tree, traced, child, place.child(index, children.size))
+  }
+}
+
+fn tint(tree: Tree, traced: read Spread?, id: Size) -> Tint {
+  spread = traced else return :coat(tree.genome(id).feature(:coat))
+  if spread.carriers[id] > 0 { :lit } else { :unlit }
 }
 
 pub fn Scene.pixels(self, length: F64) -> F64 { length * @camera.scale(@frame) }
@@ -89,10 +106,14 @@ fn Scene.leaf(self, place: Place, is_whole_clade: Bool) -> Text {
 
 pub fn Scene.radius(self, spot: Spot) -> F64 { @pixels(spot.place.radius(spot.is_living)) }
 
+pub fn Scene.has_picture(self, place: Place, is_living: Bool) -> Bool {
+  @pixels(place.radius(is_living)) >= smallest_picture
+}
+
 // The species that are large enough to be drawn as animals.
 pub fn Scene.pictures(self) -> List<Spot> {
   @spots.filter(
-    spot => @radius(spot) >= smallest_picture
+    spot => @has_picture(spot.place, spot.is_living)
       and @is_in_sight(spot.place.at, spot.place.radius(spot.is_living))
   )
 }

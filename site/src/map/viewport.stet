@@ -1,6 +1,7 @@
 // The map's view as it stands, and the flights and gestures that move it.
 import extra/gestures { Motion }
 import ../point { point }
+import ../tracer
 import ../world
 import ./camera { Camera, Frame, whole_tree }
 import ./scene { Scene }
@@ -9,7 +10,7 @@ pub var camera = whole_tree
 pub var frame = Frame { width: 960.0, height: 500.0 }
 
 live snapped = @camera.snapped()
-pub live scene = Scene.of(world.tree, @snapped, @frame)
+pub live scene = Scene.of(world.tree, @snapped, @frame, tracer.spread)
 
 pub fn resize(width: F64, height: F64) {
   if width >= 1.0 and height >= 1.0 { @frame = Frame { width, height } }
