@@ -80,3 +80,5 @@ button.chip:hover { border-color: var(--ink) }
 .chip[aria-pressed=true] { border-color: var(--night); background: var(--night); color: var(--traced) }
 
 .count { min-width: 1.5em; border-radius: 1em; background: var(--primary); color: white; font-size: 0.85rem; text-align: center }
+
+#finder { width: 230px; background: var(--plate) }

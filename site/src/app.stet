@@ -7,6 +7,7 @@ import ./cabinet { Cabinet }
 import ./desk
 import ./comparison { Comparison, Miss }
 import ./film { Film }
+import ./finder { Finder }
 import ./fork { ForkPanel }
 import ./map/map { TreeMap }
 
@@ -14,6 +15,7 @@ view Page() {
   <div class="desk light">
     <header>
       <h1>"An Invented Tree of Life"</h1>
+      <Finder/>
       <button on.click={sheets.open(:cabinet)}>
         <Icon name={icons.archive}/>"Cabinet " <b class="count">{desk.notebook.cabinet.size}</b>
       </button>

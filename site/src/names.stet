@@ -34,3 +34,26 @@ pub fn name_of(tree: Tree, id: Size) -> Text {
   own = gains.first_where(gain => not siblings.any(sibling => tree.genome(sibling).has(gain)))
   "{genus(parent)} {(own else gains[0]).epithet}"
 }
+
+// Every species' name in lower case, in order of id, for `search`.
+pub fn index_of(tree: Tree) -> List<Text> {
+  List.filled_by(tree.size(), id => name_of(tree, id).lower_ascii())
+}
+
+// The first few species whose names hold every word of the query, with those that begin with it
+// ahead of the rest.
+pub fn search(index: [Text], query: Str, most: Size) -> List<Size> {
+  lowered = query.lower_ascii()
+  words = lowered.words().list()
+  opening = words.first() else return []
+
+  var leading = List<Size>(), others = List<Size>()
+  for id, name in index {
+    if not words.all(word => name.contains(word)) { continue }
+    if name.starts_with(opening) { leading.push(id) } else { others.push(id) }
+  }
+
+  var found = leading + others
+  found.truncate(most)
+  found
+}

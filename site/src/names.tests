@@ -12,3 +12,11 @@ test "no two species have the same name" {
   tree = tree_of_life()
   expect Set.of(List.filled_by(tree.size(), id => name_of(tree, id))).size == tree.size()
 }
+
+test "a search ignores case and spacing, and puts names that begin with it first" {
+  index: List<Text> = ["balata nuda", "alaba nuda", "alaba sima"]
+  expect search(index, " ALA ", 8) == [1, 2, 0]
+  expect search(index, "ala", 2) == [1, 2]
+  expect search(index, "nuda   alaba", 8) == [1]
+  expect search(index, "  ", 8).is_empty()
+}

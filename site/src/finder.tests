@@ -1,0 +1,15 @@
+import test_tabs { css }
+import ./pages { open_still, selected_name }
+
+with test_tabs
+
+test "a species is found by part of its name" {
+  tab = open_still()
+  tab.type("Find a species", "qqq")
+  expect tab.is_visible("No species has that name.")
+  tab.type("Find a species", "oradilla gr")
+  expect tab.texts(css("[role=option]")) == ["Oradilla grallator"]
+  tab.press("enter")
+  expect selected_name(tab) == "Oradilla grallator"
+  expect tab.value("Find a species") == ""
+}
