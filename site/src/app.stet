@@ -1,23 +1,39 @@
 import icons { Icon }
+import widgets/shortcuts
 import widgets/toasts
 import widgets/tooltips
-import ./sheets
-import ./tray { Tray }
 import ./cabinet { Cabinet }
-import ./desk
 import ./comparison { Comparison, Miss }
+import ./desk
 import ./film { Film }
 import ./finder { Finder }
 import ./fork { ForkPanel }
+import ./guide { Guide }
+import ./keys
 import ./map/map { TreeMap }
+import ./sheets
+import ./tray { Tray }
 
 view Page() {
-  <div class="desk light">
+  var listener = shortcuts.Listener()
+
+  <div
+    class="desk light"
+    on.keydown={if @listener.press(event, keys.commands) is some(shortcut) { keys.run(shortcut) }}
+  >
     <header>
       <h1>"An Invented Tree of Life"</h1>
       <Finder/>
       <button on.click={sheets.open(:cabinet)}>
         <Icon name={icons.archive}/>"Cabinet " <b class="count">{desk.notebook.cabinet.size}</b>
+      </button>
+      <button
+        class="icon"
+        aria-label="Field guide"
+        data-tip="Field guide"
+        on.click={sheets.open(:guide)}
+      >
+        <Icon name={icons.book_open}/>
       </button>
     </header>
     <main>
@@ -30,6 +46,7 @@ view Page() {
       some(:film(id, is_just_placed)) => <Film key={id} id={id} is_just_placed={is_just_placed}/>
       some(:cabinet) => <Cabinet/>
       some(:comparison(first, second)) => <Comparison first={first} second={second}/>
+      some(:guide) => <Guide/>
       none => {}
     }
     <toasts.ToastList/>

@@ -1,4 +1,5 @@
 import test_tabs { css, open_tab, wait }
+import ./pages { open_still, selected_name }
 
 with test_tabs
 
@@ -19,4 +20,21 @@ test "the map is zoomed by its buttons and dragged by the pointer" {
   tab.pointer_up()
   after = tab.bounding_box(css(first_animal))
   expect (after.x - before.x).is_near(60.0, 1.0) and (after.y - before.y).is_near(-30.0, 1.0)
+}
+
+test "the keys take branches and go back, but not while a name is being typed" {
+  tab = open_still()
+  for key in ["2", "3", "1", "2", "p"] { tab.press(key) }
+  expect selected_name(tab) == "Quiligys cochleata"
+  tab.press("/")
+  tab.press("p")
+  expect tab.value("Find a species") == "p" and selected_name(tab) == "Quiligys cochleata"
+}
+
+test "the keys leave the tree alone while the guide is open" {
+  tab = open_still()
+  tab.click("Field guide")
+  tab.press("1")
+  tab.click("Back to the tree")
+  expect selected_name(tab) == "Mater omnium"
 }

@@ -4,6 +4,7 @@ pub type Sheet =
   | miss(guess: Size, specimen: Size)
   | film(id: Size, is_just_placed: Bool)
   | cabinet
+  | guide
   | comparison(Size, Size)
 
 pub var current: Sheet? = none
