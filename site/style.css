@@ -31,7 +31,8 @@ body { background: var(--paper); color: var(--ink) }
   border-bottom: 3px double var(--rule);
 }
 
-h1 { margin: 0 auto 0 0; color: var(--ink); font-size: 1.5rem; font-style: italic; font-weight: 500; letter-spacing: 0 }
+.tagline { flex: 1; margin: 5px 0 0 8px; color: var(--faint-ink); font-size: 0.92rem }
+h1 { margin: 0; color: var(--ink); font-size: 1.5rem; font-style: italic; font-weight: 500; letter-spacing: 0 }
 
 .desk {
   --background: var(--paper);

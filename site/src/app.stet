@@ -5,6 +5,7 @@ import widgets/tooltips
 import ./cabinet { Cabinet }
 import ./comparison { Comparison, Miss }
 import ./desk
+import ./evolution { species_count }
 import ./film { Film }
 import ./finder { Finder }
 import ./fork { ForkPanel }
@@ -23,6 +24,9 @@ view Page() {
   >
     <header>
       <h1>"An Invented Tree of Life"</h1>
+      <p class="tagline">
+        "{species_count.with_commas()} species, and one in your tray without a name"
+      </p>
       <Finder/>
       <button on.click={sheets.open(:cabinet)}>
         <Icon name={icons.archive}/>"Cabinet " <b class="count">{desk.notebook.cabinet.size}</b>

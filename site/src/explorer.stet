@@ -8,8 +8,14 @@ import ./world
 pub var selected: Size = root
 pub live lineage = world.tree.lineage(@selected)
 
+// The species whose card is under the pointer, which is picked out on the map.
+pub var pointed_at: Size? = none
+
+pub fn point_at(id: Size?) { @pointed_at = id }
+
 pub fn visit(id: Size) {
   @selected = id
+  @pointed_at = none
   viewport.fly_to(view_of(id))
 }
 

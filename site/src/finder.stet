@@ -26,6 +26,7 @@ pub view Finder() {
     on.pick={
       @query = ""
       explorer.visit(value)
+      Window.focus("fork")
     }
   >
     view row(id) {

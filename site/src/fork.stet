@@ -17,7 +17,7 @@ pub view ForkPanel() {
   live id = explorer.selected
   live branches = branches_at(world.tree, @id)
 
-  <section class="fork" aria-label="Selected species" tabindex="-1">
+  <section id="fork" class="fork" aria-label="Selected species" tabindex="-1">
     <Heading id={@id} descendants={@branches.sum(branch => branch.species)}/>
     <div class="actions">
       <button class="small" disabled={@id == root} on.click={explorer.go_back()}>
@@ -96,6 +96,8 @@ view BranchCard(branch: Branch) {
     class="plain branch"
     class.ruled-out={@is_ruled_out}
     on.click={if event.click_count < 2 { explorer.visit(branch.id) }}
+    on.pointermove={explorer.point_at(branch.id)}
+    on.pointerleave={explorer.point_at(none)}
   >
     <Portrait look={Look.of(world.tree.genome(branch.id))}/>
     <span class="about">

@@ -55,3 +55,11 @@ test "a flight that's interrupted by another ends at the second species" {
   expect selected_name(tab) == "Halacera turrita"
   expect map.overlaps(species) and species.width > 80.0
 }
+
+test "pointing at a branch's card picks it out on the map" {
+  tab = open_still()
+  tab.hover(css(".branch:nth-of-type(3)"))
+  expect tab.attribute(css(".pointed-at"), "data-species") == "35715"
+  tab.hover("Hint")
+  expect tab.count(css(".pointed-at")) == 0
+}

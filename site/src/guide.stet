@@ -26,6 +26,8 @@ pub view Guide() {
     </ol>
     <p>"Drag the map to move it, scroll or pinch to zoom, and press any animal to go there."</p>
     <shortcuts.Sheet commands={keys.commands} class="wide-only"/>
-    <footer><button class="primary" autofocus on.click={sheets.close()}>"Back to the tree"</button></footer>
+    <footer>
+      <button class="primary" autofocus on.click={sheets.close()}>"Back to the tree"</button>
+    </footer>
   </dialog.Dialog>
 }

@@ -1,3 +1,4 @@
+.ground { fill: #0b1814 }
 .wood { fill: #8f7350 }
 .route { fill: var(--gold); stroke: var(--gold); stroke-width: 12 }
 .route.pinned { fill: var(--pinned); stroke: var(--pinned) }
@@ -12,4 +13,4 @@
 .medallion > :not(circle) { pointer-events: none }
 /* Without geometricPrecision, the browser lays each name out again at every step of a zoom. */
 .medallion text { fill: var(--faint-ink); font-size: 18px; font-style: italic; text-anchor: middle; text-rendering: geometricPrecision }
-.medallion:hover > circle { fill: white; stroke: var(--gold) }
+.medallion:is(:hover, .pointed-at) > circle { fill: white; stroke: var(--gold); stroke-width: 16 }

@@ -8,7 +8,7 @@ import ../point { path_scale }
 import ../portrait { Animal }
 import ../tracer
 import ../world
-import ./layout { places_to }
+import ./layout { places_to, root_place }
 import ./scene { Spot, Tint }
 import ./viewport
 
@@ -41,8 +41,21 @@ pub view Drawing() {
         <Foliage tint={tint} leaves={leaves}/>
       }
     </g>
+    <Ground/>
     for spot in @pictures { <Medallion spot={spot}/> }
   </g>
+}
+
+// The hill that the trunk stands in, which is drawn in the tree's own units.
+view Ground() {
+  live at = viewport.scene.position(root_place.base)
+
+  // From close up it's far out of sight, and too large for a browser to draw well.
+  if viewport.scene.camera.span > 0.05 {
+    <g transform="translate({@at.x} {@at.y}) scale({viewport.scene.pixels(1.0)})">
+      <path class="ground" d="M -9 2.4 Q -2 -0.14 0 -0.14 T 9 2.4 V 9 H -9 Z"/>
+    </g>
+  }
 }
 
 view Foliage(tint: Tint, leaves: Str) {
@@ -65,6 +78,7 @@ view Medallion(spot: Spot) {
     class="medallion"
     class.selected={spot.id == explorer.selected}
     class.traced={tracer.spread?.includes(world.tree.genome(spot.id)) else false}
+    class.pointed-at={explorer.pointed_at == spot.id}
     data-species={spot.id}
     transform="translate({@at.x} {@at.y}) scale({@scale})"
   >

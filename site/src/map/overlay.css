@@ -17,22 +17,25 @@
 
 .trail {
   position: absolute;
-  inset: auto 60px 12px 12px;
+  bottom: 10px;
+  left: 10px;
+  max-width: calc(100% - 70px);
+  padding: 5px;
+  border-radius: 30px;
+  background: #0c1a16e6;
   display: flex;
-  gap: 3px;
-  pointer-events: none;
+  gap: 4px;
 }
 
 .trail button {
-  flex: 0 1 46px;
+  flex: 0 1 auto;
+  width: 46px;
   min-width: 0;
   min-height: 0;
   align-self: center;
   padding: 1px;
   border-radius: 50%;
   background: var(--paper);
-  box-shadow: 0 0 0 2px var(--night);
-  pointer-events: auto;
   animation: fade-in 0.4s;
 }
 

@@ -11,6 +11,7 @@ import ./layout { Place, root_place }
 // These are sizes on the screen, in pixels.
 const smallest_fork = 2.2
 const smallest_picture = 11.0
+const smallest_veined_leaf = 12.0
 const smallest_target = 5.0
 
 // A species that's large enough to be clicked.
@@ -99,9 +100,18 @@ fn Scene.branch(self, place: Place) -> Text {
 
 fn Scene.leaf(self, place: Place, is_whole_clade: Bool) -> Text {
   ahead = polar(place.heading, place.size * (if is_whole_clade { 3.0 } else { 1.0 }))
-  (stem, tip, side) =
-    (place.at - ahead * 0.55, place.at + ahead * 0.95, ahead.quarter_turn() * 0.95)
-  "M{@write(stem)}Q{@write(place.at + side)} {@write(tip)}Q{@write(place.at - side)} {@write(stem)}"
+  (stem, tip) = (place.at - ahead * 0.55, place.at + ahead * 0.95)
+  side = ahead.quarter_turn() * 0.95
+  blade = @lens(stem, tip, place.at, side)
+  if @pixels(place.size) < smallest_veined_leaf { return blade }
+
+  // The vein is drawn the other way round, which cuts it out of the blade.
+  blade + @lens(stem, place.at + ahead * 0.8, place.at, side * -0.05)
+}
+
+// The shape between two curves that bulge to either side of `middle`.
+fn Scene.lens(self, from: Point, to: Point, middle: Point, bulge: Point) -> Text {
+  "M{@write(from)}Q{@write(middle + bulge)} {@write(to)}Q{@write(middle - bulge)} {@write(from)}"
 }
 
 pub fn Scene.radius(self, spot: Spot) -> F64 { @pixels(spot.place.radius(spot.is_living)) }
