@@ -83,3 +83,20 @@ button.chip:hover { border-color: var(--ink) }
 .count { min-width: 1.5em; border-radius: 1em; background: var(--primary); color: white; font-size: 0.85rem; text-align: center }
 
 #finder { width: 230px; background: var(--plate) }
+
+@media (max-width: 1150px) {
+  .desk > main { grid-template-columns: 240px minmax(0, 1fr) 330px }
+  .tagline { display: none }
+  h1 { flex: 1 }
+}
+
+/* On a phone the page scrolls, and the specimen stays at the top to be compared with. */
+@media (max-width: 860px) {
+  .desk { display: block; height: auto }
+  .desk > main { display: block }
+  .desk > header { flex-wrap: wrap; gap: 6px; padding: 8px 12px }
+  h1 { flex: 1 0 100%; font-size: 1.3rem }
+  .tagline { display: block; flex: 1 0 100%; margin: -6px 0 0; font-size: 0.85rem }
+  #finder { flex: 1; width: 0 }
+  .toasts { --toasts-inset: 170px 12px auto 12px }
+}

@@ -25,7 +25,7 @@ view Page() {
     <header>
       <h1>"An Invented Tree of Life"</h1>
       <p class="tagline">
-        "{species_count.with_commas()} species, and one in your tray without a name"
+        "Find where your specimen belongs among {species_count.with_commas()} species."
       </p>
       <Finder/>
       <button on.click={sheets.open(:cabinet)}>

@@ -1,4 +1,4 @@
-import test_tabs { css, open_tab, wait }
+import test_tabs { css, open_blank_tab, open_tab, wait }
 import ./pages { open_still, selected_name }
 
 with test_tabs
@@ -37,4 +37,24 @@ test "the keys leave the tree alone while the guide is open" {
   tab.press("1")
   tab.click("Back to the tree")
   expect selected_name(tab) == "Mater omnium"
+}
+
+test "it fits a phone, where a pinch zooms and a tap picks a species" {
+  tab = open_blank_tab()
+  tab.add_touch_screen()
+  tab.resize(360, 740)
+  tab.set_reduced_motion(true)
+  tab.visit("/")
+  expect not tab.overflows_horizontally(css("html"))
+
+  before = tab.bounding_box(css(first_animal))
+  tab.finger_down(css("#map"), 170.0, 210.0)
+  tab.finger_down(css("#map"), 210.0, 210.0, finger: 2)
+  tab.finger_move(css("#map"), 250.0, 210.0, finger: 2)
+  tab.cancel_touch()
+  expect (tab.bounding_box(css(first_animal)).width / before.width).is_near(2.0, 0.05)
+  expect selected_name(tab) == "Mater omnium"
+
+  tab.tap(css(".medallion[data-species='1'] > circle"))
+  expect selected_name(tab) == "Alaba hexapus"
 }

@@ -12,3 +12,8 @@ section { display: grid; gap: 5px; margin: 14px 0 0 }
 .twice .chip { border-color: #d9ae45; background: #f9e6b0 }
 
 footer { display: flex; flex-wrap: wrap; justify-content: end; gap: 8px; margin-top: 16px }
+
+@media (max-width: 640px) {
+  .trio { grid-template-columns: repeat(3, minmax(0, 1fr)); gap: 6px; align-items: start }
+  figcaption { font-size: 0.85rem }
+}

@@ -7,7 +7,7 @@
   outline: none;
 }
 
-header { display: grid; grid-template-columns: 136px 1fr; gap: 12px; align-items: center }
+header { display: grid; grid-template-columns: clamp(84px, 16vh, 136px) 1fr; gap: 12px; align-items: center }
 h2 { margin: 2px 0 4px; font-size: 1.25rem; line-height: 1.15 }
 h3 { margin-top: 4px; padding-top: 12px; border-top: 1px solid var(--rule) }
 .origin { margin: 0; color: var(--faint-ink); font-size: 0.9rem; line-height: 1.3 }
@@ -17,10 +17,11 @@ h3 { margin-top: 4px; padding-top: 12px; border-top: 1px solid var(--rule) }
 .actions button { flex: auto; padding-inline: 6px }
 .actions [aria-pressed=true] { background: var(--night); color: var(--pinned) }
 
+.branches { display: grid; gap: 10px }
+
 .branch {
   display: grid;
-  flex: none;
-  grid-template-columns: 124px 1fr;
+  grid-template-columns: clamp(84px, 14.5vh, 124px) 1fr;
   gap: 10px;
   align-items: center;
   padding: 2px 8px;
@@ -33,9 +34,9 @@ h3 { margin-top: 4px; padding-top: 12px; border-top: 1px solid var(--rule) }
 
 .branch:hover { border-color: var(--primary); box-shadow: 0 3px 12px #33261d26 }
 
-.about { display: grid; line-height: 1.35 }
+.about { display: grid; line-height: 1.25 }
 .about small { color: var(--faint-ink); font-size: 0.86rem }
-.name { margin-top: 6px }
+.name { margin-top: 4px }
 
 .match, .mismatch { display: inline-block; width: 1.15em; font-weight: 700 }
 .match { color: #1f7a4d }
@@ -49,3 +50,23 @@ h3 { margin-top: 4px; padding-top: 12px; border-top: 1px solid var(--rule) }
 .plate :global(.portrait) { max-height: 36vh }
 .verdict { margin: 0; color: var(--faint-ink); text-align: center }
 .about .carriers { color: #0b6875; font-weight: 600 }
+
+@media (max-height: 700px) {
+  .fork, .branches { gap: 6px }
+  .fork { padding-block: 8px }
+  h3 { padding-top: 8px }
+}
+
+@media (max-width: 860px) {
+  .fork { gap: 8px; min-height: 440px; padding: 8px 12px 20px }
+  header { grid-template-columns: 80px 1fr }
+  h2 { margin: 0; font-size: 1.1rem }
+  h3 { margin-top: 0; padding-top: 8px }
+
+  .branches { grid-auto-columns: minmax(0, 1fr); grid-auto-flow: column; gap: 6px }
+  .branch { grid-template-columns: 1fr; gap: 0; align-content: start; padding: 2px 5px 8px; font-size: 0.9rem }
+  .branch :global(.portrait) { max-height: 110px }
+  .about small { font-size: 0.76rem }
+  .clue small { white-space: nowrap }
+  .plate :global(.portrait) { max-height: 22vh }
+}

@@ -35,8 +35,10 @@ pub view ForkPanel() {
     } else {
       <h3 class="eyebrow">"Which way from this fork?"</h3>
       <Advice branches={@branches}/>
-      // A card is keyed by its position, so that the focus stays on it from one fork to the next.
-      for i, branch in @branches key i { <BranchCard branch={branch}/> }
+      <div class="branches">
+        // A card is keyed by its position, so that the focus stays on it from one fork to the next.
+        for i, branch in @branches key i { <BranchCard branch={branch}/> }
+      </div>
     }
   </section>
 }

@@ -17,5 +17,37 @@ figcaption { color: var(--ink) }
 h2 { margin: 0; font-size: 1.15rem }
 figcaption p, .note { margin: 2px 0 0; color: var(--faint-ink); font-size: 0.88rem; line-height: 1.3 }
 
-footer { display: flex; justify-content: space-between; align-items: center; margin-top: auto }
+footer {
+  position: sticky;
+  bottom: -14px;
+  display: flex;
+  justify-content: space-between;
+  align-items: center;
+  margin: auto 0 -14px;
+  padding-block: 8px 12px;
+  background: var(--paper);
+}
+
 .setting { font-size: 0.92rem }
+
+@media (max-width: 860px) {
+  .tray {
+    display: grid;
+    grid-template-columns: 124px minmax(0, 1fr);
+    gap: 4px 10px;
+    padding: 8px 0 8px 12px;
+    border-bottom: 1px solid var(--rule);
+    background: var(--paper);
+  }
+
+  figure { grid-row: span 2; padding: 4px 6px 7px }
+  h2 { font-size: 0.85rem }
+  figcaption p, .progress, .note { display: none }
+  .features { display: grid; grid-auto-flow: column; grid-template-rows: repeat(3, auto); align-content: start; overflow-x: auto }
+  .features .chip { width: 100%; white-space: nowrap }
+  footer { position: static; margin: 0; padding: 0 12px 0 0 }
+}
+
+@media (max-width: 860px) and (min-height: 600px) {
+  .tray { position: sticky; top: 0; z-index: 1 }
+}

@@ -75,6 +75,13 @@ pub fn Place.middle_of_bare_branch(self, is_living: Bool) -> Point {
   @base.toward(@bend, share).toward(@bend.toward(@at, share), share)
 }
 
+// The direction to the inside of the branch's curve, which faces away from its siblings.
+pub fn Place.outward(self) -> Point {
+  side = (@at - @base).unit().quarter_turn()
+  lean = @bend - @base
+  if side.x * lean.x + side.y * lean.y > 0.0 { side * -1.0 } else { side }
+}
+
 // The places along the line from the root to a species.
 pub fn places_to(tree: Tree, id: Size) -> List<Place> {
   var places: List<Place> = [root_place]

@@ -12,3 +12,8 @@
 .map-buttons { position: absolute; right: 12px; bottom: 12px; display: grid; gap: 6px }
 .map-buttons button { background: #0c1a16d9; border: 1px solid #ffffff30; color: var(--paper) }
 .map-buttons button:hover { background: #2b4d42 }
+
+@media (max-width: 860px) {
+  .map { height: max(250px, 36svh) }
+  .map-buttons { right: 8px; bottom: 8px; gap: 4px }
+}

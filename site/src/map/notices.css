@@ -18,3 +18,10 @@
 .first { color: var(--pinned) }
 .second { color: var(--gold) }
 .ancestor { font-weight: 700 }
+
+/* On a phone, the top of the map may be scrolled under the tray. */
+@media (max-width: 860px) {
+  .notices { inset: auto 52px 56px 8px }
+  .notice { flex-wrap: wrap; gap: 4px 8px }
+  .notice p { font-size: 0.8rem }
+}

@@ -64,3 +64,10 @@
   border: 7px solid transparent;
   border-top: 13px solid var(--pin-color);
 }
+
+@media (max-width: 860px) {
+  .marks { font-size: 0.7rem }
+  .trail { gap: 2px; padding: 4px }
+  .trail button { width: 32px }
+  .pin { width: 44px }
+}

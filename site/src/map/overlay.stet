@@ -4,6 +4,7 @@ import ../art/look { Look }
 import ../explorer
 import ../names { name_of }
 import ../pairing
+import ../point { Point }
 import ../portrait { Portrait }
 import ../tree { root }
 import ../world
@@ -19,22 +20,31 @@ pub view Labels() {
 
   <div class="labels" aria-hidden="true">
     for spot in @marked { <Marks spot={spot}/> }
-    if pairing.pinned is some(id) { <Pin class="pinned" id={id}/> }
-    <Pin class="chosen" id={explorer.selected}/>
+    if pairing.pinned is some(id) { <Pin id={id} is_pinned={true}/> }
+    <Pin id={explorer.selected}/>
   </div>
+}
+
+fn room_on(spot: Spot) -> F64 {
+  viewport.scene.pixels(spot.place.bare_length(spot.is_living))
 }
 
 // The selected fork's branches matter most, so they're marked even when it's a squeeze.
 fn has_room(spot: Spot) -> Bool {
-  room = viewport.scene.pixels(spot.place.bare_length(spot.is_living))
   is_choice = world.tree.parent(spot.id) == explorer.selected
-  room >= (if is_choice { room_for_marks / 3.0 } else { room_for_marks })
+  room_on(spot) >= (if is_choice { room_for_marks / 3.0 } else { room_for_marks })
+}
+
+// A label that's squeezed steps aside, so as not to hide the animals at the ends of its branch.
+fn label_position(spot: Spot) -> Point {
+  middle = spot.place.middle_of_bare_branch(spot.is_living)
+  aside = if room_on(spot) < room_for_marks { 30.0 } else { 0.0 }
+  viewport.camera.to_screen(middle, viewport.frame) + spot.place.outward() * aside
 }
 
 view Marks(spot: Spot) {
   live changes = world.tree.changes(spot.id)
-  live at =
-    viewport.camera.to_screen(spot.place.middle_of_bare_branch(spot.is_living), viewport.frame)
+  live at = label_position(spot)
 
   <div class="marks" data-species={spot.id} style.left="{@at.x}px" style.top="{@at.y}px">
     for change in @changes key Int(change.to) { <div>{change.to.label}</div> }
@@ -42,12 +52,12 @@ view Marks(spot: Spot) {
 }
 
 // Points out a species while it's too small to have a picture of its own on the map.
-view Pin(id: Size, ...div) {
+view Pin(id: Size, is_pinned: Bool = false) {
   live place = place_of(world.tree, id)
   live at = viewport.camera.to_screen(@place.at, viewport.frame)
 
   if not viewport.scene.has_picture(@place, world.tree.is_living(id)) {
-    <div class.pin={true} style.left="{@at.x}px" style.top="{@at.y}px" ...>
+    <div class="pin" class.pinned={is_pinned} style.left="{@at.x}px" style.top="{@at.y}px">
       <Portrait look={Look.of(world.tree.genome(id))}/>
     </div>
   }
