@@ -26,28 +26,36 @@ pub fn set_marks_matches(is_on: Bool) { @match_setting.set(is_on) }
 pub fn place() {
   specimen_id = @specimen else return
   (tree, guess, next) = (world.tree, explorer.selected, Random.below(species_count))
-  if @saved.change(it => it.place(tree, guess, next)) {
-    sheets.open(:film(guess, true))
+
+  // Another tab may have just placed this specimen, and the guess says nothing about the next one.
+  verdict = @saved.change(it => if it.specimen(tree) == specimen_id {
+    some(it.place(tree, guess, next))
   } else {
-    sheets.open(:miss(guess, specimen_id))
-  }
+    none
+  })
+
+  is_right = verdict else return
+  sheets.open(if is_right { :film(guess, true) } else { :miss(guess, specimen_id) })
 }
 
 pub fn take_hint() {
   match specimens.hint(world.tree, explorer.selected, @specimen else return) {
     :arrived => {
-      toasts.show("You've found it. Place the specimen here.")
+      tell("You've found it. Place the specimen here.")
       return
     }
     :back_to(fork) => {
-      toasts.show("You turned the wrong way at this fork.")
+      tell("You turned the wrong way at this fork.")
       explorer.visit(fork)
     }
     :on_to(child) => {
-      toasts.show("You were on the right line, and it goes on this way.")
+      gains = world.tree.changes(child).map(change => change.to.label)
+      tell("Right so far. Next: {gains.join(" and ")}.")
       explorer.visit(child)
     }
   }
 
   @saved.change(it => it.count_hint())
 }
+
+fn tell(news: Str) { toasts.show(news, duration: 3s) }

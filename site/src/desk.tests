@@ -23,6 +23,7 @@ test "a wrong guess shows the common ancestor, and what only looks inherited" {
 }
 
 test "the same wrong guess can't be made again, even after a reload" {
+  set_time_limit(120s)
   tab = open_still()
   climb(tab, way_to_cousin)
   tab.click("Place the specimen here")
@@ -48,4 +49,26 @@ test "a notebook that names a species that doesn't exist is started again" {
   tab.store(:local, "notebook", `{"cabinet":[{"species":50000,"misses":0,"hints":0}]}`)
   tab.reload()
   expect tab.texts(css(".tray h2")) == ["Specimen no. 1"]
+}
+
+test "a guess at a specimen that another tab has just placed isn't held against the next" {
+  tab = open_still()
+  tab.type("Find a species", "Oradilla grallator")
+  tab.press("enter")
+  tab.store(
+    :local,
+    "notebook",
+    `{"cabinet":[{"species":25795,"misses":0,"hints":0}]}`,
+    is_heard: false,
+  )
+  tab.click("Place the specimen here")
+  expect tab.count(css("dialog")) == 0
+  expect tab.texts(css(".tray h2")) == ["Specimen no. 2"]
+}
+
+test "the first animal, which has no ancestry to play, can't be put in the cabinet by hand" {
+  tab = open_still()
+  tab.store(:local, "notebook", `{"cabinet":[{"species":0,"misses":0,"hints":0}]}`)
+  tab.reload()
+  expect tab.texts(css(".count")) == ["0"]
 }

@@ -2,7 +2,7 @@
 import json { Json }
 import ./evolution { species_count }
 import ./specimens { can_be_specimen }
-import ./tree { Tree }
+import ./tree { Tree, root }
 
 pub type SpeciesId = Int where 0 <= it < species_count
 
@@ -11,7 +11,7 @@ pub type SpeciesId = Int where 0 <= it < species_count
 const first_specimen = 25_795
 
 // A specimen in the cabinet, with the wrong guesses and the hints that it took.
-pub data Entry { key species: SpeciesId, misses: Size, hints: Size }
+pub data Entry { key species: SpeciesId, misses: Size, hints: Size } where species != root
 pub Entry is Json
 
 // Three stars, less one for each wrong guess or hint, but never fewer than one.

@@ -36,6 +36,7 @@ test "following the six legs leads to a dead end, and a hint leads back" {
   expect selected_name(tab) == "Mater omnium"
   tab.click("Hint")
   expect selected_name(tab) == "Alaba ungulata"
+  expect tab.is_visible("Right so far. Next: hooves and lantern.")
 }
 
 test "the way to the first specimen ends at a species with all of its features" {
