@@ -58,3 +58,10 @@ test "it fits a phone, where a pinch zooms and a tap picks a species" {
   tab.tap(css(".medallion[data-species='1'] > circle"))
   expect selected_name(tab) == "Alaba hexapus"
 }
+
+test "nothing breaks under random use" {
+  set_time_limit(3m)
+  tab = open_still()
+  tab.set_frame_rate(4)
+  tab.run_random_steps(60)
+}

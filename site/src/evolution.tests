@@ -20,3 +20,19 @@ test "a tree of any size has just that many species" (size: u8, from_seed: u16) 
   expect tree.size() == count
   expect tree.species.all(species => species.children.size != 1)
 }
+
+test "every branch has one change or two" {
+  tree = tree_of_life()
+  for id in 1..tree.size() { expect tree.changes(id).size is 1 | 2 }
+}
+
+test "the tree is the one that saved cabinets were collected from" {
+  var fingerprint = 0
+  for species in tree_of_life().species {
+    for number in [Int(species.parent)] + species.genome.features.map(feature => Int(feature)) {
+      fingerprint = (fingerprint * 31 + number) % 1_000_000_007
+    }
+  }
+
+  expect fingerprint == 636_271_853
+}

@@ -55,7 +55,8 @@ pub fn hint(tree: Tree, at: Size, specimen: Size) -> Hint {
   // A hint never leads off the specimen's line.
   claim match result {
     :arrived => at == specimen
-    :back_to(fork) => fork != at and descends(tree, at, fork) and descends(tree, specimen, fork)
+    :back_to(fork) =>
+      fork != at and fork == tree.common_ancestor(at, specimen) and descends(tree, specimen, fork)
     :on_to(child) => tree.children(at).has(child) and descends(tree, specimen, child)
   }
 
