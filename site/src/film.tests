@@ -1,13 +1,7 @@
-import test_tabs { BrowserTab, css, wait }
-import ./pages { climb, open_still, selected_name, way_to_first }
+import test_tabs { css, wait }
+import ./pages { climb, drawing, open_still, selected_name, way_to_first }
 
 with test_tabs
-
-// The outlines of the animal in a picture.
-fn drawing(tab: BrowserTab, picture: Str) -> List<Text?> {
-  count = tab.count(css("{picture} .animal path"))
-  List.filled_by(count, i => tab.attribute(css("{picture} .animal path:nth-child({i + 1})"), "d"))
-}
 
 test "placing the specimen plays its ancestry, from the first animal to the specimen itself" {
   set_time_limit(120s)
@@ -61,4 +55,16 @@ test "a double click on Place doesn't close the film that it opens" {
   climb(tab, way_to_first)
   tab.double_click("Place the specimen here")
   expect tab.is_visible("Next specimen")
+}
+
+test "between two species, the animal passes through shapes that are neither" {
+  tab = open_still()
+  climb(tab, [1])
+  tab.click("Ancestry")
+  shapes = ["0", "0.4", "0.6", "1"].map(time => {
+    tab.type("Time", time)
+    drawing(tab, ".stage")
+  })
+
+  expect Set.of(shapes).size == 4
 }

@@ -1,5 +1,5 @@
 import test_tabs { css, open_tab, wait }
-import ./pages { climb, open_still, selected_name }
+import ./pages { climb, drawing, open_still, selected_name }
 
 with test_tabs
 
@@ -11,6 +11,7 @@ test "the first fork shows three branches that add up to the whole tree" {
   expect tab.texts(css(".branch .size"))
     == ["19,999 species this way", "15,715 species this way", "14,285 species this way"]
   expect tab.texts(css(".clue b")) == ["six legs", "hooves", "lantern", "flippers"]
+  expect tab.texts(css(".clue small")) == ["in all", "in all", "in 33%", "in all"]
   expect tab.is_disabled("Its parent")
 }
 
@@ -62,4 +63,22 @@ test "pointing at a branch's card picks it out on the map" {
   expect tab.attribute(css(".pointed-at"), "data-species") == "35715"
   tab.hover("Hint")
   expect tab.count(css(".pointed-at")) == 0
+}
+
+test "a species is the same animal on its card, on the map, in the trail and in the heading" {
+  tab = open_still()
+  (parent, card) = (drawing(tab, ".fork header"), drawing(tab, ".branch:nth-of-type(2)"))
+  expect card != parent
+  climb(tab, [2])
+  for picture in [".fork header", ".medallion.selected", ".trail [aria-current]"] {
+    expect drawing(tab, picture) == card
+  }
+}
+
+test "the golden route reaches the selected species, and no further" {
+  tab = open_still()
+  climb(tab, [1])
+  route = tab.bounding_box(css(".route:not(.pinned)"))
+  expect route.overlaps(tab.bounding_box(css(".selected > circle")))
+  expect not route.overlaps(tab.bounding_box(css(".medallion[data-species='2'] > circle")))
 }

@@ -19,3 +19,9 @@ pub fn climb(tab: BrowserTab, branches: [Int]) {
 }
 
 pub fn selected_name(tab: BrowserTab) -> Text { tab.texts(css(".fork h2")).join("") }
+
+// The outlines of the animal in a picture.
+pub fn drawing(tab: BrowserTab, picture: Str) -> List<Text?> {
+  count = tab.count(css("{picture} .animal path"))
+  List.filled_by(count, i => tab.attribute(css("{picture} .animal path:nth-child({i + 1})"), "d"))
+}

@@ -1,5 +1,5 @@
 import test_tabs { css }
-import ./pages { climb, open_still, selected_name, way_to_first }
+import ./pages { climb, drawing, open_still, selected_name, way_to_first }
 
 with test_tabs
 
@@ -38,4 +38,17 @@ test "a lookalike is shown beside its double, and both are pinned on the map" {
   tab.click("Side by side")
   tab.click("Go to where they parted")
   expect selected_name(tab) == "Mater omnium"
+}
+
+test "the three pictures are of the two species and their common ancestor" {
+  tab = open_still()
+  ancestor = drawing(tab, ".fork header")
+  (first, second) = (drawing(tab, ".branch:nth-of-type(1)"), drawing(tab, ".branch:nth-of-type(3)"))
+  climb(tab, [1])
+  tab.click("Compare")
+  tab.click("Its parent")
+  climb(tab, [3])
+  tab.click("Side by side")
+  expect [1, 2, 3].map(n => drawing(tab, ".trio figure:nth-child({n})"))
+    == [first, ancestor, second]
 }

@@ -1,4 +1,5 @@
 import ../evolution { tree_of_life }
+import ../helpers { small_tree }
 import ./camera { whole_tree }
 import ./layout { place_of }
 
@@ -21,4 +22,12 @@ test "flying to a species shows it and its children, and a click on it finds it"
 test "a click on the sky finds nothing" {
   expect Scene.of(tree_of_life(), whole_tree, frame, none).species_at(Point { x: -1.4, y: -2.2 })
     is none
+}
+
+test "a trace lights just the leaves and branches that have the feature" {
+  tree = small_tree()
+  scene = Scene.of(tree, whole_tree, frame, Spread.of(tree, [:beak]))
+  leaves = [7, 8].map(id => scene.leaf(place_of(tree, id), is_whole_clade: false))
+  expect scene.foliage.get(:lit) == leaves.join("")
+  expect scene.lit_wood == scene.route([4, 7, 8].map(id => place_of(tree, id)))
 }
