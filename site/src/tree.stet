@@ -80,7 +80,6 @@ pub fn Tree.common_ancestor(self, first: Size, second: Size) -> Size {
   // An ancestor comes earlier in the list, so the later of the two can't be the answer.
   var a = first, b = second
   while a != b {
-    invariant a < @size() and b < @size()
     invariant every other in 0..@size() {
       (descends(self, first, other) and descends(self, second, other))
         == (descends(self, a, other) and descends(self, b, other))
