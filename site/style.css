@@ -20,7 +20,13 @@
 
 body { background: var(--paper); color: var(--ink) }
 
-.desk { display: grid; grid-template-rows: auto minmax(0, 1fr); height: 100dvh; background: var(--paper) }
+.desk {
+  display: grid;
+  grid-template-rows: auto minmax(0, 1fr);
+  height: 100dvh;
+  background: var(--paper);
+}
+
 .desk > main { display: grid; grid-template-columns: 290px minmax(0, 1fr) 350px }
 
 .desk > header {
@@ -32,7 +38,15 @@ body { background: var(--paper); color: var(--ink) }
 }
 
 .tagline { flex: 1; margin: 5px 0 0 8px; color: var(--faint-ink); font-size: 0.92rem }
-h1 { margin: 0; color: var(--ink); font-size: 1.5rem; font-style: italic; font-weight: 500; letter-spacing: 0 }
+
+h1 {
+  margin: 0;
+  color: var(--ink);
+  font-size: 1.5rem;
+  font-style: italic;
+  font-weight: 500;
+  letter-spacing: 0;
+}
 
 .desk {
   --background: var(--paper);
@@ -78,9 +92,21 @@ h1 { margin: 0; color: var(--ink); font-size: 1.5rem; font-style: italic; font-w
 
 .chip.shared { border-color: #7fae8c; background: #d9ead3 }
 button.chip:hover { border-color: var(--ink) }
-.chip[aria-pressed=true] { border-color: var(--night); background: var(--night); color: var(--traced) }
 
-.count { min-width: 1.5em; border-radius: 1em; background: var(--primary); color: white; font-size: 0.85rem; text-align: center }
+.chip[aria-pressed=true] {
+  border-color: var(--night);
+  background: var(--night);
+  color: var(--traced);
+}
+
+.count {
+  min-width: 1.5em;
+  border-radius: 1em;
+  background: var(--primary);
+  color: white;
+  font-size: 0.85rem;
+  text-align: center;
+}
 
 #finder { width: 230px; background: var(--plate) }
 

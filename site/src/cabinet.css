@@ -25,10 +25,22 @@ h2, .total { margin: 0 }
   box-shadow: inset 0 6px 16px #000000a0;
 }
 
-button.niche { background: radial-gradient(circle at 50% 40%, #fffaf0, #e6d3a8); box-shadow: inset 0 5px 14px #33261d80 }
+button.niche {
+  background: radial-gradient(circle at 50% 40%, #fffaf0, #e6d3a8);
+  box-shadow: inset 0 5px 14px #33261d80;
+}
+
 button.niche:hover { background: radial-gradient(circle at 50% 40%, white, #f4e3ba) }
 
-.tag { display: grid; padding: 3px; border: 1px solid #b99b6b; background: var(--plate); font-size: 0.88rem; line-height: 1.25; text-align: center }
+.tag {
+  display: grid;
+  padding: 3px;
+  border: 1px solid #b99b6b;
+  background: var(--plate);
+  font-size: 0.88rem;
+  line-height: 1.25;
+  text-align: center;
+}
 
 @media (max-width: 640px) {
   .shelves { grid-template-columns: repeat(2, minmax(0, 1fr)) }

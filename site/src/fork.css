@@ -7,7 +7,13 @@
   outline: none;
 }
 
-header { display: grid; grid-template-columns: clamp(84px, 16vh, 136px) 1fr; gap: 12px; align-items: center }
+header {
+  display: grid;
+  grid-template-columns: clamp(84px, 16vh, 136px) 1fr;
+  gap: 12px;
+  align-items: center;
+}
+
 h2 { margin: 2px 0 4px; font-size: 1.25rem; line-height: 1.15 }
 h3 { margin-top: 4px; padding-top: 12px; border-top: 1px solid var(--rule) }
 .origin { margin: 0; color: var(--faint-ink); font-size: 0.9rem; line-height: 1.3 }
@@ -43,10 +49,24 @@ h3 { margin-top: 4px; padding-top: 12px; border-top: 1px solid var(--rule) }
 .mismatch { color: #b5402f }
 .ruled-out { border-style: dashed; background: none }
 
-.advice { margin: 0; padding: 6px 10px; border-radius: 6px; background: #f6e2ad; font-size: 0.88rem; line-height: 1.3 }
+.advice {
+  margin: 0;
+  padding: 6px 10px;
+  border-radius: 6px;
+  background: #f6e2ad;
+  font-size: 0.88rem;
+  line-height: 1.3;
+}
+
 .advice:empty { display: none }
 
-.plate { padding: 6px 22px; border: 1px solid var(--rule); border-radius: 10px; background: var(--plate) }
+.plate {
+  padding: 6px 22px;
+  border: 1px solid var(--rule);
+  border-radius: 10px;
+  background: var(--plate);
+}
+
 .plate :global(.portrait) { max-height: 36vh }
 .verdict { margin: 0; color: var(--faint-ink); text-align: center }
 .about .carriers { color: #0b6875; font-weight: 600 }
@@ -64,7 +84,15 @@ h3 { margin-top: 4px; padding-top: 12px; border-top: 1px solid var(--rule) }
   h3 { margin-top: 0; padding-top: 8px }
 
   .branches { grid-auto-columns: minmax(0, 1fr); grid-auto-flow: column; gap: 6px }
-  .branch { grid-template-columns: 1fr; gap: 0; align-content: start; padding: 2px 5px 8px; font-size: 0.9rem }
+
+  .branch {
+    grid-template-columns: 1fr;
+    gap: 0;
+    align-content: start;
+    padding: 2px 5px 8px;
+    font-size: 0.9rem;
+  }
+
   .branch :global(.portrait) { max-height: 110px }
   .about small { font-size: 0.76rem }
   .clue small { white-space: nowrap }

@@ -15,7 +15,13 @@ figure {
 figure :global(.portrait) { max-height: 31vh }
 figcaption { color: var(--ink) }
 h2 { margin: 0; font-size: 1.15rem }
-figcaption p, .note { margin: 2px 0 0; color: var(--faint-ink); font-size: 0.88rem; line-height: 1.3 }
+
+figcaption p, .note {
+  margin: 2px 0 0;
+  color: var(--faint-ink);
+  font-size: 0.88rem;
+  line-height: 1.3;
+}
 
 footer {
   position: sticky;
@@ -43,7 +49,15 @@ footer {
   figure { grid-row: span 2; padding: 4px 6px 7px }
   h2 { font-size: 0.85rem }
   figcaption p, .progress, .note { display: none }
-  .features { display: grid; grid-auto-flow: column; grid-template-rows: repeat(3, auto); align-content: start; overflow-x: auto }
+
+  .features {
+    display: grid;
+    grid-auto-flow: column;
+    grid-template-rows: repeat(3, auto);
+    align-content: start;
+    overflow-x: auto;
+  }
+
   .features .chip { width: 100%; white-space: nowrap }
   footer { position: static; margin: 0; padding: 0 12px 0 0 }
 }

@@ -1,5 +1,6 @@
 // The shell, and the markings, which are on the shell if there is one and on the flank if not.
 import math { pi }
+import ../features { Feature }
 import ../point { Point, point, polar }
 import ./color { Color }
 import ./look { Look }
@@ -52,10 +53,14 @@ pub fn shell(look: Look, torso: Torso) -> List<Shape> {
   }
 
   surface = Surface.shell(form)
-  shapes = spikes(form, look.trim().lighter(0.5), look.amount(:spiked_shell))
+  var shapes = spikes(form, look.trim().lighter(0.5), look.amount(:spiked_shell))
     + [blob(surface.band(-1.0, 1.0) + [point(0.0, 5.0)], look.trim())]
     + markings(look, surface, look.trim().toward(look.coat(), 0.3).darker(0.55), 1.0)
-    + grooves(form, look)
+
+  for kind in look.showing(:shell) {
+    shapes.extend(engraving(form, kind, look.trim()).map(it => it.faded(look.amount(kind))))
+  }
+
   placed(shapes, point(-torso.length * 0.24, -torso.height * 0.05), presence.sqrt())
 }
 
@@ -66,29 +71,27 @@ fn spikes(shell: Shell, color: Color, growth: F64) -> List<Shape> {
   })
 }
 
-// The coil of a spiral, the storeys of a steeple, and the scalloped rim of a dome.
-fn grooves(shell: Shell, look: Look) -> List<Shape> {
-  coil = List.filled_by(22, i => {
-    turn = polar(F64(i) * 0.62 + 2.4, F64(i) / 21.5)
-    point(turn.x * shell.width, turn.y * shell.height * 0.56 - shell.height * 0.42)
-  })
+// What's engraved on each kind of shell.
+fn engraving(shell: Shell, kind: Feature, trim: Color) -> List<Shape> {
+  match kind {
+    :spiral_shell => [coil(shell)]
+    :steeple_shell => [0.25, 0.5, 0.75].map(up => seam(shell, up))
+    :domed_shell => List.filled_by(7, i => scallop(shell, F64(i - 3) * 0.29, trim))
+    else => []
+  }
+}
 
-  storeys = [0.25, 0.5, 0.75].map(
-    up => line([shell.at(-1.0, up), shell.at(0.0, up - 0.07), shell.at(1.0, up)])
-      .faded(shell.steeple)
-  )
-  rim = List
-    .filled_by(7, i => shell.at(F64(i - 3) * 0.29, 0.0))
-    .flat_map(
-      at => placed(
-        [disc(Point {}, shell.width * 0.15, look.trim().lighter(0.4))],
-        at,
-        look.amount(:domed_shell),
-      )
-    )
-  ([line(coil, width: 2.2).faded(shell.spiral)] + storeys + rim).filter(
-    shape => shape.opacity > 0.0
-  )
+fn coil(shell: Shell) -> Shape {
+  turns = List.filled_by(22, i => polar(F64(i) * 0.62 + 2.4, F64(i) / 21.5))
+  line(turns.map(it => point(it.x * shell.width, (it.y * 0.56 - 0.42) * shell.height)), width: 2.2)
+}
+
+fn seam(shell: Shell, up: F64) -> Shape {
+  line([shell.at(-1.0, up), shell.at(0.0, up - 0.07), shell.at(1.0, up)])
+}
+
+fn scallop(shell: Shell, along: F64, trim: Color) -> Shape {
+  disc(shell.at(along, 0.0), shell.width * 0.15, trim.lighter(0.4))
 }
 
 const spot_places: List<(F64, F64)> = [
@@ -105,15 +108,15 @@ fn markings(look: Look, surface: Surface, color: Color, opacity: F64) -> List<Sh
   shapes = look.showing(:markings).flat_map(feature => {
     size = look.amount(feature)
     match feature {
-      :stripes => [-0.72, -0.36, 0.0, 0.36, 0.72].map(
-        along => blob(surface.band(along - 0.08 * size, along + 0.08 * size), color).unlined()
-      )
-      :zigzags =>
-        [0.16, 0.42, 0.68].map(up => line(zigzag(surface, up), stroke: color, width: 2.4 * size))
-      :spots => spot_places.map(
-        ((along, up)) => disc(surface.at(along, up), surface.room_at(up) * 0.7 * size, color)
-          .unlined()
-      )
+      :stripes => [-0.72, -0.36, 0.0, 0.36, 0.72].map(along => {
+        blob(surface.band(along - 0.08 * size, along + 0.08 * size), color).unlined()
+      })
+      :zigzags => [0.16, 0.42, 0.68].map(up => {
+        line(zigzag(surface, up), stroke: color, width: 2.4 * size)
+      })
+      :spots => spot_places.map(((along, up)) => {
+        disc(surface.at(along, up), surface.room_at(up) * 0.7 * size, color).unlined()
+      })
       :rings => ring_places.map(((along, up)) => {
         ring = disc(surface.at(along, up), surface.room_at(up) * size, look.trim().lighter(0.7))
         Shape { ..ring, stroke: color, width: 2.6 * size }

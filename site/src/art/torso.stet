@@ -112,12 +112,11 @@ pub fn Torso.belly(self, look: Look) -> List<Shape> {
   lower = stations.reversed().map(along => @at(along, -1.0))
   color = look.trim().darker(0.5 * look.amount(:glowing_belly))
 
+  ribs = look.amount(:ribbed_belly)
   var shapes: List<Shape> = [blob(upper + lower, color).unlined()]
   for along in stations[1..8] {
     rib = line([@at(along, -0.36), @at(along + 0.04, -0.7), @at(along, -0.98)])
-    shapes.extend(
-      placed([rib.faded(look.amount(:ribbed_belly))], Point {}, look.amount(:ribbed_belly).ceil())
-    )
+    if ribs > 0.0 { shapes.push(rib.faded(ribs)) }
     lamp = [disc(Point {}, 5.5, glow).unlined().faded(0.35), disc(Point {}, 2.8, glow).unlined()]
     shapes.extend(placed(lamp, @at(along, -0.66), look.amount(:glowing_belly)))
   }

@@ -12,5 +12,12 @@
 .medallion.selected > circle { stroke: var(--gold); stroke-width: 8 }
 .medallion > :not(circle) { pointer-events: none }
 /* Without geometricPrecision, the browser lays each name out again at every step of a zoom. */
-.medallion text { fill: var(--faint-ink); font-size: 18px; font-style: italic; text-anchor: middle; text-rendering: geometricPrecision }
+.medallion text {
+  fill: var(--faint-ink);
+  font-size: 18px;
+  font-style: italic;
+  text-anchor: middle;
+  text-rendering: geometricPrecision;
+}
+
 .medallion:is(:hover, .pointed-at) > circle { fill: white; stroke: var(--gold); stroke-width: 16 }

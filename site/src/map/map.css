@@ -5,7 +5,16 @@
   background: radial-gradient(ellipse at 50% 40%, #1f3d34, var(--night) 80%);
 }
 
-#map { position: absolute; inset: 0; width: 100%; height: 100%; touch-action: none; cursor: grab; user-select: none }
+#map {
+  position: absolute;
+  inset: 0;
+  width: 100%;
+  height: 100%;
+  touch-action: none;
+  cursor: grab;
+  user-select: none;
+}
+
 #map:active { cursor: grabbing }
 #map:focus-visible { outline: 2px solid var(--gold); outline-offset: -4px }
 

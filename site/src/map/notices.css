@@ -1,4 +1,11 @@
-.notices { position: absolute; inset: 10px 10px auto; display: grid; gap: 6px; justify-items: start; pointer-events: none }
+.notices {
+  position: absolute;
+  inset: 10px 10px auto;
+  display: grid;
+  gap: 6px;
+  justify-items: start;
+  pointer-events: none;
+}
 
 .notice {
   display: flex;
