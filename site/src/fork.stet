@@ -81,7 +81,7 @@ view Advice(branches: List<Branch>) {
   <p class="advice" role="status">
     if desk.sought is some(sought) {
       match branches.count(branch => not branch.rules_out(sought)) {
-        0 => "None of these fits. A lookalike led you astray, so go back and try another way."
+        0 => "None of these fits your specimen. Go back, and try another way."
         1 => ""
         else => "More than one fits, so beware of a lookalike. The next fork may tell."
       }

@@ -9,9 +9,12 @@ test "the common ancestor follows the selection" {
   tab.click("Compare")
   expect tab.texts(css(".pairing i")) == ["Calimuga pinguis"]
 
-  // Its own parent, then its niece, then a species on another bough.
+  // Its child, its parent, its niece, and then a species on another bough.
+  climb(tab, [2])
+  expect tab.texts(css(".pairing p")) == ["Calimuga pinguis is an ancestor of Doropodon hexapus."]
   tab.click("Its parent")
-  expect tab.texts(css(".pairing .ancestor")) == ["Quiligys cochleata"]
+  tab.click("Its parent")
+  expect tab.texts(css(".pairing p")) == ["Calimuga pinguis descends from Quiligys cochleata."]
   climb(tab, [1, 1])
   expect tab.texts(css(".pairing .ancestor")) == ["Quiligys cochleata"]
   tab.click(css(".trail button:first-child"))

@@ -1,4 +1,5 @@
 // The notices at the top of the map, which say what its colors mean just now.
+import ../kinship { Kinship }
 import ../names { name_of }
 import ../pairing
 import ../tracer
@@ -28,11 +29,7 @@ view Legend() {
 view Pairing(pinned: Size) {
   <div class="notice pairing">
     if pairing.pair is some(pair) {
-      <p role="status">
-        <i class="first">{name_of(world.tree, pair.first)}</i> " and "
-        <i class="second">{name_of(world.tree, pair.second)}</i> " last shared an ancestor in "
-        <i class="ancestor">{name_of(world.tree, pair.ancestor)}</i> "."
-      </p>
+      <Relation pair={pair}/>
       <button class="small" on.click={pairing.show_both()}>"Side by side"</button>
     } else {
       <p role="status">
@@ -43,4 +40,19 @@ view Pairing(pinned: Size) {
     }
     <button class="small" aria-label="Stop comparing" on.click={pairing.stop()}>"Stop"</button>
   </div>
+}
+
+view Relation(pair: Kinship) {
+  <p role="status">
+    <i class="first">{name_of(world.tree, pair.first)}</i>
+    if pair.ancestor == pair.first {
+      " is an ancestor of " <i class="second">{name_of(world.tree, pair.second)}</i>
+    } else if pair.ancestor == pair.second {
+      " descends from " <i class="second">{name_of(world.tree, pair.second)}</i>
+    } else {
+      " and " <i class="second">{name_of(world.tree, pair.second)}</i>
+      " last shared an ancestor in " <i class="ancestor">{name_of(world.tree, pair.ancestor)}</i>
+    }
+    "."
+  </p>
 }
