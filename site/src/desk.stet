@@ -3,6 +3,7 @@ import storage
 import widgets/toasts
 import ./evolution { species_count }
 import ./explorer
+import ./genome { Genome }
 import ./notebook { Entry, Notebook }
 import ./sheets
 import ./specimens
@@ -16,7 +17,10 @@ pub live specimen = @notebook.specimen(world.tree)
 pub live marks_matches = @match_setting.value
 
 // What the branches' changes are checked against, unless she's chosen to go by eye.
-pub live sought = if @marks_matches { @specimen.map(id => world.tree.genome(id)) } else { none }
+pub live sought: Genome? = match @specimen {
+  some(id) if @marks_matches => world.tree.genome(id)
+  else => none
+}
 
 pub fn entry_for(id: Size) -> Entry? { @notebook.cabinet.first_where(entry => entry.species == id) }
 
