@@ -1,7 +1,7 @@
 // What the naturalist has collected, and how she's getting on with the specimen in hand.
 import json { Json }
 import ./evolution { species_count }
-import ./specimens { can_be_specimen }
+import ./specimens { can_be_specimen, comes_first }
 import ./tree { Tree, root }
 
 pub type SpeciesId = Int where 0 <= it < species_count
@@ -15,7 +15,15 @@ pub data Entry { key species: SpeciesId, misses: Size, hints: Size } where speci
 pub Entry is Json
 
 // Three stars, less one for each wrong guess or hint, but never fewer than one.
-pub fn Entry.stars(self) -> Int { max(1, 3 - @misses - @hints) }
+pub fn Entry.stars(self) -> Int {
+  claim result == match @misses + @hints {
+    0 => 3
+    1 => 2
+    else => 1
+  }
+
+  max(1, 3 - @misses - @hints)
+}
 
 pub type Notebook {
   pub readonly cabinet: List<Entry> = [],
@@ -34,17 +42,29 @@ pub Notebook is Json
 
 pub fn Notebook.new() -> Notebook { Notebook {} }
 
-pub fn Notebook.collected(self) -> List<Int> { @cabinet.map(entry => Int(entry.species)) }
+pub fn Notebook.collected(self) -> List<Int> {
+  claim every id: Int { result.has(id) == @cabinet.any(entry => entry.species == id) }
+
+  @cabinet.map(entry => Int(entry.species))
+}
 
 // The specimen in hand, or none once all have been collected.
 pub fn Notebook.specimen(self, tree: Tree) -> Size? {
   require tree.size() == species_count
   claim if result is some(id) { can_be_specimen(tree, id, @collected()) }
+  claim if result is some(id) { comes_first(tree, @search_from, id, @collected()) }
+
+  // However full the cabinet is, the hunt goes on while there's anything left to find.
+  claim (result is none) == not any id in 0..tree.size() { can_be_specimen(tree, id, @collected()) }
 
   specimens.choose(tree, @search_from, @collected())
 }
 
-pub fn Notebook.count_hint(edit self) { @hints += 1 }
+pub fn Notebook.count_hint(edit self) {
+  claim identical(self, Notebook { ..old self, hints: @hints }) and @hints == old @hints + 1
+
+  @hints += 1
+}
 
 // Tries the specimen at `guess`, and returns whether it belongs there. If so it goes in the
 // cabinet, and the search for the next begins at `next`.
@@ -60,6 +80,21 @@ pub fn Notebook.place(edit self, tree: Tree, guess: SpeciesId, next: SpeciesId) 
   } else {
     @cabinet == old @cabinet and @search_from == old @search_from
   }
+
+  // The next specimen is sought from `next`, and owes nothing for this one's hints and misses.
+  claim if result {
+    @search_from == next and @ruled_out.is_empty() and @hints == 0
+  }
+
+  // A wrong guess is remembered once, and costs nothing else.
+  claim if not result {
+    @hints == old @hints
+      and @ruled_out == old @ruled_out + (if old @ruled_out.has(guess) { [] } else { [guess] })
+  }
+
+  // A wrong guess never changes the specimen, and no guess shuts her out of its true place.
+  claim if not result { @specimen(tree) == old @specimen(tree) }
+  claim every tried in @ruled_out { old @ruled_out.has(tried) or @specimen(tree) != some(tried) }
 
   if @specimen(tree) != some(guess) {
     if not @ruled_out.has(guess) { @ruled_out.push(guess) }

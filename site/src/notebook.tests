@@ -21,3 +21,16 @@ test "each slip costs a star, down to one" {
   )
   expect stars == [3, 2, 2, 1, 1]
 }
+
+test "the next specimen is the first that will do from where the search begins" {
+  tree = tree_of_life()
+  var notebook = Notebook.new()
+  var found = List<Size>()
+  for next in [40_000, 40_000, 12_345, 49_999, 49_999, 0, 30_000] {
+    expect notebook.place(tree, SpeciesId(notebook.specimen(tree) else 0), SpeciesId(next))
+    found.push(notebook.specimen(tree) else 0)
+  }
+
+  // Species 49,999 is the last, so the second search from there goes round to the first tip.
+  expect found == [40_001, 40_002, 12_345, 49_999, 12, 13, 30_002]
+}

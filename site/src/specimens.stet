@@ -15,11 +15,25 @@ pub spec fn can_be_specimen(tree: Tree, id: Int, collected: [Int]) -> Bool {
     and is_one_of_a_kind(tree, id)
 }
 
+// How many species a search from `start` passes before it comes to `id`.
+pub spec fn distance_from(tree: Tree, start: Int, id: Int) -> Int {
+  if id >= start { id - start } else { tree.size() - start + id }
+}
+
+// Whether a search from `start` comes to `id` before any other species that could be a specimen.
+pub spec fn comes_first(tree: Tree, start: Int, id: Int, collected: [Int]) -> Bool {
+  every other in 0..tree.size() {
+    if can_be_specimen(tree, other, collected) {
+      distance_from(tree, start, id) <= distance_from(tree, start, other)
+    }
+  }
+}
+
 // The first species that will do, looking on from `start` and then round from the root.
 pub fn choose(tree: Tree, start: Size, collected: [Int]) -> Size? {
   require start <= tree.size()
   claim match result {
-    some(id) => can_be_specimen(tree, id, collected)
+    some(id) => can_be_specimen(tree, id, collected) and comes_first(tree, start, id, collected)
     none => every id in 0..tree.size() { not can_be_specimen(tree, id, collected) }
   }
 
