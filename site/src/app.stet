@@ -12,8 +12,12 @@ import ./fork { ForkPanel }
 import ./guide { Guide }
 import ./keys
 import ./map/map { TreeMap }
+import ./notebook { Notebook }
 import ./sheets
 import ./tray { Tray }
+
+// The search for the next specimen may begin anywhere in the tree.
+claim before Notebook.place(next: start) { Random.below(species_count) returned start }
 
 view Page() {
   var listener = shortcuts.Listener()

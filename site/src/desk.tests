@@ -1,5 +1,8 @@
 import test_tabs { css }
-import ./pages { climb, open_still, selected_name, way_to_first }
+import ./evolution { tree_of_life }
+import ./features { Feature, part_count }
+import ./names { name_of }
+import ./pages { climb, find, open_still, selected_name, way_to_first }
 
 with test_tabs
 
@@ -71,4 +74,28 @@ test "the first animal, which has no ancestry to play, can't be put in the cabin
   tab.store(:local, "notebook", `{"cabinet":[{"species":0,"misses":0,"hints":0}]}`)
   tab.reload()
   expect tab.texts(css(".count")) == ["0"]
+}
+
+test "specimen after specimen is one of a kind, and they come from all over the tree" {
+  set_time_limit(3m)
+  (tab, tree) = (open_still(), tree_of_life())
+  var placed = List<Size>()
+  for number in 1..=7 {
+    expect tab.texts(css(".tray h2")) == ["Specimen no. {number}"]
+
+    // She has only the features in the tray to go by.
+    labels = tab.texts(css(".features li"))
+    features = Feature.all.filter(feature => labels.has(feature.label))
+    genome = Genome.first().gaining(features)
+    matches = List.filled_by(tree.size(), id => id).filter(id => tree.genome(id) == genome)
+    expect features.size == part_count and matches.size == 1
+
+    find(tab, name_of(tree, matches[0]))
+    tab.click("Place the specimen here")
+    tab.click("Next specimen")
+    placed.push(matches[0])
+  }
+
+  // Near neighbors would all descend from the same great-grandchild of the first animal.
+  expect Set.of(placed.map(id => tree.lineage(id)[3])).size >= 4
 }

@@ -25,3 +25,9 @@ pub fn drawing(tab: BrowserTab, picture: Str) -> List<Text?> {
   count = tab.count(css("{picture} .animal path"))
   List.filled_by(count, i => tab.attribute(css("{picture} .animal path:nth-child({i + 1})"), "d"))
 }
+
+// Goes to a species by way of the search field.
+pub fn find(tab: BrowserTab, name: Str) {
+  tab.type("Find a species", name)
+  tab.click(css("[role=option]", text: name))
+}
