@@ -43,11 +43,19 @@ pub fn place() {
 }
 
 pub fn take_hint() {
-  match specimens.hint(world.tree, explorer.selected, @specimen else return) {
-    :arrived => {
-      tell("You've found it. Place the specimen here.")
-      return
-    }
+  specimen_id = @specimen else return
+  (tree, hint) = (world.tree, specimens.hint(world.tree, explorer.selected, specimen_id))
+
+  // As with a guess, a hint about a specimen that another tab has placed is no use for the next.
+  is_still_sought = @saved.change(it => {
+    if it.specimen(tree) != specimen_id { return false }
+    if hint != :arrived { it.count_hint() }
+    true
+  })
+
+  if not is_still_sought { return }
+  match hint {
+    :arrived => tell("You've found it. Place the specimen here.")
     :back_to(fork) => {
       tell("You turned the wrong way at this fork.")
       explorer.visit(fork)
@@ -58,8 +66,6 @@ pub fn take_hint() {
       explorer.visit(child)
     }
   }
-
-  @saved.change(it => it.count_hint())
 }
 
 fn tell(news: Str) { toasts.show(news, duration: 3s) }

@@ -1,4 +1,5 @@
-import test_tabs { css }
+import json
+import test_tabs { BrowserTab, css }
 import ./evolution { tree_of_life }
 import ./features { Feature, part_count }
 import ./names { name_of }
@@ -8,6 +9,10 @@ with test_tabs
 
 // This leads to Arctagix grallator, whose parent is the first specimen's sibling.
 const way_to_cousin = [2, 1, 2, 2, 1, 2, 3, 3, 2, 1, 1]
+
+fn saved_notebook(tab: BrowserTab) -> Notebook {
+  json.try_decode<Notebook>(tab.stored(:local, "notebook") else "") else panic("nothing is saved")
+}
 
 test "a wrong guess shows the common ancestor, and what only looks inherited" {
   tab = open_still()
@@ -67,6 +72,25 @@ test "a guess at a specimen that another tab has just placed isn't held against 
   tab.click("Place the specimen here")
   expect tab.count(css("dialog")) == 0
   expect tab.texts(css(".tray h2")) == ["Specimen no. 2"]
+}
+
+test "a hint about a specimen that another tab has just placed doesn't cost the next a star" {
+  tab = open_still()
+  tab.store(
+    :local,
+    "notebook",
+    `{"cabinet":[{"species":25795,"misses":0,"hints":0}]}`,
+    is_heard: false,
+  )
+  tab.click("Hint")
+  expect saved_notebook(tab).hints == 0
+  expect tab.texts(css(".tray h2")) == ["Specimen no. 2"]
+  expect selected_name(tab) == "Mater omnium"
+
+  // Now that she's seen the new specimen, a hint is about that one.
+  tab.click("Hint")
+  expect saved_notebook(tab).hints == 1
+  expect selected_name(tab) == "Alaba ungulata"
 }
 
 test "the first animal, which has no ancestry to play, can't be put in the cabinet by hand" {
