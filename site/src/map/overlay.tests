@@ -1,0 +1,90 @@
+import test_tabs { BrowserTab, css }
+import ../evolution { tree_of_life }
+import ../features { Feature }
+import ../pages { climb, open_still, way_to_first }
+import ../tree { Tree }
+import ./ruler { center_of, circles, species_of }
+
+with test_tabs
+
+// The straight line to a species' picture from its parent's.
+data Chord { id: Size, from: Point, to: Point }
+
+fn Chord.distance(self, at: Point) -> F64 {
+  (line, offset) = (@to - @from, at - @from)
+  share = (offset.x * line.x + offset.y * line.y) / (line.x * line.x + line.y * line.y)
+  (at - @from.toward(@to, share.clamp(0.0, 1.0))).length()
+}
+
+// A branch bows by up to 11% of its length, and a label that's squeezed steps 30 pixels aside.
+fn Chord.leeway(self) -> F64 { max((@to - @from).length() * 0.11, 32.0) }
+
+// What's wrong with the marks on the map, as a reader would find it.
+fn faults_in_marks(tab: BrowserTab, tree: Tree) -> List<Text> {
+  pictures = circles(tab)
+  chords = pictures.filter(it => it.id != root).filter_map(child => {
+    parent = try pictures.first_where(it => it.id == tree.parent(child.id))
+    some(Chord { id: child.id, from: parent.center, to: child.center })
+  })
+
+  (boxes, texts) = (tab.bounding_boxes(css(".marks")), tab.texts(css(".marks")))
+  var faults = List<Text>()
+  for i, id in species_of(tab, ".marks") {
+    (parent, child) = (tree.genome(tree.parent(id)), tree.genome(id))
+    gains = Feature.all.filter(feature => child.has(feature) and not parent.has(feature))
+    if texts[i] != gains.map(it => it.label).join(" ") { faults.push("{id} says {texts[i]}") }
+
+    at = center_of(boxes[i])
+    own = chords.first_where(chord => chord.id == id) else continue
+    if own.distance(at) > own.leeway() { faults.push("{id} is far from its branch") }
+    if chords.any(chord => chord.distance(at) < own.distance(at)) {
+      faults.push("{id} is nearer to another branch")
+    }
+
+    if pictures.any(it => (it.center - at).length() < it.radius) {
+      faults.push("{id} is on a picture")
+    }
+  }
+
+  faults
+}
+
+// Whether each branch from a fork has its marks, and the pictures that they're measured against.
+fn are_choices_marked(tab: BrowserTab, tree: Tree, fork: Size) -> Bool {
+  (marked, pictured) = (species_of(tab, ".marks"), species_of(tab, ".medallion"))
+  pictured.has(fork) and tree.children(fork).all(id => marked.has(id) and pictured.has(id))
+}
+
+test "all the way up the tree, each branch's changes are marked on that branch" {
+  set_time_limit(3m)
+  (tab, tree) = (open_still(), tree_of_life())
+  var at = root
+  for branch in way_to_first {
+    expect are_choices_marked(tab, tree, at)
+    climb(tab, [branch])
+    at = tree.children(at)[branch - 1]
+    expect faults_in_marks(tab, tree) == []
+  }
+
+  expect species_of(tab, ".marks").has(at)
+}
+
+test "the marks stay on their branches as the map is dragged, zoomed and resized" {
+  set_time_limit(2m)
+  (tab, tree) = (open_still(), tree_of_life())
+  expect faults_in_marks(tab, tree) == []
+
+  tab.point_at(css("#map"), 100.0, 100.0)
+  tab.pointer_down()
+  tab.point_at(css("#map"), 170.0, 150.0)
+  expect faults_in_marks(tab, tree) == []
+  tab.pointer_up()
+
+  tab.press_in(css("#map"), "+")
+  expect are_choices_marked(tab, tree, root) and faults_in_marks(tab, tree) == []
+
+  tab.resize(360, 740)
+  climb(tab, [2])
+  expect are_choices_marked(tab, tree, 20_000)
+  expect faults_in_marks(tab, tree) == []
+}
