@@ -3,7 +3,7 @@ import test_tabs { BrowserTab, css }
 import ./evolution { tree_of_life }
 import ./features { Feature, part_count }
 import ./names { name_of }
-import ./pages { climb, find, open_still, selected_name, way_to_first }
+import ./pages { climb, drawing, drawing_of, find, open_still, selected_name, way_to_first }
 
 with test_tabs
 
@@ -28,6 +28,24 @@ test "a wrong guess shows the common ancestor, and what only looks inherited" {
   tab.click("Go to where they parted")
   expect selected_name(tab) == "Umbrosida laevis"
   expect tab.texts(css(".tray h2")) == ["Specimen no. 1"]
+}
+
+test "a wrong guess pictures the specimen, the ancestor and the guess, and keeps the name secret" {
+  (tab, tree) = (open_still(), tree_of_life())
+  find(tab, "Arctagix grallator")
+  tab.click("Place the specimen here")
+  pictures = [1, 2, 3].map(n => drawing(tab, ".trio figure:nth-child({n})"))
+  expect tab.texts(css(".trio b")) == ["Your specimen", "Umbrosida laevis", "Arctagix grallator"]
+  expect pictures == [25_795, 25_791, 25_793].map(id => drawing_of(tree.genome(id)))
+  expect pictures[0] == drawing(tab, ".tray") and Set.of(pictures).size == 3
+  expect not tab.has_text(css("dialog"), "Oradilla")
+
+  // The miss costs a star, and leaves her where she was.
+  tab.click("Stay here")
+  expect selected_name(tab) == "Arctagix grallator"
+  find(tab, "Oradilla grallator")
+  tab.click("Place the specimen here")
+  expect tab.texts(css(".film .stars")) == ["★★☆"]
 }
 
 test "the same wrong guess can't be made again, even after a reload" {

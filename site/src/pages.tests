@@ -1,5 +1,8 @@
 // Steps that the page tests share.
 import test_tabs { BrowserTab, css, open_blank_tab }
+import ./art/animal
+import ./art/look { Look }
+import ./genome { Genome }
 
 // The branches that lead to the first specimen.
 pub const way_to_first = [2, 1, 2, 2, 1, 2, 3, 3, 2, 2]
@@ -24,6 +27,11 @@ pub fn selected_name(tab: BrowserTab) -> Text { tab.texts(css(".fork h2")).join(
 pub fn drawing(tab: BrowserTab, picture: Str) -> List<Text?> {
   count = tab.count(css("{picture} .animal path"))
   List.filled_by(count, i => tab.attribute(css("{picture} .animal path:nth-child({i + 1})"), "d"))
+}
+
+// What `drawing` finds in a picture of this animal.
+pub fn drawing_of(genome: Genome) -> List<Text?> {
+  animal.draw(Look.of(genome)).map(shape => some(shape.path()))
 }
 
 // Goes to a species by way of the search field.

@@ -1,0 +1,53 @@
+import test_tabs { css }
+import ./art/color { Color }
+import ./evolution { tree_of_life }
+import ./names { name_of }
+import ./pages { climb, drawing, drawing_of, open_still }
+
+with test_tabs
+
+fn rgb(color: Color) -> Text { "rgb({color.red} {color.green} {color.blue})" }
+
+test "the specimen is painted in its own colors" {
+  tab = open_still()
+  shapes = animal.draw(Look.of(tree_of_life().genome(25_795)))
+  expect drawing(tab, ".tray").size == shapes.size
+  for i, shape in shapes {
+    path = css(".tray .animal path:nth-child({i + 1})")
+    expect tab.attribute(path, "stroke") == rgb(shape.stroke)
+    expect (tab.attribute(path, "fill-opacity") == "0") == (shape.fill is none)
+    if shape.fill is some(fill) { expect tab.attribute(path, "fill") == rgb(fill) }
+  }
+}
+
+test "the pictures on the map, the cards and the trail are of the species that they stand for" {
+  set_time_limit(2m)
+  (tab, tree) = (open_still(), tree_of_life())
+  climb(tab, [2, 1, 2])
+  for i, id in [0, 20_000, 20_001, 24_118] {
+    step = ".trail button:nth-child({i + 1})"
+    expect tab.attribute(css(step), "aria-label") == name_of(tree, id)
+    expect drawing(tab, step) == drawing_of(tree.genome(id))
+  }
+
+  for i, id in [24_119, 25_470, 26_820] {
+    for picture in [".branch:nth-of-type({i + 1})", ".medallion[data-species='{id}']"] {
+      expect drawing(tab, picture) == drawing_of(tree.genome(id))
+    }
+  }
+}
+
+test "so are those in the search, at a tip and in the cabinet" {
+  set_time_limit(2m)
+  tab = open_still()
+  cousin = drawing_of(tree_of_life().genome(25_793))
+  tab.type("Find a species", "Arctagix grallator")
+  expect drawing(tab, "[role=option]") == cousin
+  tab.press("enter")
+  expect drawing(tab, ".plate") == cousin
+
+  tab.store(:local, "notebook", `{"cabinet":[{"species":25793,"misses":0,"hints":0}]}`)
+  tab.click(css(".trail button:first-child"))
+  tab.click("Cabinet 1")
+  expect drawing(tab, "button.niche") == cousin
+}
