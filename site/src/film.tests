@@ -1,5 +1,7 @@
-import test_tabs { css, wait }
-import ./pages { climb, drawing, open_still, selected_name, way_to_first }
+import test_tabs { BoundingBox, BrowserTab, css, wait }
+import ./evolution { tree_of_life }
+import ./map/ruler { center_of }
+import ./pages { climb, drawing, drawing_of, open_still, selected_name, way_to_first }
 
 with test_tabs
 
@@ -67,4 +69,73 @@ test "between two species, the animal passes through shapes that are neither" {
   })
 
   expect Set.of(shapes).size == 4
+}
+
+// The line to Calimuga pinguis, by the second branch, the first and the second.
+const short_line = [0, 20_000, 20_001, 24_118]
+
+fn box_of(tab: BrowserTab, id: Size) -> BoundingBox {
+  tab.bounding_box(css(".medallion[data-species='{id}'] > circle"))
+}
+
+// Climbs the short line, and returns where the map puts each species when it's visited.
+fn visit_short_line(tab: BrowserTab) -> List<BoundingBox> {
+  var boxes: List<BoundingBox> = [box_of(tab, root)]
+  for i, branch in [2, 1, 2] {
+    climb(tab, [branch])
+    boxes.push(box_of(tab, short_line[i + 1]))
+  }
+
+  boxes
+}
+
+fn is_same_view(a: BoundingBox, b: BoundingBox) -> Bool {
+  (center_of(a) - center_of(b)).length() < 1.0 and a.width.is_near(b.width, 1.0)
+}
+
+test "as an ancestry plays, the map leaves the first animal and arrives at the species" {
+  set_time_limit(2m)
+  tab = open_still()
+  tab.set_frame_rate(5)
+  visited = visit_short_line(tab)
+  tab.set_reduced_motion(false)
+  tab.click("Ancestry")
+  expect is_same_view(box_of(tab, root), visited[0])
+  wait(7s)
+  expect tab.is_visible("Play") and is_same_view(box_of(tab, 24_118), visited[3])
+}
+
+test "at each species on the way, the film shows that animal and the map has arrived there" {
+  set_time_limit(2m)
+  (tab, tree) = (open_still(), tree_of_life())
+  visited = visit_short_line(tab)
+  tab.set_reduced_motion(false)
+  tab.click("Ancestry")
+  for step, id in short_line {
+    tab.type("Time", "{step}")
+    expect drawing(tab, ".stage") == drawing_of(tree.genome(id))
+    expect is_same_view(box_of(tab, id), visited[step])
+  }
+
+  // Halfway along a branch, the map is closing in on the species at its end.
+  widths = ["1", "1.5", "2"].map(time => {
+    tab.type("Time", time)
+    box_of(tab, 20_001).width
+  })
+
+  expect widths[0] + 5.0 < widths[1] < widths[2] - 5.0
+}
+
+test "with reduced motion, the map steps straight to the species that the animal is becoming" {
+  tab = open_still()
+  visited = visit_short_line(tab)
+  tab.click("Ancestry")
+  tab.type("Time", "1.5")
+  expect tab.texts(css(".caption p")) == [
+    "Branch 2 of 3",
+    "Becoming Quiligys cochleata",
+    "no shell → spiral shell",
+    "green coat → rust coat",
+  ]
+  expect is_same_view(box_of(tab, 20_001), visited[2])
 }
