@@ -18,9 +18,17 @@ pub fn Genome.first() -> Genome {
   }
 }
 
-pub fn Genome.feature(self, part: Part) -> Feature { @features[Int(part)] }
+pub fn Genome.feature(self, part: Part) -> Feature {
+  claim result.part == part and @features.has(result)
 
-pub fn Genome.has(self, feature: Feature) -> Bool { @feature(feature.part) == feature }
+  @features[Int(part)]
+}
+
+pub fn Genome.has(self, feature: Feature) -> Bool {
+  claim result == @features.has(feature)
+
+  @feature(feature.part) == feature
+}
 
 pub fn Genome.gain(edit self, feature: Feature) {
   claim @has(feature)
@@ -67,5 +75,7 @@ pub fn Genome.changes_to(self, after: Genome) -> List<Change> {
 
 // How many features the two have in common.
 pub fn Genome.likeness(self, other: Genome) -> Int {
+  claim result == Part.all.count(part => @feature(part) == other.feature(part))
+
   @features.count(feature => other.has(feature))
 }

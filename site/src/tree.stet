@@ -39,6 +39,11 @@ pub fn Tree.is_living(self, id: Size) -> Bool { @children(id).is_empty() }
 // Adds a child of `parent`, and returns its id.
 pub fn Tree.sprout(edit self, parent: Size, genome: Genome) -> Size {
   require parent < @size() and genome != @genome(parent)
+  claim result == old @size() and @size() == result + 1
+  claim @parent(result) == parent and @genome(result) == genome and @is_living(result)
+  claim every other in 0..result {
+    @parent(other) == old @parent(other) and @genome(other) == old @genome(other)
+  }
 
   id = @species.size
   @species.push(Species { genome, parent })
@@ -98,6 +103,7 @@ pub fn Tree.lineage(self, id: Size) -> List<Size> {
   require id < @size()
   claim result.size > 0 and result[0] == root and result[result.size - 1] == id
   claim every step in result { step <= id }
+  claim every other in 0..@size() { result.has(other) == descends(self, id, other) }
   claim every at in 1..result.size { result[at] != root and @parent(result[at]) == result[at - 1] }
 
   if id == root { return [root] }
