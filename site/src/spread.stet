@@ -1,7 +1,7 @@
 // Where in the tree some features are found together.
 import ./features { Feature }
 import ./genome { Genome }
-import ./tree { Tree, root }
+import ./tree { Tree, count_in_clade, root }
 
 pub type Spread {
   pub readonly features: List<Feature>,
@@ -11,7 +11,21 @@ pub type Spread {
   pub readonly origins: Int,
 }
 
+// Whether a species has all the features, and has no parent that did.
+spec fn is_origin(tree: Tree, id: Int, features: [Feature]) -> Bool {
+  0 <= id < tree.size()
+    and has_all(tree.species[id].genome, features)
+    and (id == root or not has_all(tree.species[tree.species[id].parent].genome, features))
+}
+
 pub fn Spread.of(tree: Tree, features: [Feature]) -> Spread {
+  claim result.features == features and result.carriers.size == tree.size()
+  claim every id in 0..tree.size() {
+    result.carriers[id] == count_in_clade(tree, id, genome => has_all(genome, features))
+  }
+
+  claim result.origins == range_list(0, tree.size()).count(id => is_origin(tree, id, features))
+
   var origins = 0
   for id in 0..tree.size() {
     is_inherited = id != root and has_all(tree.genome(tree.parent(id)), features)
@@ -23,4 +37,8 @@ pub fn Spread.of(tree: Tree, features: [Feature]) -> Spread {
 
 pub fn Spread.includes(self, genome: Genome) -> Bool { has_all(genome, @features) }
 
-fn has_all(genome: Genome, features: [Feature]) -> Bool { features.all(it => genome.has(it)) }
+fn has_all(genome: Genome, features: [Feature]) -> Bool {
+  claim result == every feature in features { genome.features.has(feature) }
+
+  features.all(it => genome.has(it))
+}

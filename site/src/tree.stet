@@ -1,6 +1,9 @@
 // The family tree. A species is known by its position in the tree's list, and comes after its
 // parent.
 import ./genome { Change, Genome, are_exact_changes }
+import ./tally_proof {
+  gathered, gathered_at_first, gathered_at_last, gathered_by_step, marked_in_clade,
+}
 
 pub const root = 0
 
@@ -113,9 +116,45 @@ pub fn Tree.lineage(self, id: Size) -> List<Size> {
   line
 }
 
+// How many of a species and its descendants pass a test.
+pub spec fn count_in_clade(tree: Tree, ancestor: Int, is_counted: fn(Genome) -> Bool) -> Int {
+  range_list(0, tree.size())
+    .count(id => descends(tree, id, ancestor) and is_counted(tree.species[id].genome))
+}
+
 // For each species, how many of it and its descendants pass a test.
 pub fn Tree.tally(self, is_counted: fn(Genome) -> Bool) -> List<Int> {
-  var counts = @species.map(species => if is_counted(species.genome) { 1 } else { 0 })
-  for id in reverse 1..@size() { counts[@parent(id)] += counts[id] }
+  claim result.size == @size()
+  claim every id in 0..@size() { result[id] == count_in_clade(self, id, is_counted) }
+
+  @count_marked(@species.map(species => is_counted(species.genome)))
+}
+
+// This is apart from `tally` because `stet prove` refused these steps in a function that takes a
+// closure.
+fn Tree.count_marked(self, marks: [Bool]) -> List<Int> {
+  require marks.size == @size()
+  claim result.size == @size()
+  claim every at in 0..@size() { result[at] == marked_in_clade(self, at, @size(), marks) }
+
+  var counts = marks.map(is_marked => if is_marked { 1 } else { 0 })
+  prove every at in 0..@size() { counts[at] == gathered(self, at, @size(), @size(), marks) } by {
+    gathered_at_first(self, at, @size(), marks)
+  }
+
+  for id in reverse 1..@size() {
+    invariant counts.size == @size()
+    invariant every at in 0..@size() { counts[at] == gathered(self, at, id, @size(), marks) }
+
+    counts[@parent(id)] += counts[id]
+    prove every at in 0..@size() { counts[at] == gathered(self, at, id, @size(), marks) } by {
+      gathered_by_step(self, at, id, @size(), marks)
+    }
+  }
+
+  prove every at in 0..@size() { counts[at] == marked_in_clade(self, at, @size(), marks) } by {
+    gathered_at_last(self, at, @size(), marks)
+  }
+
   counts
 }
