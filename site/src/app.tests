@@ -31,6 +31,27 @@ test "the keys take branches and go back, but not while a name is being typed" {
   expect tab.value("Find a species") == "p" and selected_name(tab) == "Quiligys cochleata"
 }
 
+test "the map is zoomed by the wheel, and moved and zoomed by its keys" {
+  tab = open_still()
+  start = tab.bounding_box(css(first_animal))
+  tab.scroll_by(css("#map"), 0.0, -100.0)
+  expect tab.bounding_box(css(first_animal)).width > start.width * 1.05
+
+  tab.press_in(css("#map"), "0")
+  expect tab.bounding_box(css(first_animal)) == start
+  tab.press("left")
+  expect tab.bounding_box(css(first_animal)).x > start.x + 10.0
+  tab.press("+")
+  expect tab.bounding_box(css(first_animal)).width > start.width * 1.05
+}
+
+test "the keys open the cabinet and the guide" {
+  (key, title) = each(("c", "Your cabinet"), ("?", "Field guide"))
+  tab = open_still()
+  tab.press(key)
+  expect tab.texts(css("dialog h2")) == [title]
+}
+
 test "the keys leave the tree alone while the guide is open" {
   tab = open_still()
   tab.click("Field guide")

@@ -1,5 +1,5 @@
-import test_tabs { css }
-import ./pages { climb, drawing, open_still, selected_name, way_to_first }
+import test_tabs { BoundingBox, css }
+import ./pages { climb, drawing, find, open_still, selected_name, way_to_first }
 
 with test_tabs
 
@@ -54,4 +54,32 @@ test "the three pictures are of the two species and their common ancestor" {
   tab.click("Side by side")
   expect [1, 2, 3].map(n => drawing(tab, ".trio figure:nth-child({n})"))
     == [first, ancestor, second]
+}
+
+test "side by side, two cousins are framed with their ancestor, and the way back leads to it" {
+  tab = open_still()
+  find(tab, "Oradilla grallator")
+  tab.click("Compare")
+  find(tab, "Lorinena quadrupes")
+  tab.click("Side by side")
+  expect tab.texts(css(".trio b"))
+    == ["Oradilla grallator", "Quiligys cochleata", "Lorinena quadrupes"]
+  expect tab.texts(css(".trio small"))
+    == ["8 branches later", "Most recent common ancestor", "2 branches later"]
+
+  map = tab.bounding_box(css("#map"))
+  for picture in [".pin.pinned", ".selected > circle", "[data-species='20001'] > circle"] {
+    expect is_inside(tab.bounding_box(css(picture)), map)
+  }
+
+  tab.click("Go to where they parted")
+  expect selected_name(tab) == "Quiligys cochleata"
+  tab.click("Side by side")
+  expect tab.texts(css(".trio small"))
+    == ["8 branches later", "Most recent common ancestor", "The ancestor itself"]
+}
+
+fn is_inside(box: BoundingBox, frame: BoundingBox) -> Bool {
+  frame.x <= box.x <= frame.x + frame.width - box.width
+    and frame.y <= box.y <= frame.y + frame.height - box.height
 }

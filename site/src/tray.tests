@@ -45,3 +45,22 @@ test "the way to the first specimen ends at a species with all of its features" 
   expect selected_name(tab) == "Oradilla grallator"
   expect tab.texts(css(".progress")) == ["Selected species has 16 of 16"]
 }
+
+test "a hint leads back to a wrong turn that's far from the root, and that costs a star too" {
+  set_time_limit(2m)
+  tab = open_still()
+  climb(tab, [2, 1, 1, 1])
+  tab.click("Hint")
+  expect selected_name(tab) == "Quiligys cochleata"
+
+  climb(tab, way_to_first[2..])
+  tab.click("Place the specimen here")
+  expect tab.texts(css(".film .stars")) == ["★★☆"]
+}
+
+test "there's no warning at a fork where just one branch fits" {
+  tab = open_still()
+  climb(tab, [2])
+  expect tab.texts(css(".branch:not(.ruled-out) .name")) == ["Quiligys cochleata"]
+  expect not tab.has_text(css(".fork"), "fits")
+}
