@@ -1,7 +1,9 @@
 import test_tabs { BrowserTab, css }
+import ../evolution { tree_of_life }
 import ../pages { climb, drawing, open_still, way_to_first }
 import ../point { Point, middle_of, point }
-import ./ruler { center_of, circles }
+import ../tree { Tree, root }
+import ./ruler { center_of, circles, species_of }
 
 with test_tabs
 
@@ -16,28 +18,32 @@ fn points_in(tab: BrowserTab, element: Str, attribute: Str) -> List<Point> {
   List.filled_by(numbers.size / 2, i => point(numbers[2 * i], numbers[2 * i + 1]))
 }
 
-// Where each branch of a route ends, in the window's pixels. The route has to be unbroken.
-fn joints_of(tab: BrowserTab, route: Str) -> List<Point> {
+// The points of a path, in the window's pixels.
+fn outline_of(tab: BrowserTab, path: Str) -> List<Point> {
   // Two pictures show how the drawing's units are placed in the window.
   pictures = circles(tab)[..2]
   drawn_at =
     pictures.map(it => points_in(tab, ".medallion[data-species='{it.id}']", "transform")[0])
   scale = (pictures[1].center - pictures[0].center).length() / (drawn_at[1] - drawn_at[0]).length()
-  outline = points_in(tab, route, "d")
+  outline = points_in(tab, path, "d")
     .map(it => pictures[0].center + (it * path_scale - drawn_at[0]) * scale)
 
-  // The browser has put the route there too, give or take the bow of its curves.
-  box = tab.bounding_box(css(route))
+  // The browser has put the path there too, give or take the bow of its curves.
+  box = tab.bounding_box(css(path))
   expect (center_of(box) - middle_of(outline)).length() < (box.width + box.height) * 0.03
+  outline
+}
 
-  // A branch is outlined by six points, up one side and down the other.
-  var joints = List<Point>()
-  for branch in outline.chunks(6) {
-    if joints.last() is some(joint) { expect is_at(branch[0].toward(branch[5], 0.5), joint) }
-    joints.push(branch[2].toward(branch[3], 0.5))
-  }
+// Where each branch begins and ends. It's outlined by six points, up one side and down the other.
+fn branches_in(tab: BrowserTab, path: Str) -> List<(Point, Point)> {
+  outline_of(tab, path).chunks(6).map(it => (it[0].toward(it[5], 0.5), it[2].toward(it[3], 0.5)))
+}
 
-  joints
+// Where each branch of a route ends. The route has to be unbroken.
+fn joints_of(tab: BrowserTab, route: Str) -> List<Point> {
+  branches = branches_in(tab, route)
+  for i in 1..branches.size { expect is_at(branches[i].0, branches[i - 1].1) }
+  branches.map(((_, tip)) => tip)
 }
 
 fn is_at(a: Point, b: Point) -> Bool { (a - b).length() < 1.5 }
@@ -97,4 +103,40 @@ test "species that are too small to see are pinned at the ends of their lines" {
   // They're from different boughs, so their lines share only the trunk.
   expect species_along(tab, pink)[..2] == [0, 20_000]
   expect species_along(tab, gold)[..2] == [0, 1]
+}
+
+// The pictured species that a path has a branch to. Each branch has to come from the parent.
+fn species_reached(tab: BrowserTab, tree: Tree, path: Str) -> List<Size> {
+  (pictures, branches) = (circles(tab), branches_in(tab, path))
+  pictures.filter_map(picture => {
+    (base, _) = try branches.first_where(((_, tip)) => is_at(tip, picture.center))
+    if picture.id != root
+        and pictures.first_where(it => it.id == tree.parent(picture.id)) is some(parent) {
+      expect is_at(base, parent.center)
+    }
+
+    some(picture.id)
+  })
+}
+
+test "a branch joins each species to its parent, and it's lit just where a traced feature is" {
+  set_time_limit(2m)
+  (tab, tree) = (open_still(), tree_of_life())
+  climb(tab, [2, 1])
+  pictured = species_of(tab, ".medallion")
+  expect species_reached(tab, tree, ".wood") == pictured
+
+  tab.click("six legs")
+  lit = pictured.filter(id => tree.genome(id).has(:six_legs))
+  expect lit.size > 0 and species_reached(tab, tree, ".wood + .lit") == lit
+  expect species_reached(tab, tree, ".wood") == pictured.filter(id => not lit.has(id))
+}
+
+test "tracing six legs lights the leaves at the top of the tree, and not all of the rest" {
+  tab = open_still()
+  tab.click("six legs")
+
+  // The first bough, which all has six legs, grows straight up and is the tallest.
+  (lit, unlit) = (tab.bounding_box(css(".route ~ .lit")), tab.bounding_box(css(".unlit")))
+  expect lit.y < unlit.y - 50.0
 }

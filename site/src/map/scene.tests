@@ -1,5 +1,5 @@
 import ../evolution { tree_of_life }
-import ../helpers { small_tree }
+import ../helpers { add, small_tree }
 import ./camera { whole_tree }
 import ./layout { place_of }
 
@@ -30,4 +30,14 @@ test "a trace lights just the leaves and branches that have the feature" {
   leaves = [7, 8].map(id => scene.leaf(place_of(tree, id), is_whole_clade: false))
   expect scene.foliage.get(:lit) == leaves.join("")
   expect scene.lit_wood == scene.route([4, 7, 8].map(id => place_of(tree, id)))
+}
+
+test "each leaf has the color of its own species' coat" {
+  var tree = small_tree()
+  add(edit tree, 3, [:blue_coat])
+  add(edit tree, 3, [:pink_coat])
+  scene = Scene.of(tree, whole_tree, frame, none)
+  for (coat, id) in [(Feature.blue_coat, 9), (:pink_coat, 10)] {
+    expect scene.foliage.get(:coat(coat)) == scene.leaf(place_of(tree, id), is_whole_clade: false)
+  }
 }
