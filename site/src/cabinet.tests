@@ -38,3 +38,21 @@ test "the newest comes first, and a click on one plays its ancestry" {
   tab.click("Done")
   expect selected_name(tab) == "Oradilla grallator"
 }
+
+test "each specimen in the cabinet plays its own ancestry, with its own stars" {
+  tab = open_still()
+  tab.store(
+    :local,
+    "notebook",
+    `{"cabinet":[{"species":25795,"misses":0,"hints":0},{"species":25793,"misses":1,"hints":0}]}`,
+  )
+  tab.click("Cabinet 2")
+  tab.click("Play the ancestry of Arctagix grallator")
+  expect tab.texts(css(".film h2, .film .stars")) == ["Arctagix grallator", "★★☆"]
+  tab.click("Done")
+
+  // Its parent isn't in the cabinet, so it has none.
+  tab.click("Its parent")
+  tab.click("Ancestry")
+  expect tab.count(css(".film h2")) == 1 and tab.count(css(".film .stars")) == 0
+}

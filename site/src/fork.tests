@@ -1,5 +1,7 @@
 import test_tabs { css, open_tab, wait }
+import ./map/ruler { center_of }
 import ./pages { climb, drawing, open_still, selected_name }
+import ./point { point }
 
 with test_tabs
 
@@ -81,4 +83,23 @@ test "the golden route reaches the selected species, and no further" {
   route = tab.bounding_box(css(".route:not(.pinned)"))
   expect route.overlaps(tab.bounding_box(css(".selected > circle")))
   expect not route.overlaps(tab.bounding_box(css(".medallion[data-species='2'] > circle")))
+}
+
+test "a press picks a species up to a finger's width from its edge, and no further" {
+  set_time_limit(2m)
+  tab = open_still()
+  (map, circle) = (tab.bounding_box(css("#map")), tab.bounding_box(css(".selected > circle")))
+  center = center_of(circle) - point(map.x, map.y)
+  for side in [point(1.0, 0.0), point(-1.0, 0.0), point(0.0, 1.0)] {
+    for (gap, is_picked) in [(30.0, false), (15.0, true)] {
+      climb(tab, [3])
+      tab.click("Whole tree")
+      at = center + side * (circle.width / 2.0 + gap)
+      tab.point_at(css("#map"), at.x, at.y)
+      tab.pointer_down()
+      tab.pointer_up()
+      expect (selected_name(tab) == "Mater omnium") == is_picked
+      tab.click(css(".trail button:first-child"))
+    }
+  }
 }

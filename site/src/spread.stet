@@ -35,7 +35,11 @@ pub fn Spread.of(tree: Tree, features: [Feature]) -> Spread {
   Spread { features, carriers: tree.tally(genome => has_all(genome, features)), origins }
 }
 
-pub fn Spread.includes(self, genome: Genome) -> Bool { has_all(genome, @features) }
+pub fn Spread.includes(self, genome: Genome) -> Bool {
+  claim result == every feature in @features { genome.has(feature) }
+
+  has_all(genome, @features)
+}
 
 fn has_all(genome: Genome, features: [Feature]) -> Bool {
   claim result == every feature in features { genome.features.has(feature) }

@@ -1,5 +1,5 @@
 import test_tabs { css }
-import ./pages { climb, open_still, selected_name, way_to_first }
+import ./pages { climb, find, open_still, selected_name, way_to_first }
 
 with test_tabs
 
@@ -63,4 +63,11 @@ test "there's no warning at a fork where just one branch fits" {
   climb(tab, [2])
   expect tab.texts(css(".branch:not(.ruled-out) .name")) == ["Quiligys cochleata"]
   expect not tab.has_text(css(".fork"), "fits")
+}
+
+test "at the last fork, the matches tell the specimen from its sibling" {
+  tab = open_still()
+  find(tab, "Umbrosida laevis")
+  expect tab.texts(css(".branch:not(.ruled-out) .name")) == ["Oradilla grallator"]
+  expect tab.texts(css(".branch:nth-of-type(2) [role=img]")) == ["✓", "✓"]
 }
