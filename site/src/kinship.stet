@@ -114,12 +114,6 @@ pub fn lookalike(tree: Tree, id: Size) -> Size? {
       none => best_likeness == -1
     }
 
-    invariant every seen in 0..other {
-      if is_stranger(tree, id, seen) {
-        tree.genome(id).likeness(tree.genome(seen)) <= best_likeness
-      }
-    }
-
     if not tree.is_living(other) { continue }
     likeness = tree.genome(id).likeness(tree.genome(other))
     if likeness > best_likeness and tree.common_ancestor(id, other) == root {

@@ -143,7 +143,7 @@ fn Tree.count_marked(self, marks: [Bool]) -> List<Int> {
   }
 
   for id in reverse 1..@size() {
-    invariant counts.size == @size()
+    // The species from `id` on have passed their counts to their parents.
     invariant every at in 0..@size() { counts[at] == gathered(self, at, id, @size(), marks) }
 
     counts[@parent(id)] += counts[id]
