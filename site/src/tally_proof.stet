@@ -1,9 +1,9 @@
 // The proof of `Tree.count_marked`, whose loop has each species pass its count on to its parent.
 import ./tree { Tree, descends }
 
-// How many of the species before `end` are marked, and descend from `ancestor`.
-pub spec fn marked_in_clade(tree: Tree, ancestor: Int, end: Int, marks: [Bool]) -> Int {
-  range_list(0, end).count(id => descends(tree, id, ancestor) and marks.get(id) == true)
+// How many of the species before `end` are marked with a 1, and descend from `ancestor`.
+pub spec fn marked_in_clade(tree: Tree, ancestor: Int, end: Int, marks: [Int]) -> Int {
+  range_list(0, end).count(id => descends(tree, id, ancestor) and marks.get(id) == 1)
 }
 
 // Whether `id` has been counted at `ancestor`, once the species from `done` on have passed theirs.
@@ -17,15 +17,15 @@ spec fn has_reached(tree: Tree, id: Int, ancestor: Int, done: Int) -> Bool {
 }
 
 // How many of the species before `end` have been counted there.
-pub spec fn gathered(tree: Tree, ancestor: Int, done: Int, end: Int, marks: [Bool]) -> Int {
+pub spec fn gathered(tree: Tree, ancestor: Int, done: Int, end: Int, marks: [Int]) -> Int {
   if end <= 0 { return 0 }
   gathered(tree, ancestor, done, end - 1, marks)
-    + Int(has_reached(tree, end - 1, ancestor, done) and marks.get(end - 1) == true)
+    + Int(has_reached(tree, end - 1, ancestor, done) and marks.get(end - 1) == 1)
 }
 
-pub proof fn gathered_at_first(tree: Tree, at: Int, end: Int, marks: [Bool]) {
+pub proof fn gathered_at_first(tree: Tree, at: Int, end: Int, marks: [Int]) {
   require 0 <= at < tree.size() and 0 <= end <= tree.size()
-  claim gathered(tree, at, tree.size(), end, marks) == Int(at < end and marks.get(at) == true)
+  claim gathered(tree, at, tree.size(), end, marks) == Int(at < end and marks.get(at) == 1)
 
   if end > 0 { gathered_at_first(tree, at, end - 1, marks) }
 }
@@ -40,7 +40,7 @@ proof fn reached_by_step(tree: Tree, id: Int, at: Int, step: Int) {
   if id > 0 { reached_by_step(tree, tree.species[id].parent, at, step) }
 }
 
-pub proof fn gathered_by_step(tree: Tree, at: Int, step: Int, end: Int, marks: [Bool]) {
+pub proof fn gathered_by_step(tree: Tree, at: Int, step: Int, end: Int, marks: [Int]) {
   require 0 < step < tree.size() and 0 <= end <= tree.size()
   claim gathered(tree, at, step, end, marks)
     == gathered(tree, at, step + 1, end, marks)
@@ -63,7 +63,7 @@ proof fn reached_at_last(tree: Tree, id: Int, at: Int) {
   if 0 < id < tree.size() { reached_at_last(tree, tree.species[id].parent, at) }
 }
 
-pub proof fn gathered_at_last(tree: Tree, at: Int, end: Int, marks: [Bool]) {
+pub proof fn gathered_at_last(tree: Tree, at: Int, end: Int, marks: [Int]) {
   require 0 <= end <= tree.size()
   claim gathered(tree, at, 1, end, marks) == marked_in_clade(tree, at, end, marks)
 

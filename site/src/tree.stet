@@ -127,17 +127,18 @@ pub fn Tree.tally(self, is_counted: fn(Genome) -> Bool) -> List<Int> {
   claim result.size == @size()
   claim every id in 0..@size() { result[id] == count_in_clade(self, id, is_counted) }
 
-  @count_marked(@species.map(species => is_counted(species.genome)))
+  @count_marked(@species.map(species => if is_counted(species.genome) { 1 } else { 0 }))
 }
 
 // This is apart from `tally` because `stet prove` refused these steps in a function that takes a
 // closure.
-fn Tree.count_marked(self, marks: [Bool]) -> List<Int> {
-  require marks.size == @size()
+fn Tree.count_marked(self, take counts: List<Int>) -> List<Int> {
+  require counts.size == @size()
+  proved require every count in counts { count is 0 | 1 }
+  spec marks = old counts
   claim result.size == @size()
   claim every at in 0..@size() { result[at] == marked_in_clade(self, at, @size(), marks) }
 
-  var counts = marks.map(is_marked => if is_marked { 1 } else { 0 })
   prove every at in 0..@size() { counts[at] == gathered(self, at, @size(), @size(), marks) } by {
     gathered_at_first(self, at, @size(), marks)
   }
