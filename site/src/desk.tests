@@ -77,6 +77,17 @@ test "a notebook that names a species that doesn't exist is started again" {
   expect tab.texts(css(".tray h2")) == ["Specimen no. 1"]
 }
 
+test "a notebook that has a species in its cabinet twice is started again" {
+  tab = open_still()
+  entry = `{"species":25795,"misses":0,"hints":0}`
+  tab.store(:local, "notebook", "\{\"cabinet\":[{entry},{entry}]}")
+  tab.reload()
+  expect tab.texts(css(".count")) == ["0"]
+
+  tab.store(:local, "notebook", "\{\"cabinet\":[{entry}]}")
+  expect tab.texts(css(".count")) == ["1"]
+}
+
 test "a guess at a specimen that another tab has just placed isn't held against the next" {
   tab = open_still()
   tab.type("Find a species", "Oradilla grallator")

@@ -37,7 +37,7 @@ test "the pictures on the map, the cards and the trail are of the species that t
   }
 }
 
-test "so are those in the search, at a tip and in the cabinet" {
+test "the pictures in the search, at a tip and in the cabinet are of their species" {
   set_time_limit(2m)
   tab = open_still()
   cousin = drawing_of(tree_of_life().genome(25_793))
