@@ -27,27 +27,52 @@ The tree grows from a fixed seed as the page opens, so it's the same for everyon
 
 ## The rules, and what's proved
 
-These are proved for any tree, by `stet prove`.
+`stet prove` proves these for any tree, or for the notebook's rules, any tree of 50,000 species.
+Each proof stops at the value that a function returns. That the page passes it the right species,
+and draws its answer, is only tested.
 
 | Rule | Where, in site/src |
 |-|-|
 | **A species differs from its parent by exactly the changes on its branch.** The list has every difference, once, and nothing else, and it's never empty. | `Tree.changes` in tree.stet |
-| **A specimen is chosen only if no other species, living or extinct, has all of its features.** It's also living and not yet in the cabinet, and one is found whenever there is one. The tree does have exact twins. | specimens.stet, `Notebook.specimen` |
+| **A specimen is chosen only if no other species, living or extinct, has all of its features.** It's also living and not yet in the cabinet, and one is found whenever there is one, however full the cabinet is. The tree does have exact twins. | specimens.stet, `Notebook.specimen` |
 | **The common ancestor of two species is their most recent one.** Both descend from it, and it descends from every other ancestor that they share. | `Tree.common_ancestor`, `kinship.compare` |
-| A guess is accepted just when it's the specimen's species, so an animal that looks exactly like the specimen is never refused. A right guess adds that species to the cabinet, a wrong one leaves the cabinet alone, and nothing is there twice. | notebook.stet |
-| A feature is called inherited only if it came down both lines from the common ancestor without a break. It's said to have evolved separately only if both have it and it didn't. | kinship.stet |
+| After a right guess, the search for the next specimen starts at a place that's drawn at random from the whole tree, and takes the first species that will do. So some are likelier than others. The draw's claim covers every handler, and rests on Stet's experimental model of a page. | app.stet, notebook.stet |
+| A guess is accepted just when it's the specimen's species, so an animal that looks exactly like the specimen is never refused. A right guess adds that species to the cabinet with its hints and wrong guesses, which set its stars, and nothing is there twice. | notebook.stet |
+| A wrong guess changes neither the cabinet nor the specimen, and counts once however often it's made. No guess rules out the specimen's own place. | notebook.stet |
+| A comparison lists each of the sixteen parts once. A feature is called inherited just if it came down both lines from the common ancestor without a break, and evolved separately just if both have it and it didn't. | kinship.stet |
+| A lookalike is living, shares no ancestor with the species but the first animal, and has as many of its features as any such species does. One is found whenever there is one. | kinship.stet |
 | A hint leads back to the fork where you left the specimen's line, or one branch on along it. | specimens.stet |
+| A fork has a card for each branch, with that branch's changes and the true counts of its species and of those that have each new feature. A share is called "all" or "none" only if it's exactly that. | branches.stet, `Tree.tally` |
+| A branch is ruled out just when the animal lacks a feature that's marked on it and that all of it has. So the branch that the animal is on is never ruled out. | branches.stet |
+| Tracing counts just the species that have all the traced features, and as origins, those whose parent didn't. | spread.stet |
+
+## What's checked as it runs
+
+A saved notebook is checked as it's read. If it names a species that doesn't exist, or has the first
+animal or a repeat in its cabinet, a new one is started. Other edits by hand are believed, but the
+specimen is always chosen afresh by the rule above. A species' number is checked to be in the tree
+wherever that isn't proved.
 
 ## What's only tested
 
-No proof covers what's drawn. Page tests read back the branch marks, ancestors, counts, stars and
-cabinet, and check that the film begins as the first animal and ends as the specimen.
+No proof covers what's drawn. Page tests, in Chromium, read it back at a sample of places:
+
+- **The marks** on the map say just what changed, and lie on their own branch, at every fork up to
+  the first specimen. A branch that's too short on the screen has no marks until you zoom in.
+- **The lines.** A branch joins each picture to its parent's. A comparison's two lines are unbroken,
+  end at their species or its pin, and part at the common ancestor that's named.
+- **The pictures** in the tray, the cards, the map, the trail, the search, the cabinet and the
+  comparisons are of the species that they stand for. That includes "Your specimen" after a miss.
+- **The film** begins as the first animal, passes through each ancestor and ends as the species,
+  and the map arrives at each in turn.
+- **The game.** Seven specimens in a row are placed by their features alone. Stars, hints and counts
+  are read back. A guess or a hint that another tab has overtaken costs the next specimen nothing.
 
 Other tests check that the tree has 50,000 species with different names, that no two pictures on
 the map touch, that each species still carries a change from every branch that leads to it, and that
-changing any feature changes the drawing. The counts on the cards, ruling a branch out, tracing,
-finding a lookalike, searching, the camera, and that a comparison lists all sixteen parts are also
-only tested.
+changing any feature changes the drawing. Searching, the camera, the keys and the percentages on the
+cards are also only tested. Apart from the number of legs, nothing checks that a feature looks like
+its name.
 
     stet prove --thorough && stet test --thorough --scripts    # the page tests need Chromium
 
@@ -55,7 +80,7 @@ only tested.
 
 - **Rules,** with no vars or views: features, genome, tree, evolution, names, specimens, notebook,
   kinship, branches, spread and reel. art/ turns features into shapes, and in map/, layout, camera
-  and scene work out what's in sight.
+  and scene work out what's in sight. tally_proof has the lemmas behind the counts.
 - **State:** world, explorer, desk, tracer, pairing, sheets and map/viewport.
 - **Views:** the rest, each with its own style sheet.
 
