@@ -152,3 +152,10 @@ test "specimen after specimen is one of a kind, and they come from all over the 
   // Near neighbors would all descend from the same great-grandchild of the first animal.
   expect Set.of(placed.map(id => tree.lineage(id)[3])).size >= 4
 }
+
+test "a double click on Hint takes one hint" {
+  tab = open_still()
+  tab.double_click("Hint")
+  expect saved_notebook(tab).hints == 1
+  expect selected_name(tab) == "Alaba ungulata"
+}
