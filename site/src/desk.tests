@@ -159,3 +159,27 @@ test "a double click on Hint takes one hint" {
   expect saved_notebook(tab).hints == 1
   expect selected_name(tab) == "Alaba ungulata"
 }
+
+// The hints and wrong guesses that she's been charged for, with this specimen and those before it.
+fn charges(tab: BrowserTab) -> Int {
+  if tab.stored(:local, "notebook") is none { return 0 }
+  book = saved_notebook(tab)
+  book.hints + book.ruled_out.size + book.cabinet.sum(entry => entry.hints + entry.misses)
+}
+
+test "no double click costs more than the one press that she meant" {
+  set_time_limit(3m)
+  (species, control, cost) = each(
+    ("Alaba ungulata", "Hint", 1),
+    ("Arctagix grallator", "Hint", 1),
+    ("Oradilla grallator", "Hint", 0),
+    ("Arctagix grallator", "Place the specimen here", 1),
+    ("Oradilla grallator", "Place the specimen here", 0),
+    // This card gives way to a tip that's the wrong one, and to its Place button.
+    ("Oradilla pennata", css(".branch:nth-of-type(2)"), 0),
+  )
+  tab = open_still()
+  find(tab, species)
+  tab.double_click(control)
+  expect charges(tab) == cost
+}
