@@ -46,7 +46,11 @@ view Specimen(genome: Genome) {
       />
       "Mark matches"
     </label>
-    <button class="small" data-tip="Costs a star" on.click={desk.take_hint()}>
+    <button
+      class="small"
+      data-tip="Costs a star"
+      on.click={if event.click_count < 2 { desk.take_hint() }}
+    >
       <Icon name={icons.lightbulb}/>"Hint"
     </button>
   </footer>
