@@ -13,3 +13,10 @@ test "a species is found by part of its name" {
   expect selected_name(tab) == "Oradilla grallator"
   expect tab.value("Find a species") == ""
 }
+
+test "a whole name and Enter lead to that species, and not to one with a longer name" {
+  tab = open_still()
+  tab.type("Find a species", "Rhoduna striata")
+  tab.press("enter")
+  expect selected_name(tab) == "Rhoduna striata"
+}
