@@ -20,3 +20,21 @@ test "a search ignores case and spacing, and puts names that begin with it first
   expect search(index, "nuda   alaba", 8) == [1]
   expect search(index, "  ", 8).is_empty()
 }
+
+test "every species comes first in a search for its own name" {
+  set_time_limit(2m)
+
+  // Searching the whole index 50,000 times is too slow, so each name is sought among its rivals,
+  // which are those that begin as it does.
+  var rivals = Map<Text, List<Text>>()
+  for name in index_of(tree_of_life()) { rivals.get_or_insert(name.first_bytes(5), []).push(name) }
+
+  var misled = List<Text>()
+  for _, index in rivals {
+    for id, name in index {
+      if search(index, name, 1) != [id] { misled.push(name) }
+    }
+  }
+
+  expect misled == []
+}
