@@ -40,20 +40,27 @@ pub fn index_of(tree: Tree) -> List<Text> {
   List.filled_by(tree.size(), id => name_of(tree, id).lower_ascii())
 }
 
-// The first few species whose names hold every word of the query, with those that begin with it
-// ahead of the rest.
+// The first few species whose names hold every word of the query. Those whose genus is its first
+// word come first, and then those that only begin with that word.
 pub fn search(index: [Text], query: Str, most: Size) -> List<Size> {
   lowered = query.lower_ascii()
   words = lowered.words().list()
   opening = words.first() else return []
 
-  var leading = List<Size>(), others = List<Size>()
+  whole_genus = "{opening} "
+  var in_genus = List<Size>(), leading = List<Size>(), others = List<Size>()
   for id, name in index {
     if not words.all(word => name.contains(word)) { continue }
-    if name.starts_with(opening) { leading.push(id) } else { others.push(id) }
+    if name.starts_with(whole_genus) {
+      in_genus.push(id)
+    } else if name.starts_with(opening) {
+      leading.push(id)
+    } else {
+      others.push(id)
+    }
   }
 
-  var found = leading + others
+  var found = in_genus + leading + others
   found.truncate(most)
   found
 }
