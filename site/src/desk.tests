@@ -183,3 +183,12 @@ test "no double click costs more than the one press that she meant" {
   tab.double_click(control)
   expect charges(tab) == cost
 }
+
+test "a saved notebook that rules out its own specimen doesn't stop her from placing it" {
+  tab = open_still()
+  tab.store(:local, "notebook", `{"ruled_out":[25795]}`)
+  find(tab, "Oradilla grallator")
+  expect tab.texts(css(".verdict")) == []
+  tab.click("Place the specimen here")
+  expect tab.texts(css(".tray h2")) == ["Specimen no. 2"]
+}
