@@ -66,14 +66,13 @@ view Heading(id: Size, descendants: Int) {
 view Tip(id: Size) {
   <h3 class="eyebrow">"The end of this branch"</h3>
   <div class="plate"><Portrait look={Look.of(world.tree.genome(id))}/></div>
-  if desk.notebook.collected().has(id) {
-    <p class="verdict">"This one is in your cabinet."</p>
-  } else if desk.notebook.ruled_out.has(SpeciesId(id)) {
-    <p class="verdict">"You've tried the specimen here, and it didn't belong."</p>
-  } else if desk.specimen is not none {
-    <button class="primary" on.click={if event.click_count < 2 { desk.place() }}>
+  match desk.notebook.standing(world.tree, SpeciesId(id)) {
+    :open => <button class="primary" on.click={if event.click_count < 2 { desk.place() }}>
       "Place the specimen here"
     </button>
+    :collected => <p class="verdict">"This one is in your cabinet."</p>
+    :tried => <p class="verdict">"You've tried the specimen here, and it didn't belong."</p>
+    :nothing_to_place => {}
   }
 }
 

@@ -60,6 +60,28 @@ pub fn Notebook.specimen(self, tree: Tree) -> Size? {
   specimens.choose(tree, @search_from, @collected())
 }
 
+// What the notebook has to say about a tip. The specimen can be tried only at one that's `open`.
+pub type Standing = open | collected | tried | nothing_to_place
+
+pub fn Notebook.standing(self, tree: Tree, id: SpeciesId) -> Standing {
+  require tree.size() == species_count
+
+  // Whatever was saved, the specimen can be placed where it belongs.
+  claim if @specimen(tree) == some(id) { result == :open }
+
+  // Elsewhere, only what she already knows closes a tip, so an open one gives nothing away.
+  claim (result == :collected) == @collected().has(id)
+  claim if result == :tried { @ruled_out.has(id) }
+  claim if result == :nothing_to_place { @specimen(tree) is none }
+  claim if result == :open and @specimen(tree) != some(id) {
+    @specimen(tree) is not none and not @ruled_out.has(id)
+  }
+
+  if @collected().has(id) { return :collected }
+  if @ruled_out.has(id) { return :tried }
+  if @specimen(tree) is none { :nothing_to_place } else { :open }
+}
+
 pub fn Notebook.count_hint(edit self) {
   claim identical(self, Notebook { ..old self, hints: @hints }) and @hints == old @hints + 1
 
