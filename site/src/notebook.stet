@@ -77,9 +77,11 @@ pub fn Notebook.standing(self, tree: Tree, id: SpeciesId) -> Standing {
     @specimen(tree) is not none and not @ruled_out.has(id)
   }
 
+  sought = @specimen(tree)
+  if sought == some(id) { return :open }
   if @collected().has(id) { return :collected }
   if @ruled_out.has(id) { return :tried }
-  if @specimen(tree) is none { :nothing_to_place } else { :open }
+  if sought is none { :nothing_to_place } else { :open }
 }
 
 pub fn Notebook.count_hint(edit self) {
