@@ -88,3 +88,9 @@ test "the marks stay on their branches as the map is dragged, zoomed and resized
   expect are_choices_marked(tab, tree, 20_000)
   expect faults_in_marks(tab, tree) == []
 }
+
+test "on a phone, all three of the first fork's branches are marked" {
+  tab = open_still()
+  tab.resize(360, 740)
+  expect tab.texts(css(".marks")) == ["six legs", "hooves lantern", "flippers"]
+}
