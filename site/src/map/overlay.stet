@@ -6,17 +6,13 @@ import ../names { name_of }
 import ../pairing
 import ../point { Point }
 import ../portrait { Portrait }
-import ../tree { root }
 import ../world
 import ./layout { place_of }
 import ./scene { Spot }
 import ./viewport
 
-// A branch needs this many bare pixels to hold a label.
-const room_for_marks = 70.0
-
 pub view Labels() {
-  live marked = viewport.scene.spots.filter(spot => spot.id != root and has_room(spot))
+  live marked = viewport.scene.marked(world.tree, explorer.selected)
 
   <div class="labels" aria-hidden="true">
     for spot in @marked { <Marks spot={spot}/> }
@@ -25,20 +21,10 @@ pub view Labels() {
   </div>
 }
 
-fn room_on(spot: Spot) -> F64 {
-  viewport.scene.pixels(spot.place.bare_length(spot.is_living))
-}
-
-// The selected fork's branches matter most, so they're marked even when it's a squeeze.
-fn has_room(spot: Spot) -> Bool {
-  is_choice = world.tree.parent(spot.id) == explorer.selected
-  room_on(spot) >= (if is_choice { room_for_marks / 3.0 } else { room_for_marks })
-}
-
 // A label that's squeezed steps aside, so as not to hide the animals at the ends of its branch.
 fn label_position(spot: Spot) -> Point {
   middle = spot.place.middle_of_bare_branch(spot.is_living)
-  aside = if room_on(spot) < room_for_marks { 30.0 } else { 0.0 }
+  aside = if viewport.scene.has_room_for_marks(spot) { 0.0 } else { 30.0 }
   viewport.camera.to_screen(middle, viewport.frame) + spot.place.outward() * aside
 }
 

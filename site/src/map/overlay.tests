@@ -2,7 +2,7 @@ import test_tabs { BrowserTab, css }
 import ../evolution { tree_of_life }
 import ../features { Feature }
 import ../pages { climb, open_still, way_to_first }
-import ../tree { Tree }
+import ../tree { Tree, root }
 import ./ruler { center_of, circles, species_of }
 
 with test_tabs

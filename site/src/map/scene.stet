@@ -13,6 +13,7 @@ const smallest_fork = 2.2
 const smallest_picture = 11.0
 const smallest_veined_leaf = 12.0
 const smallest_target = 5.0
+const room_for_marks = 70.0
 
 // A species that's large enough to be clicked.
 pub data Spot { key id: Size, place: Place, is_living: Bool }
@@ -126,6 +127,21 @@ pub fn Scene.pictures(self) -> List<Spot> {
     spot => @has_picture(spot.place, spot.is_living)
       and @is_in_sight(spot.place.at, spot.place.radius(spot.is_living))
   )
+}
+
+// Whether the branch to a species has enough bare wood to hold a label.
+pub fn Scene.has_room_for_marks(self, spot: Spot) -> Bool {
+  @pixels(spot.place.bare_length(spot.is_living)) >= room_for_marks
+}
+
+// The species whose branches are marked with their changes. The selected fork's matter most, so
+// they're marked even when it's a squeeze.
+pub fn Scene.marked(self, tree: Tree, selected: Size) -> List<Spot> {
+  @spots.filter(spot => {
+    is_choice = tree.parent(spot.id) == selected
+      and @pixels(spot.place.bare_length(spot.is_living)) >= room_for_marks / 3.0
+    spot.id != root and (is_choice or @has_room_for_marks(spot))
+  })
 }
 
 // The species whose edge is nearest to a point of the tree, if it's within a finger's width.

@@ -41,3 +41,19 @@ test "each leaf has the color of its own species' coat" {
     expect scene.foliage.get(:coat(coat)) == scene.leaf(place_of(tree, id), is_whole_clade: false)
   }
 }
+
+test "on a map of any size, every branch from the fork that she's flown to is marked" {
+  set_time_limit(2m)
+
+  // These run from the least that a phone gives the map to what a large monitor does.
+  (width, height) =
+    each((320.0, 250.0), (390.0, 304.0), (454.0, 700.0), (726.0, 590.0), (1280.0, 1020.0))
+  tree = tree_of_life()
+  for id in 0..tree.size() by 97 {
+    if tree.is_living(id) { continue }
+    camera = if id == root { whole_tree } else { Camera.on(place_of(tree, id), false) }
+    scene = Scene.of(tree, camera.snapped(), Frame { width, height }, none)
+    marked = scene.marked(tree, id).map(spot => spot.id)
+    expect tree.children(id).filter(child => not marked.has(child)) == []
+  }
+}
