@@ -6,13 +6,14 @@ import ../point { Point, polar }
 import ../spread { Spread }
 import ../tree { Tree, root }
 import ./camera { Camera, Frame }
-import ./layout { Place, root_place }
+import ./layout { Place, place_of, root_place }
 
 // These are sizes on the screen, in pixels.
 const smallest_fork = 2.2
 const smallest_picture = 11.0
 const smallest_veined_leaf = 12.0
 const smallest_target = 5.0
+const smallest_marked_fork = 70.0
 const room_for_marks = 70.0
 
 // A species that's large enough to be clicked.
@@ -134,13 +135,13 @@ pub fn Scene.has_room_for_marks(self, spot: Spot) -> Bool {
   @pixels(spot.place.bare_length(spot.is_living)) >= room_for_marks
 }
 
-// The species whose branches are marked with their changes. The selected fork's matter most, so
-// they're marked even when it's a squeeze.
+// The species whose branches are marked with their changes. The selected fork's are weighed against
+// each other, so they're all marked as long as the fork can be made out, even when it's a squeeze.
 pub fn Scene.marked(self, tree: Tree, selected: Size) -> List<Spot> {
+  marks_choices = @pixels(place_of(tree, selected).size) >= smallest_marked_fork
   @spots.filter(spot => {
     is_choice = tree.parent(spot.id) == selected
-      and @pixels(spot.place.bare_length(spot.is_living)) >= room_for_marks / 3.0
-    spot.id != root and (is_choice or @has_room_for_marks(spot))
+    spot.id != root and (@has_room_for_marks(spot) or (is_choice and marks_choices))
   })
 }
 
