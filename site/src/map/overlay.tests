@@ -1,7 +1,7 @@
 import test_tabs { BrowserTab, css }
 import ../evolution { tree_of_life }
 import ../features { Feature }
-import ../pages { climb, open_still, way_to_first }
+import ../pages { climb, find, open_still, selected_name, way_to_first }
 import ../tree { Tree, root }
 import ./ruler { center_of, circles, species_of }
 
@@ -93,4 +93,25 @@ test "on a phone, all three of the first fork's branches are marked" {
   tab = open_still()
   tab.resize(360, 740)
   expect tab.texts(css(".marks")) == ["six legs", "hooves lantern", "flippers"]
+}
+
+fn press_at(tab: BrowserTab, at: Point) {
+  map = tab.bounding_box(css("#map"))
+  tab.point_at(css("#map"), at.x - map.x, at.y - map.y)
+  tab.pointer_down()
+  tab.pointer_up()
+}
+
+fn show_with_lookalike(tab: BrowserTab, name: Str) {
+  find(tab, name)
+  tab.click("Compare")
+  tab.click("Find its lookalike")
+  tab.click("See both on the tree")
+}
+
+test "a press on a pin goes to its species, and not to one that's hidden under it" {
+  tab = open_still()
+  show_with_lookalike(tab, "Oradilla grallator")
+  press_at(tab, center_of(tab.bounding_box(css(".pin.pinned"))))
+  expect selected_name(tab) == "Oradilla grallator"
 }
