@@ -1,7 +1,8 @@
 import test_tabs { BrowserTab, css }
 import ../evolution { tree_of_life }
 import ../features { Feature }
-import ../pages { climb, find, open_still, selected_name, way_to_first }
+import ../pages { climb, drawing, find, open_still, selected_name, way_to_first }
+import ../point { point }
 import ../tree { Tree, root }
 import ./ruler { center_of, circles, species_of }
 
@@ -114,4 +115,19 @@ test "a press on a pin goes to its species, and not to one that's hidden under i
   show_with_lookalike(tab, "Oradilla grallator")
   press_at(tab, center_of(tab.bounding_box(css(".pin.pinned"))))
   expect selected_name(tab) == "Oradilla grallator"
+}
+
+test "whichever animal on the map is pressed, she arrives at that animal" {
+  set_time_limit(3m)
+  picture = each(".pin.pinned", ".pin:not(.pinned)", ".medallion[data-species='1']")
+  tab = open_still()
+
+  // Each is pressed near its rim, on opposite sides.
+  for side in [point(0.3, -0.3), point(-0.3, 0.3)] {
+    show_with_lookalike(tab, "Arctagix grallator")
+    (animal, box) = (drawing(tab, picture), tab.bounding_box(css(picture)))
+    press_at(tab, center_of(box) + side * box.width)
+    expect drawing(tab, ".fork header") == animal
+    tab.click("Stop comparing")
+  }
 }
