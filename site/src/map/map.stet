@@ -7,7 +7,7 @@ import ../point { point }
 import ./camera { whole_tree }
 import ./drawing { Drawing }
 import ./notices { Notices }
-import ./overlay { Labels, Trail }
+import ./overlay { Labels, Trail, pin_at }
 import ./viewport
 
 pub view TreeMap() {
@@ -67,7 +67,8 @@ fn measure(element: HTMLElement) {
 
 fn tap(event: PointerEvent) {
   at = viewport.camera.to_tree(point(event.x, event.y), viewport.frame)
-  if viewport.scene.species_at(at) is some(id) { explorer.visit(id) }
+  pressed = pin_at(point(event.client_x, event.client_y)) else viewport.scene.species_at(at)
+  if pressed is some(id) { explorer.visit(id) }
 }
 
 fn press(event: KeyEvent) {

@@ -1,10 +1,11 @@
 // What's written over the map: the changes on each branch, and the trail of
 // ancestors.
+import page
 import ../art/look { Look }
 import ../explorer
 import ../names { name_of }
 import ../pairing
-import ../point { Point }
+import ../point { Point, point }
 import ../portrait { Portrait }
 import ../world
 import ./layout { place_of }
@@ -47,6 +48,18 @@ view Pin(id: Size, is_pinned: Bool = false) {
       <Portrait look={Look.of(world.tree.genome(id))}/>
     </div>
   }
+}
+
+// The species whose pin is at this point of the window. A pin takes no events of its own, so that
+// the map can be dragged and zoomed through it.
+pub fn pin_at(at: Point) -> Size? {
+  if covers(".pin:not(.pinned)", at) { return explorer.selected }
+  if covers(".pin.pinned", at) { pairing.pinned } else { none }
+}
+
+fn covers(pin: Str, at: Point) -> Bool {
+  box = page.rect(pin) else return false
+  (at - point(box.x + box.width / 2.0, box.y + box.height / 2.0)).length() <= box.width / 2.0
 }
 
 pub view Trail() {
