@@ -39,3 +39,11 @@ pub fn find(tab: BrowserTab, name: Str) {
   tab.type("Find a species", name)
   tab.click(css("[role=option]", text: name))
 }
+
+// Compares a species with its lookalike, and goes on to see both on the tree.
+pub fn show_with_lookalike(tab: BrowserTab, name: Str) {
+  find(tab, name)
+  tab.click("Compare")
+  tab.click("Find its lookalike")
+  tab.click("See both on the tree")
+}

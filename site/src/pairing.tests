@@ -1,5 +1,7 @@
 import test_tabs { BoundingBox, css }
-import ./pages { climb, drawing, find, open_still, selected_name, way_to_first }
+import ./pages {
+  climb, drawing, find, open_still, selected_name, show_with_lookalike, way_to_first,
+}
 
 with test_tabs
 
@@ -82,4 +84,13 @@ test "side by side, two cousins are framed with their ancestor, and the way back
 fn is_inside(box: BoundingBox, frame: BoundingBox) -> Bool {
   frame.x <= box.x <= frame.x + frame.width - box.width
     and frame.y <= box.y <= frame.y + frame.height - box.height
+}
+
+test "on a phone, See both on the tree doesn't leave them under the notice or the tray" {
+  tab = open_still()
+  tab.resize(360, 740)
+  show_with_lookalike(tab, "Oradilla grallator")
+  (pins, covers) = (tab.bounding_boxes(css(".pin")), tab.bounding_boxes(css(".notice, .tray")))
+  expect pins.size == 2
+  expect pins.count(pin => covers.any(cover => cover.overlaps(pin))) == 0
 }

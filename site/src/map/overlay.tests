@@ -1,7 +1,7 @@
 import test_tabs { BrowserTab, css }
 import ../evolution { tree_of_life }
 import ../features { Feature }
-import ../pages { climb, drawing, find, open_still, selected_name, way_to_first }
+import ../pages { climb, drawing, open_still, selected_name, show_with_lookalike, way_to_first }
 import ../point { point }
 import ../tree { Tree, root }
 import ./ruler { center_of, circles, species_of }
@@ -101,13 +101,6 @@ fn press_at(tab: BrowserTab, at: Point) {
   tab.point_at(css("#map"), at.x - map.x, at.y - map.y)
   tab.pointer_down()
   tab.pointer_up()
-}
-
-fn show_with_lookalike(tab: BrowserTab, name: Str) {
-  find(tab, name)
-  tab.click("Compare")
-  tab.click("Find its lookalike")
-  tab.click("See both on the tree")
 }
 
 test "a press on a pin goes to its species, and not to one that's hidden under it" {
