@@ -94,3 +94,25 @@ test "on a phone, See both on the tree doesn't leave them under the notice or th
   expect pins.size == 2
   expect pins.count(pin => covers.any(cover => cover.overlaps(pin))) == 0
 }
+
+test "in any window, See both on the tree leaves both in sight with nothing over them" {
+  set_time_limit(4m)
+  (width, height) = each((360, 640), (740, 360), (932, 430), (1366, 650))
+  tab = open_still()
+  tab.resize(width, height)
+  window = BoundingBox { x: 0.0, y: 0.0, width: F64(width), height: F64(height) }
+
+  // Between them, these and their lookalikes are at the top of the tree and low on either side.
+  for name in ["Oradilla grallator", "Galedotha unguifera", "Brachubornis quadrupes"] {
+    show_with_lookalike(tab, name)
+    covers = tab.bounding_boxes(css(".notice, .tray, .trail, .map-buttons"))
+    pins = tab.bounding_boxes(css(".pin"))
+    expect pins.size == 2
+    for pin in pins {
+      expect is_inside(pin, window) and is_inside(pin, tab.bounding_box(css("#map")))
+      expect not covers.any(cover => cover.overlaps(pin))
+    }
+
+    tab.click("Stop comparing")
+  }
+}
