@@ -1,7 +1,6 @@
 // Comparing two species. One is pinned, and the other is whichever is selected.
 import ./explorer
 import ./kinship { Kinship }
-import ./map/camera { Camera }
 import ./map/layout { place_of }
 import ./map/viewport
 import ./sheets
@@ -29,6 +28,6 @@ pub fn meet_lookalike() {
 pub fn show_both() {
   both = @pair else return
   places = [both.first, both.second, both.ancestor].map(id => place_of(world.tree, id))
-  viewport.fly_to(Camera.around(places))
+  viewport.show_all(places)
   sheets.open(:comparison(both.first, both.second))
 }

@@ -8,10 +8,13 @@ pub data Camera { center: Point, span: F64 }
 // The size of the map on the screen, in pixels.
 pub data Frame { width: F64, height: F64 }
 
+// A part of the frame, in pixels from its top left corner.
+pub data Clearing { top_left: Point, bottom_right: Point }
+
 pub const whole_tree = Camera { center: point(-0.14, -0.85), span: 2.9 }
 
 const narrowest_span = 0.0001
-const widest_span = 4.0
+const widest_span = 6.0
 
 // The middle of the view stays this near the middle of the tree, so the tree can't be lost.
 const leash = 1.8
@@ -25,11 +28,24 @@ pub fn Camera.on(place: Place, is_living: Bool) -> Camera {
   Camera { center: place.at + polar(place.heading, place.size * 0.42), span: place.size * 1.95 }
 }
 
-// The view that has all of these places in it.
-pub fn Camera.around(places: [Place]) -> Camera {
-  center = middle_of(places.map(place => place.at))
-  reach = places.map(place => (place.at - center).length() + place.size * 0.5).max() else 1.0
-  Camera { center, span: min(reach * 2.2, widest_span) }
+// The view that has all of these places in a clearing, or as nearly as the widest view can.
+pub fn Camera.around(places: [Place], clearing: Clearing, frame: Frame) -> Camera {
+  corners = places.flat_map(place => {
+    half = point(1.0, 1.0) * place.radius(true)
+    [place.at - half, place.at + half]
+  })
+
+  middle = middle_of(corners)
+  room = clearing.bottom_right - clearing.top_left
+  needed = corners.map(corner => {
+    offset = corner - middle
+    2.0 * max(offset.x.abs() / max(room.x, 1.0), offset.y.abs() / max(room.y, 1.0))
+  })
+
+  span = min((needed.max() else 1.0) * min(frame.width, frame.height), widest_span)
+  centered = Camera { center: middle, span }
+  shift = frame.middle() - clearing.top_left.toward(clearing.bottom_right, 0.5)
+  Camera { center: middle + shift / centered.scale(frame), span }
 }
 
 pub fn Frame.middle(self) -> Point { point(@width, @height) / 2.0 }

@@ -1,3 +1,5 @@
+import ./layout { root_place }
+
 const frame = Frame { width: 900.0, height: 500.0 }
 
 // A view from anywhere in the range that the map allows.
@@ -39,5 +41,30 @@ test "a snapped view's drawing fills the frame" (x: i8, y: i8, depth: u8) {
   for corner in [Point {}, point(frame.width, frame.height)] {
     drawn_at = camera.snapped().to_screen(camera.to_tree(corner, frame), frame) - frame.middle()
     expect drawn_at.x.abs() <= frame.overscan().x and drawn_at.y.abs() <= frame.overscan().y
+  }
+}
+
+// The place that's reached by these turns, each of which is a branch and the kind of its fork.
+fn place_from(turns: [(u8, Bool)]) -> Place {
+  var place = root_place
+  for (branch, is_three_way) in turns[..min(turns.size, 15)] {
+    count = if is_three_way { 3 } else { 2 }
+    place = place.child(Int(branch) % count, count)
+  }
+
+  place
+}
+
+test "the view around some places has each one's picture in the clearing" (
+  a: List<(u8, Bool)>,
+  b: List<(u8, Bool)>,
+) {
+  places = [place_from(a), place_from(b)]
+  clearing = Clearing { top_left: point(30.0, 140.0), bottom_right: point(800.0, 440.0) }
+  camera = Camera.around(places, clearing, frame)
+  for place in places {
+    at = camera.to_screen(place.at, frame)
+    radius = place.radius(true) * camera.scale(frame) - 0.01
+    expect 30.0 + radius <= at.x <= 800.0 - radius and 140.0 + radius <= at.y <= 440.0 - radius
   }
 }

@@ -1,3 +1,5 @@
+#tree { position: relative; display: grid; min-height: 0; background: var(--night) }
+
 .map {
   position: relative;
   min-height: 0;
@@ -25,4 +27,9 @@
 @media (max-width: 860px) {
   .map { height: max(250px, 36svh) }
   .map-buttons { right: 8px; bottom: 8px; gap: 4px }
+}
+
+/* The tray stays at the top of the window here, so the map is scrolled to just below it. */
+@media (max-width: 860px) and (min-height: 600px) {
+  #tree { scroll-margin-top: 165px }
 }

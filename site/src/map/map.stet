@@ -13,48 +13,50 @@ import ./viewport
 pub view TreeMap() {
   var pointers = gestures.Pointers.new()
 
-  <section class="map" aria-label="The tree of life" on.mount={measure(element)}>
-    <svg
-      id="map"
-      tabindex="0"
-      role="application"
-      aria-label="Map. The arrow keys move it, and + and - zoom."
-      on.pointerdown={if event.button == 0 { @pointers.press(event) }}
-      on.pointermove={if @pointers.move(event) is some(motion) { viewport.follow(motion) }}
-      on.pointerup={if @pointers.lift(event) { tap(event) }}
-      on.pointercancel={@pointers.cancel(event)}
-      on.wheel.prevent={viewport.follow(gestures.wheel(event, always_zooms: true))}
-      on.keydown={press(event)}
-    >
-      <Drawing/>
-    </svg>
-    <Labels/>
-    <Notices/>
-    <Trail/>
-    <div class="map-buttons">
-      <button class="icon" aria-label="Zoom in" on.click={viewport.zoom(2.0)}>
-        <Icon name={icons.plus}/>
-      </button>
-      <button class="icon" aria-label="Zoom out" on.click={viewport.zoom(0.5)}>
-        <Icon name={icons.minus}/>
-      </button>
-      <button
-        class="icon"
-        aria-label="Back to the selected species"
-        data-tip="Back to the selected species"
-        on.click={explorer.visit(explorer.selected)}
+  <section id="tree" aria-label="The tree of life">
+    <div class="map" on.mount={measure(element)}>
+      <svg
+        id="map"
+        tabindex="0"
+        role="application"
+        aria-label="Map. The arrow keys move it, and + and - zoom."
+        on.pointerdown={if event.button == 0 { @pointers.press(event) }}
+        on.pointermove={if @pointers.move(event) is some(motion) { viewport.follow(motion) }}
+        on.pointerup={if @pointers.lift(event) { tap(event) }}
+        on.pointercancel={@pointers.cancel(event)}
+        on.wheel.prevent={viewport.follow(gestures.wheel(event, always_zooms: true))}
+        on.keydown={press(event)}
       >
-        <Icon name={icons.locate_fixed}/>
-      </button>
-      <button
-        class="icon"
-        aria-label="Whole tree"
-        data-tip="Whole tree"
-        on.click={viewport.fly_to(whole_tree)}
-      >
-        <Icon name={icons.tree_deciduous}/>
-      </button>
+        <Drawing/>
+      </svg>
+      <Labels/>
+      <Trail/>
+      <div class="map-buttons">
+        <button class="icon" aria-label="Zoom in" on.click={viewport.zoom(2.0)}>
+          <Icon name={icons.plus}/>
+        </button>
+        <button class="icon" aria-label="Zoom out" on.click={viewport.zoom(0.5)}>
+          <Icon name={icons.minus}/>
+        </button>
+        <button
+          class="icon"
+          aria-label="Back to the selected species"
+          data-tip="Back to the selected species"
+          on.click={explorer.visit(explorer.selected)}
+        >
+          <Icon name={icons.locate_fixed}/>
+        </button>
+        <button
+          class="icon"
+          aria-label="Whole tree"
+          data-tip="Whole tree"
+          on.click={viewport.fly_to(whole_tree)}
+        >
+          <Icon name={icons.tree_deciduous}/>
+        </button>
+      </div>
     </div>
+    <Notices/>
   </section>
 }
 

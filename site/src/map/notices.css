@@ -26,9 +26,10 @@
 .second { color: var(--gold) }
 .ancestor { font-weight: 700 }
 
-/* On a phone, the top of the map may be scrolled under the tray. */
+/* A phone's map has no room to spare, so they go below it. */
 @media (max-width: 860px) {
-  .notices { inset: auto 52px 56px 8px }
+  .notices { position: static; justify-items: stretch }
+  .notices:not(:empty) { padding: 6px 8px }
   .notice { flex-wrap: wrap; gap: 4px 8px }
   .notice p { font-size: 0.8rem }
 }

@@ -1,4 +1,4 @@
-// The notices at the top of the map, which say what its colors mean just now.
+// The notices beside the map, which say what its colors mean just now.
 import ../kinship { Kinship }
 import ../names { name_of }
 import ../pairing

@@ -1,9 +1,11 @@
 // The map's view as it stands, and the flights and gestures that move it.
+import page
 import extra/gestures { Motion }
 import ../point { point }
 import ../tracer
 import ../world
-import ./camera { Camera, Frame, whole_tree }
+import ./camera { Camera, Clearing, Frame, whole_tree }
+import ./layout { Place }
 import ./scene { Scene }
 
 pub var camera = whole_tree
@@ -32,6 +34,31 @@ pub action fly_to(end: Camera, duration: Duration = 900ms) {
     if share == 1.0 { return }
   }
 }
+
+// How far a pin reaches to either side of its species, and above it.
+const pin_reach = point(36.0, 78.0)
+
+// Brings the map into the window, and flies to where nothing that lies over it hides these places
+// or their pins.
+pub action show_all(take places: List<Place>) {
+  restart if running
+
+  // The notices and the trail have to be measured as they will be.
+  await next_draw()
+  Window.scroll_into_view("tree")
+  (map, notices, trail, buttons) =
+    (box_of("#map"), box_of(".notices"), box_of(".trail"), box_of(".map-buttons"))
+  are_notices_on_map = notices.y < map.y + map.height / 2.0
+  top = if are_notices_on_map { notices.y + notices.height - map.y } else { 0.0 }
+  clearing = Clearing {
+    top_left: point(0.0, top) + pin_reach,
+    bottom_right: point(buttons.x - map.x - pin_reach.x, trail.y - map.y),
+  }
+
+  fly_to(Camera.around(places, clearing, @frame))
+}
+
+fn box_of(selector: Str) -> page.Rect { page.rect(selector) else panic("the map is always drawn") }
 
 // Shows one moment of a flight that something else is timing.
 pub fn track(start: Camera, end: Camera, share: F64) {
