@@ -192,3 +192,11 @@ test "a saved notebook that rules out its own specimen doesn't stop her from pla
   tab.click("Place the specimen here")
   expect tab.texts(css(".tray h2")) == ["Specimen no. 2"]
 }
+
+test "in a short window, a wrong guess opens at the words that say that it's wrong" {
+  tab = open_still()
+  tab.resize(932, 430)
+  find(tab, "Arctagix grallator")
+  tab.click("Place the specimen here")
+  expect tab.bounding_box(css("dialog h2")).y > tab.bounding_box(css("dialog")).y
+}
