@@ -1,0 +1,28 @@
+import test_tabs { css }
+import ./pages { find, open_still }
+
+with test_tabs
+
+test "every sheet opens with its title and the focus in sight, however short the window" {
+  set_time_limit(4m)
+  (width, height) = each((932, 430), (360, 500))
+  tab = open_still()
+  tab.resize(width, height)
+  find(tab, "Arctagix grallator")
+  for presses in [
+    ["Field guide"],
+    ["Cabinet 0"],
+    ["Ancestry"],
+    ["Place the specimen here"],
+    ["Compare", "Find its lookalike"],
+  ] {
+    for control in presses { tab.click(control) }
+    sheet = tab.bounding_box(css("dialog"))
+    for part in ["dialog h2", "dialog :focus"] {
+      box = tab.bounding_box(css(part))
+      expect sheet.y <= box.y and box.y + box.height <= sheet.y + sheet.height
+    }
+
+    tab.press("escape")
+  }
+}
