@@ -61,6 +61,15 @@ h1 {
 
 .toasts { --toasts-inset: 72px 366px auto auto }
 
+/* A sheet's buttons have the focus as it opens. They stay in sight, so that it doesn't scroll to
+   them. The shadows hide what passes through the padding around them, and rule a line above. */
+dialog > footer {
+  position: sticky;
+  bottom: 0;
+  background: var(--plate);
+  box-shadow: 0 24px 0 32px var(--plate), 0 23px 0 32px var(--rule);
+}
+
 .latin { font-style: italic }
 .portrait { display: block; width: 100%; aspect-ratio: 1 }
 
