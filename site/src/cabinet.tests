@@ -1,5 +1,5 @@
 import test_tabs { css }
-import ./pages { climb, open_still, selected_name, way_to_first }
+import ./pages { climb, find, open_still, selected_name, way_to_first }
 
 with test_tabs
 
@@ -55,4 +55,39 @@ test "each specimen in the cabinet plays its own ancestry, with its own stars" {
   tab.click("Its parent")
   tab.click("Ancestry")
   expect tab.count(css(".film h2")) == 1 and tab.count(css(".film .stars")) == 0
+}
+
+test "nothing that she does takes a specimen or a star from her cabinet" {
+  set_time_limit(3m)
+  tab = open_still()
+  tab.store(:local, "notebook", `{"cabinet":[{"species":25795,"misses":1,"hints":0}]}`)
+  find(tab, "Arctagix grallator")
+  for control in [
+    "Place the specimen here",
+    "Stay here",
+    "Hint",
+    "Mark matches",
+    "Mark matches",
+    css(".features li:first-child button"),
+    "Clear",
+    css(".branch:nth-of-type(1)"),
+    "Ancestry",
+    "Done",
+    "Compare",
+    "Find its lookalike",
+    "Go to where they parted",
+    "Stop comparing",
+    "Field guide",
+    "Back to the tree",
+    "Cabinet 1",
+    "Play the ancestry of Oradilla grallator",
+    "Done",
+    "Its parent",
+  ] {
+    tab.click(control)
+  }
+
+  tab.reload()
+  tab.click("Cabinet 1")
+  expect tab.texts(css(".tag")) == ["Oradilla grallator No. 1 ★★☆"]
 }
