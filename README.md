@@ -18,12 +18,25 @@ It's written in Stet, whose pages are experimental. It has only been tried in Ch
   separately. *Find its lookalike* fetches the closest double from another of the three great boughs.
 - **Place the specimen** at a tip. If you're right, its ancestry plays as a slow change of shape, and
   it joins your cabinet with three stars, less one for each hint or wrong guess, down to one. If
-  you're wrong, you're shown where the two lines parted.
+  you're wrong, you're shown where the two lines parted. A hint at the right tip is free.
 
 The book at the top right has a guide and the keys. The cabinet is kept in your browser.
 
 The 50,000 include the ancestors at the forks. Only the living species at the tips become specimens.
 The tree grows from a fixed seed as the page opens, so it's the same for everyone.
+
+## Questions for the owner
+
+The spec doesn't settle these.
+
+- **Should a cabinet outlast a crash?** It's in the browser's local storage, so a browser that's
+  killed can lose the last minute of it. Stet's `:unsent` area wouldn't, but saved cabinets would
+  have to be moved there.
+- **Should a damaged notebook be salvaged?** One bad entry starts a new notebook, without a word to
+  the player. The old text is kept under `notebook.unread`, but the page can't bring it back.
+- **Should every specimen be as likely as every other?** Of the 28,108, two in three have a chance
+  of 1 in 50,000 at each draw, and the likeliest has 14 times that. Drawing again until one will do
+  would make them equal.
 
 ## The rules, and what's proved
 
@@ -39,6 +52,7 @@ and draws its answer, is only tested.
 | After a right guess, the search for the next specimen starts at a place that's drawn at random from the whole tree, and takes the first species that will do. So some are likelier than others. The draw's claim covers every handler, and rests on Stet's experimental model of a page. | app.stet, notebook.stet |
 | A guess is accepted just when it's the specimen's species, so an animal that looks exactly like the specimen is never refused. A right guess adds that species to the cabinet with its hints and wrong guesses, which set its stars, and nothing is there twice. | notebook.stet |
 | A wrong guess changes neither the cabinet nor the specimen, and counts once however often it's made. No guess rules out the specimen's own place. | notebook.stet |
+| The specimen's own tip is always open to a guess, whatever the saved notebook says. While there's a specimen, any other tip is closed just if it's been collected or tried. | `Notebook.standing` |
 | A comparison lists each of the sixteen parts once. A feature is called inherited just if it came down both lines from the common ancestor without a break, and evolved separately just if both have it and it didn't. | kinship.stet |
 | A lookalike is living, shares no ancestor with the species but the first animal, and has as many of its features as any such species does. One is found whenever there is one. | kinship.stet |
 | A hint leads back to the fork where you left the specimen's line, or one branch on along it. | specimens.stet |
@@ -51,28 +65,33 @@ and draws its answer, is only tested.
 A saved notebook is checked as it's read. If it names a species that doesn't exist, or has the first
 animal or a repeat in its cabinet, a new one is started. Other edits by hand are believed, but the
 specimen is always chosen afresh by the rule above. A species' number is checked to be in the tree
-wherever that isn't proved.
+wherever that isn't proved, and the count of hints is checked not to overflow.
 
 ## What's only tested
 
 No proof covers what's drawn. Page tests, in Chromium, read it back at a sample of places:
 
 - **The marks** on the map say just what changed, and lie on their own branch, at every fork up to
-  the first specimen. A branch that's too short on the screen has no marks until you zoom in.
+  the first specimen. All of the selected fork's branches are marked, on a map of any size, unless
+  you zoom well out. Any other branch that's too short on the screen has no marks until you zoom in.
+  On a phone, a mark may cover part of a picture, or now and then of another mark.
 - **The lines.** A branch joins each picture to its parent's. A comparison's two lines are unbroken,
-  end at their species or its pin, and part at the common ancestor that's named.
+  end at their species or its pin, and part at the common ancestor that's named. *See both on the
+  tree* leaves both in sight, in large windows and small, and a press on a pin goes to its species.
 - **The pictures** in the tray, the cards, the map, the trail, the search, the cabinet and the
   comparisons are of the species that they stand for. That includes "Your specimen" after a miss.
 - **The film** begins as the first animal, passes through each ancestor and ends as the species,
   and the map arrives at each in turn.
 - **The game.** Seven specimens in a row are placed by their features alone. Stars, hints and counts
   are read back. A guess or a hint that another tab has overtaken costs the next specimen nothing.
+  A double click costs no more than one press, and no control takes anything from the cabinet.
+- **The sheets** open with their titles in sight, even in a short window.
 
 Other tests check that the tree has 50,000 species with different names, that no two pictures on
 the map touch, that each species still carries a change from every branch that leads to it, and that
-changing any feature changes the drawing. Searching, the camera, the keys and the percentages on the
-cards are also only tested. Apart from the number of legs, nothing checks that a feature looks like
-its name.
+changing any feature changes the drawing. Searching (where a whole name always comes first), the
+camera, the keys and the percentages on the cards are also only tested. Apart from the number of
+legs, nothing checks that a feature looks like its name.
 
     stet prove --thorough && stet test --thorough --scripts    # the page tests need Chromium
 
