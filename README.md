@@ -25,18 +25,44 @@ The book at the top right has a guide and the keys. The cabinet is kept in your 
 The 50,000 include the ancestors at the forks. Only the living species at the tips become specimens.
 The tree grows from a fixed seed as the page opens, so it's the same for everyone.
 
-## Questions for the owner
+## Expeditions
 
-The spec doesn't settle these.
+At any ancestor, its *base*, you can mount an expedition for five specimens, handed over one at a time.
 
-- **Should a cabinet outlast a crash?** It's in the browser's local storage, so a browser that's
-  killed can lose the last minute of it. Stet's `:unsent` area wouldn't, but saved cabinets would
-  have to be moved there.
-- **Should a damaged notebook be salvaged?** One bad entry starts a new notebook, without a word to
-  the player. The old text is kept under `notebook.unread`, but the page can't bring it back.
-- **Should every specimen be as likely as every other?** Of the 28,108, two in three have a chance
-  of 1 in 50,000 at each draw, and the likeliest has 14 times that. Drawing again until one will do
-  would make them equal.
+- The five are drawn at random from the base's descendants, by the usual rule for specimens. Every
+  branch of that fork that has one to give gives at least one. With fewer than five to be had, the
+  page says so and refuses.
+- The specimen in hand is set aside, and is never one of the five. It comes back afterwards with its
+  hints and wrong guesses.
+- Each hunt starts at the base, and goes by eye: *Mark matches* is off until the expedition is over.
+  Each find joins the cabinet at once.
+- Only one runs at a time, and it survives a reload. If you give it up, you keep your finds but earn
+  no medal.
+- The fifth find earns a *plate* of the five on their family tree, with a medal: gold for fifteen
+  stars, silver for twelve to fourteen, and bronze for fewer. The cabinet keeps every plate.
+
+**The survey.** The seven species two branches from the first animal are the *founders*. The cabinet
+shows each with the best medal from an expedition that was based exactly there.
+
+**Your family tree,** in the cabinet, holds your finds and the most recent common ancestor of each
+pair, and nothing else. Each is joined to its nearest ancestor there by a line that says how many
+branches it spans. The map marks where your finds are.
+
+These must always hold:
+
+- On any family tree of finds, every two finds meet at their most recent common ancestor.
+- An expedition's five specimens are different, each one of a kind, new to the cabinet, and
+  descended from its base.
+- No expedition, finished or given up, costs you a find, a medal, or a star on the specimen set aside.
+
+## Limits
+
+- **A cabinet may not outlast a crash.** It's in the browser's local storage, so a browser that's
+  killed can lose the last minute of it.
+- **A damaged notebook isn't salvaged.** One bad entry starts a new notebook, without a word to the
+  player. The old text is kept under `notebook.unread`, but the page can't bring it back.
+- **Some specimens are likelier than others.** Of the 28,108, two in three have a chance of 1 in
+  50,000 at each ordinary draw, and the likeliest has 14 times that.
 
 ## The rules, and what's proved
 
