@@ -48,7 +48,7 @@ pub fn choose(tree: Tree, start: Size, collected: [Int]) -> Size? {
   none
 }
 
-fn will_do(tree: Tree, id: Size, collected: [Int]) -> Bool {
+pub fn will_do(tree: Tree, id: Size, collected: [Int]) -> Bool {
   require id < tree.size()
   claim result == can_be_specimen(tree, id, collected)
 

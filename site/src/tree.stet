@@ -116,6 +116,34 @@ pub fn Tree.lineage(self, id: Size) -> List<Size> {
   line
 }
 
+pub fn Tree.is_in_clade(self, id: Size, ancestor: Size) -> Bool {
+  require id < @size()
+  claim result == descends(self, id, ancestor)
+
+  var at = id
+  while at > ancestor {
+    invariant at < @size() and descends(self, at, ancestor) == descends(self, id, ancestor)
+
+    at = @parent(at)
+  }
+
+  at == ancestor
+}
+
+// A species and all of its descendants.
+pub fn Tree.clade(self, ancestor: Size) -> List<Size> {
+  require ancestor < @size()
+  claim result.has(ancestor) and every id in result { id < @size() }
+  claim every id in 0..@size() { result.has(id) == descends(self, id, ancestor) }
+
+  var clade = List<Size>()
+  for id in ancestor..@size() {
+    if @is_in_clade(id, ancestor) { clade.push(id) }
+  }
+
+  clade
+}
+
 // How many of a species and its descendants pass a test.
 pub spec fn count_in_clade(tree: Tree, ancestor: Int, is_counted: fn(Genome) -> Bool) -> Int {
   range_list(0, tree.size())
