@@ -49,7 +49,7 @@ pub fn take_hint() {
   // As with a guess, a hint about a specimen that another tab has placed is no use for the next.
   is_still_sought = @saved.change(it => {
     if it.specimen(tree) != specimen_id { return false }
-    if hint != :arrived { it.count_hint() }
+    if hint != :arrived { it.count_hint(tree) }
     true
   })
 

@@ -1,9 +1,45 @@
 // An expedition for five specimens that descend from one ancestor, which is its base.
+import json { Json }
 import random { Rng }
-import ./specimens { can_be_specimen }
+import ./notebook { Entry, SpeciesId }
+import ./specimens { can_be_specimen, will_do }
 import ./tree { Tree, descends }
 
 pub const haul_size = 5
+
+// The specimens are handed over in order. The wrong guesses and hints are for the one in hand.
+pub data Expedition {
+  base: SpeciesId,
+  specimens: List<Int>,
+  finds: List<Entry> = [],
+  ruled_out: List<SpeciesId> = [],
+  hints: Size = 0,
+} where finds.size < specimens.size == haul_size
+
+pub Expedition is Json
+
+pub fn Expedition.in_hand(self) -> Int { @specimens[@finds.size] }
+
+// Whether the specimens that are still to be placed keep the rules, as a saved list may not.
+pub fn Expedition.is_sound(self, tree: Tree, taken: [Int]) -> Bool {
+  claim result == (are_different(@specimens) and every at in @finds.size..haul_size {
+    is_to_be_had(tree, @base, taken, @specimens[at])
+  })
+
+  for later in 0..haul_size {
+    for earlier in 0..later {
+      if @specimens[earlier] == @specimens[later] { return false }
+    }
+  }
+
+  for at in @finds.size..haul_size {
+    id = @specimens[at]
+    if not 0 <= id < tree.size() { return false }
+    if not tree.is_in_clade(Size(id), @base) or not will_do(tree, Size(id), taken) { return false }
+  }
+
+  true
+}
 
 // Whether a species could be a specimen, and descends from this ancestor.
 pub spec fn is_to_be_had(tree: Tree, ancestor: Int, taken: [Int], id: Int) -> Bool {
@@ -85,6 +121,6 @@ fn draw_one(tree: Tree, ancestor: Size, taken: [Int], drawn: [Int], edit rng: Rn
   clade = tree.clade(ancestor)
   start = rng.below(clade.size)
   (clade[start..] + clade[..start]).first_where(
-    id => not drawn.has(id) and specimens.will_do(tree, id, taken)
+    id => not drawn.has(id) and will_do(tree, id, taken)
   )
 }

@@ -1,8 +1,10 @@
 // What the naturalist has collected, and how she's getting on with the specimen in hand.
 import json { Json }
 import ./evolution { species_count }
+import ./expedition { Expedition, are_different, haul_size }
+import ./plates { Plate }
 import ./specimens { can_be_specimen, comes_first }
-import ./tree { Tree, root }
+import ./tree { Tree, descends, root }
 
 pub type SpeciesId = Int where 0 <= it < species_count
 
@@ -27,16 +29,37 @@ pub fn Entry.stars(self) -> Int {
 
 pub type Notebook {
   pub readonly cabinet: List<Entry> = [],
+  // These three are for the ordinary hunt, and an expedition leaves them alone.
   pub readonly ruled_out: List<SpeciesId> = [],
   pub readonly hints: Size = 0,
   // Only the place to look is saved, so even a saved specimen has to pass `specimens.choose`.
   search_from: SpeciesId = first_specimen,
+  // It's only acted on through `under_way`, which checks it.
+  expedition: Expedition? = none,
+  pub readonly plates: List<Plate> = [],
 }
   // Nothing is in the cabinet twice.
   // allow(slow-guard): a cabinet is filled by hand, a specimen at a time.
   claim every later in 0..@cabinet.size {
     every earlier in 0..later { @cabinet[earlier].species != @cabinet[later].species }
   }
+  // Nothing that she does takes a find, a star or a medal out of the cabinet.
+  claim every method { keeps_winnings(old self, self) }
+
+spec fn keeps_winnings(was: Notebook, now: Notebook) -> Bool {
+  was.cabinet.size <= now.cabinet.size
+    and now.cabinet[..was.cabinet.size] == was.cabinet
+    and was.plates.size <= now.plates.size
+    and now.plates[..was.plates.size] == was.plates
+}
+
+// Whether the ordinary hunt has the same specimen, with the same hints and wrong guesses.
+spec fn keeps_ordinary_hunt(tree: Tree, was: Notebook, now: Notebook) -> Bool {
+  now.ordinary_specimen(tree) == was.ordinary_specimen(tree)
+    and now.hints == was.hints
+    and now.ruled_out == was.ruled_out
+    and now.search_from == was.search_from
+}
 
 pub Notebook is Json
 
@@ -48,8 +71,8 @@ pub fn Notebook.collected(self) -> List<Int> {
   @cabinet.map(entry => Int(entry.species))
 }
 
-// The specimen in hand, or none once all have been collected.
-pub fn Notebook.specimen(self, tree: Tree) -> Size? {
+// The specimen that's in hand, or set aside for an expedition. It's none once all are collected.
+pub fn Notebook.ordinary_specimen(self, tree: Tree) -> Size? {
   require tree.size() == species_count
   claim if result is some(id) { can_be_specimen(tree, id, @collected()) }
   claim if result is some(id) { comes_first(tree, @search_from, id, @collected()) }
@@ -58,6 +81,56 @@ pub fn Notebook.specimen(self, tree: Tree) -> Size? {
   claim (result is none) == not any id in 0..tree.size() { can_be_specimen(tree, id, @collected()) }
 
   specimens.choose(tree, @search_from, @collected())
+}
+
+// What an expedition mustn't hand over.
+fn Notebook.spoken_for(self, tree: Tree) -> List<Int> {
+  require tree.size() == species_count
+  claim every id: Int {
+    result.has(id)
+      == (@collected().has(id) or (@ordinary_specimen(tree) is some(aside) and aside == id))
+  }
+
+  var ids = @collected()
+  if @ordinary_specimen(tree) is some(aside) { ids.push(aside) }
+  ids
+}
+
+// The expedition that she's on. A saved one that breaks the rules for specimens doesn't count.
+pub fn Notebook.under_way(self, tree: Tree) -> Expedition? {
+  require tree.size() == species_count
+
+  saved = try @expedition
+  if saved.is_sound(tree, @spoken_for(tree)) { saved } else { none }
+}
+
+// The specimen in hand, or none once all have been collected.
+pub fn Notebook.specimen(self, tree: Tree) -> Size? {
+  require tree.size() == species_count
+  claim if result is some(id) { can_be_specimen(tree, id, @collected()) }
+  claim match @under_way(tree) {
+    some(trip) => result is some(id)
+      and id == trip.specimens[trip.finds.size]
+      and descends(tree, id, trip.base)
+      and result != @ordinary_specimen(tree)
+    none => result == @ordinary_specimen(tree)
+  }
+
+  if @under_way(tree) is some(trip) { Size(trip.in_hand()) } else { @ordinary_specimen(tree) }
+}
+
+// The wrong guesses that have been made about the specimen in hand.
+fn Notebook.tried(self, tree: Tree) -> List<SpeciesId> {
+  require tree.size() == species_count
+
+  if @under_way(tree) is some(trip) { trip.ruled_out } else { @ruled_out }
+}
+
+// The hints that have been taken about the specimen in hand.
+fn Notebook.hints_taken(self, tree: Tree) -> Size {
+  require tree.size() == species_count
+
+  if @under_way(tree) is some(trip) { trip.hints } else { @hints }
 }
 
 // What the notebook has to say about a tip. The specimen can be tried only at one that's `open`.
@@ -71,63 +144,209 @@ pub fn Notebook.standing(self, tree: Tree, id: SpeciesId) -> Standing {
 
   // Elsewhere, only what she already knows closes a tip, so an open one gives nothing away.
   claim (result == :collected) == @collected().has(id)
-  claim if result == :tried { @ruled_out.has(id) }
+  claim if result == :tried { @tried(tree).has(id) }
   claim if result == :nothing_to_place { @specimen(tree) is none }
   claim if result == :open and @specimen(tree) != some(id) {
-    @specimen(tree) is not none and not @ruled_out.has(id)
+    @specimen(tree) is not none and not @tried(tree).has(id)
   }
 
   sought = @specimen(tree)
   if sought == some(id) { return :open }
   if @collected().has(id) { return :collected }
-  if @ruled_out.has(id) { return :tried }
+  if @tried(tree).has(id) { return :tried }
   if sought is none { :nothing_to_place } else { :open }
 }
 
-pub fn Notebook.count_hint(edit self) {
-  claim identical(self, Notebook { ..old self, hints: @hints }) and @hints == old @hints + 1
+pub fn Notebook.count_hint(edit self, tree: Tree) {
+  require tree.size() == species_count
+  claim match old @under_way(tree) {
+    some(trip) => identical(self, Notebook { ..old self, expedition: @expedition })
+      and @under_way(tree) == some(Expedition { ..trip, hints: @hints_taken(tree) })
+    none => identical(self, Notebook { ..old self, hints: @hints })
+  }
 
-  @hints += 1
+  claim @hints_taken(tree) == old @hints_taken(tree) + 1
+
+  if @under_way(tree) is some(trip) {
+    @expedition = Expedition { ..trip, hints: trip.hints + 1 }
+  } else {
+    @hints += 1
+  }
 }
 
 // Tries the specimen at `guess`, and returns whether it belongs there. If so it goes in the
-// cabinet, and the search for the next begins at `next`.
+// cabinet, and in an ordinary hunt, the search for the next begins at `next`.
 pub fn Notebook.place(edit self, tree: Tree, guess: SpeciesId, next: SpeciesId) -> Bool {
   require tree.size() == species_count
+  spec entry = Entry {
+    species: guess,
+    misses: old @tried(tree).size,
+    hints: old @hints_taken(tree),
+  }
+
   claim result == (old @specimen(tree) == some(guess))
 
   // Whoever finds an animal that looks exactly like the specimen is never told that she's wrong.
   claim if old @specimen(tree) is some(id) { result == (tree.genome(guess) == tree.genome(id)) }
   claim if result {
-    @cabinet
-      == old @cabinet + [Entry { species: guess, misses: old @ruled_out.size, hints: old @hints }]
+    @cabinet == old @cabinet + [entry]
   } else {
-    @cabinet == old @cabinet and @search_from == old @search_from
+    @cabinet == old @cabinet and @search_from == old @search_from and @plates == old @plates
   }
 
   // The next specimen is sought from `next`, and owes nothing for this one's hints and misses.
-  claim if result {
-    @search_from == next and @ruled_out.is_empty() and @hints == 0
+  claim if result and old @under_way(tree) is none {
+    @search_from == next
+      and @ruled_out.is_empty()
+      and @hints == 0
+      and @under_way(tree) is none
+      and @plates == old @plates
   }
+
+  // An expedition goes on to its next specimen, which owes nothing either, or ends in a plate.
+  claim if result and old @under_way(tree) is some(trip) {
+    if trip.finds.size + 1 < haul_size {
+      @plates == old @plates
+        and @under_way(tree) is some(now)
+        and now.base == trip.base
+        and now.specimens == trip.specimens
+        and now.finds == trip.finds + [entry]
+        and now.ruled_out.is_empty()
+        and now.hints == 0
+    } else {
+      @under_way(tree) is none
+        and @plates.size == old @plates.size + 1
+        and @plates[old @plates.size].base == trip.base
+        and @plates[old @plates.size].finds == trip.finds + [entry]
+    }
+  }
+
+  claim if old @under_way(tree) is not none { keeps_ordinary_hunt(tree, old self, self) }
 
   // A wrong guess is remembered once, and costs nothing else.
   claim if not result {
-    @hints == old @hints
-      and @ruled_out == old @ruled_out + (if old @ruled_out.has(guess) { [] } else { [guess] })
+    @hints_taken(tree) == old @hints_taken(tree)
+      and @tried(tree)
+        == old @tried(tree) + (if old @tried(tree).has(guess) { [] } else { [guess] })
+      and @under_way(tree)
+        == old @under_way(tree).map(trip => Expedition { ..trip, ruled_out: @tried(tree) })
   }
 
   // A wrong guess never changes the specimen, and no guess shuts her out of its true place.
   claim if not result { @specimen(tree) == old @specimen(tree) }
-  claim every tried in @ruled_out { old @ruled_out.has(tried) or @specimen(tree) != some(tried) }
+  claim every tried in @ruled_out {
+    old @ruled_out.has(tried) or @ordinary_specimen(tree) != some(tried)
+  }
+
+  claim if not result {
+    every tried in @tried(tree) {
+      old @tried(tree).has(tried) or @specimen(tree) != some(tried)
+    }
+  }
 
   if @specimen(tree) != some(guess) {
-    if not @ruled_out.has(guess) { @ruled_out.push(guess) }
+    @rule_out(tree, guess)
     return false
   }
 
-  @cabinet.push(Entry { species: guess, misses: @ruled_out.size, hints: @hints })
+  match @under_way(tree) {
+    some(trip) => @collect_on(trip, guess)
+    none => @collect(guess, next)
+  }
+
+  true
+}
+
+fn Notebook.rule_out(edit self, tree: Tree, guess: SpeciesId) {
+  require tree.size() == species_count
+
+  if @tried(tree).has(guess) { return }
+  if @under_way(tree) is some(trip) {
+    @expedition = Expedition { ..trip, ruled_out: trip.ruled_out + [guess] }
+  } else {
+    @ruled_out.push(guess)
+  }
+}
+
+fn Notebook.collect(edit self, species: SpeciesId, next: SpeciesId) {
+  require not @collected().has(species)
+
+  @cabinet.push(Entry { species, misses: @ruled_out.size, hints: @hints })
   @ruled_out = []
   @hints = 0
   @search_from = next
-  true
+
+  // Only one that broke the rules can be here.
+  @expedition = none
+}
+
+fn Notebook.collect_on(edit self, trip: Expedition, species: SpeciesId) {
+  require not @collected().has(species)
+
+  entry = Entry { species, misses: trip.ruled_out.size, hints: trip.hints }
+  finds = trip.finds + [entry]
+  @cabinet.push(entry)
+  if finds.size < haul_size {
+    @expedition = Expedition { ..trip, finds, ruled_out: [], hints: 0 }
+  } else {
+    @expedition = none
+    @plates.push(Plate { base: trip.base, finds })
+  }
+}
+
+pub type Refusal = one_at_a_time | too_few
+
+// Sets the specimen aside, and begins an expedition.
+pub fn Notebook.mount(edit self, tree: Tree, base: SpeciesId, seed: Int) {
+  require tree.size() == species_count
+  spec taken = old @spoken_for(tree)
+  claim if fails {
+    identical(self, old self)
+  } else {
+    identical(self, Notebook { ..old self, expedition: @expedition })
+  }
+
+  claim keeps_ordinary_hunt(tree, old self, self)
+
+  // `draw` gives fewer than five only if there are no more to be had.
+  claim fails
+    == (old @under_way(tree) is not none
+      or expedition.draw(tree, base, taken, seed).size < haul_size)
+  claim if succeeds {
+    @under_way(tree) is some(trip)
+      and trip.base == base
+      and trip.finds.is_empty()
+      and trip.ruled_out.is_empty()
+      and trip.hints == 0
+      and trip.specimens == expedition.draw(tree, base, taken, seed)
+  }
+
+  // The five are different, one of a kind, new to the cabinet, descended from the base, and not
+  // the one that's set aside.
+  claim if succeeds and @under_way(tree) is some(trip) {
+    trip.specimens.size == 5 and are_different(trip.specimens) and every id in trip.specimens {
+      can_be_specimen(tree, id, @collected())
+        and descends(tree, id, base)
+        and not (@ordinary_specimen(tree) is some(aside) and aside == id)
+    }
+  }
+
+  if @under_way(tree) is not none { fail Refusal.one_at_a_time }
+  drawn = expedition.draw(tree, base, @spoken_for(tree), seed)
+  if drawn.size < haul_size { fail Refusal.too_few }
+  @expedition = Expedition { base, specimens: drawn }
+}
+
+// Ends the expedition for these specimens, unless another tab has ended it already.
+pub fn Notebook.give_up(edit self, tree: Tree, sought: [Int]) {
+  require tree.size() == species_count
+  claim identical(self, Notebook { ..old self, expedition: @expedition })
+  claim keeps_ordinary_hunt(tree, old self, self)
+  claim if old @under_way(tree) is some(trip) and trip.specimens == sought {
+    @under_way(tree) is none
+  } else {
+    identical(self, old self)
+  }
+
+  if @under_way(tree) is some(trip) and trip.specimens == sought { @expedition = none }
 }

@@ -1,3 +1,4 @@
+import json
 import ./evolution { tree_of_life }
 
 test "a specimen goes in the cabinet with what it cost, and the next starts afresh" {
@@ -7,8 +8,8 @@ test "a specimen goes in the cabinet with what it cost, and the next starts afre
 
   // The same wrong guess only counts once.
   expect not notebook.place(tree, 49_999, 7) and not notebook.place(tree, 49_999, 7)
-  notebook.count_hint()
-  notebook.count_hint()
+  notebook.count_hint(tree)
+  notebook.count_hint(tree)
   expect notebook.place(tree, specimen, specimen)
   expect notebook.cabinet == [Entry { species: specimen, misses: 1, hints: 2 }]
   expect notebook.ruled_out.is_empty() and notebook.hints == 0
@@ -33,4 +34,83 @@ test "the next specimen is the first that will do from where the search begins" 
 
   // Species 49,999 is the last, so the second search from there goes round to the first tip.
   expect found == [40_001, 40_002, 12_345, 49_999, 12, 13, 30_002]
+}
+
+const oradilla = 25_795
+const merebina = 10
+
+fn in_hand(notebook: Notebook, tree: Tree) -> SpeciesId {
+  SpeciesId(notebook.specimen(tree) else panic("there's a specimen"))
+}
+
+test "an expedition keeps its own hints and misses, and hands back the specimen with its own" {
+  tree = tree_of_life()
+  var notebook = Notebook.new()
+  notebook.count_hint(tree)
+  expect not notebook.place(tree, 12, 7)
+  notebook.mount(tree, merebina, 1)
+
+  // What was wrong for the specimen that's set aside may be right for one of the five.
+  expect notebook.standing(tree, 12) == :open and notebook.standing(tree, oradilla) == :open
+  expect not notebook.place(tree, oradilla, 7) and not notebook.place(tree, oradilla, 7)
+  expect notebook.standing(tree, oradilla) == :tried
+  for number in 1..=5 {
+    if number == 3 { notebook.count_hint(tree) }
+    expect notebook.plates.is_empty() and notebook.place(tree, in_hand(notebook, tree), 7)
+    expect notebook.cabinet.size == number
+  }
+
+  expect notebook.cabinet.map(entry => entry.stars()) == [2, 3, 2, 3, 3]
+  expect notebook.plates == [Plate { base: merebina, finds: notebook.cabinet }]
+  expect notebook.under_way(tree) is none and notebook.standing(tree, oradilla) == :open
+  expect notebook.place(tree, oradilla, 7)
+  expect notebook.cabinet[5] == Entry { species: oradilla, misses: 1, hints: 1 }
+  expect notebook.mount(tree, merebina, 2) fails Refusal.too_few
+}
+
+test "the specimen that's set aside is never one of the five" {
+  set_time_limit(2m)
+  tree = tree_of_life()
+  for seed in 0..20 {
+    var notebook = Notebook.new()
+    notebook.mount(tree, 25_784, seed)
+    expect notebook.under_way(tree) is some(trip) and not trip.specimens.has(oradilla)
+  }
+
+  // It's one of the only five here.
+  var notebook = Notebook { search_from: 12 }
+  expect notebook.mount(tree, merebina, 1) fails Refusal.too_few
+}
+
+test "only one runs at a time, and giving up one that's over leaves the next alone" {
+  tree = tree_of_life()
+  var notebook = Notebook.new()
+  notebook.mount(tree, merebina, 1)
+  first = copy (notebook.under_way(tree)?.specimens else [])
+  expect notebook.mount(tree, 2, 1) fails Refusal.one_at_a_time
+  notebook.give_up(tree, first)
+  expect notebook == Notebook.new()
+
+  notebook.mount(tree, 2, 1)
+  notebook.give_up(tree, first)
+  expect notebook.under_way(tree)?.base == 2
+}
+
+test "a saved expedition counts only if its specimens keep the rules" {
+  (base, ids, counts) = each(
+    (10, "12,13,15,16,17", true),
+    (10, "12,13,15,16,12", false),     // A repeat.
+    (10, "12,13,15,16,14", false),     // An ancestor.
+    (10, "12,13,15,16,25793", false),  // From elsewhere.
+    (0, "12,13,15,16,4682", false),    // A twin.
+    (0, "12,13,15,16,24305", false),   // In the cabinet.
+    (0, "12,13,15,16,25795", false),   // Set aside.
+    (0, "12,13,15,16,50000", false),
+  )
+  tree = tree_of_life()
+  cabinet = `[{"species":24305,"misses":0,"hints":0}]`
+  notebook = json.decode<Notebook>(
+    "\{\"cabinet\":{cabinet},\"expedition\":\{\"base\":{base},\"specimens\":[{ids}]}}"
+  )
+  expect notebook.specimen(tree) == (if counts { 12 } else { oradilla })
 }
