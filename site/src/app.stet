@@ -1,4 +1,5 @@
 import icons { Icon }
+import widgets/dialog
 import widgets/shortcuts
 import widgets/toasts
 import widgets/tooltips
@@ -18,6 +19,10 @@ import ./tray { Tray }
 
 // The search for the next specimen may begin anywhere in the tree.
 claim before Notebook.place(next: start) { Random.below(species_count) returned start }
+
+// Each expedition's draw is left to chance too, and none is given up unless she has just said so.
+claim before Notebook.mount(seed: luck) { Random.below(_) returned luck }
+claim before Notebook.give_up { dialog.confirm returned true }
 
 view Page() {
   var listener = shortcuts.Listener()
@@ -57,6 +62,7 @@ view Page() {
       some(:guide) => <Guide/>
       none => {}
     }
+    <dialog.ConfirmDialog/>
     <toasts.ToastList/>
     <tooltips.Tooltips/>
   </div>

@@ -1,12 +1,15 @@
 // The naturalist's work, which is kept in the browser from one visit to the next.
 import storage
+import widgets/dialog
 import widgets/toasts
 import ./evolution { species_count }
 import ./explorer
 import ./genome { Genome }
-import ./notebook { Entry, Notebook }
+import ./names { name_of }
+import ./notebook { Entry, Notebook, SpeciesId }
 import ./sheets
 import ./specimens
+import ./tree { root }
 import ./world
 
 live saved = storage.slot("notebook", Notebook.new())
@@ -14,7 +17,9 @@ live match_setting = storage.slot("marks matches", true)
 
 pub live notebook = @saved.value
 pub live specimen = @notebook.specimen(world.tree)
-pub live marks_matches = @match_setting.value
+pub live expedition = @notebook.under_way(world.tree)
+pub live marks_matches = @match_setting.value and @expedition is none
+pub live starting_point: Size = if @expedition is some(trip) { trip.base } else { root }
 
 // What the branches' changes are checked against, unless she's chosen to go by eye.
 pub live sought: Genome? = match @specimen {
@@ -66,6 +71,48 @@ pub fn take_hint() {
       explorer.visit(child)
     }
   }
+}
+
+pub fn mount_expedition(base: Size) {
+  (tree, seed) = (world.tree, Random.below(Int.max_value()))
+  @saved.change(it => it.mount(tree, SpeciesId(base), seed)) catch refusal {
+    reason: Text = match refusal {
+      :one_at_a_time => "You're already on an expedition. Finish it or give it up first."
+      :too_few => "There are fewer than five specimens to be had from {name_of(tree, base)}, "
+        + "so you can't mount an expedition there."
+    }
+
+    toasts.show(reason, kind: :warning)
+    return
+  }
+
+  sheets.close()
+}
+
+pub action give_up() {
+  skip if running
+
+  // Another tab may mount a different one while she's making up her mind.
+  (tree, five) = (world.tree, copy (@expedition else return).specimens)
+  is_sure = await dialog.confirm(
+    "Give up this expedition?",
+    detail: "You keep your finds, but earn no medal.",
+    accept: "Give it up",
+    decline: "Carry on",
+    is_destructive: true,
+  )
+
+  if not is_sure { return }
+  @saved.change(it => it.give_up(tree, five))
+  explorer.visit(@starting_point)
+}
+
+// Each hunt starts at the base, after a reload or another tab's find too. A film has the map until
+// it's over, and goes there itself.
+task start_at_base {
+  restart on @specimen
+
+  if @expedition is some(trip) and sheets.current is not some(:film(_, _)) { explorer.visit(trip.base) }
 }
 
 fn tell(news: Str) { toasts.show(news, duration: 3s) }

@@ -11,7 +11,6 @@ import ./notebook { Entry }
 import ./portrait { Portrait }
 import ./reel { seconds_per_branch, still_at }
 import ./sheets
-import ./tree { root }
 import ./world
 
 pub view Film(id: Size, is_just_placed: Bool) {
@@ -58,7 +57,7 @@ pub view Film(id: Size, is_just_placed: Bool) {
 
   fn finish() {
     sheets.close()
-    explorer.visit(if is_just_placed { root } else { id })
+    explorer.visit(if is_just_placed { desk.starting_point } else { id })
   }
 
   <dialog.Sheet side={:left} class="film" aria-label="Ancestry" on.close={finish()}>

@@ -2,6 +2,7 @@ import test_tabs { BoundingBox, BrowserTab, css, wait }
 import ./evolution { tree_of_life }
 import ./map/ruler { center_of }
 import ./pages { climb, drawing, drawing_of, open_still, selected_name, way_to_first }
+import ./tree { root }
 
 with test_tabs
 

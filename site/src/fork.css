@@ -23,6 +23,8 @@ h3 { margin-top: 4px; padding-top: 12px; border-top: 1px solid var(--rule) }
 .actions button { flex: auto; padding-inline: 6px }
 .actions [aria-pressed=true] { background: var(--night); color: var(--pinned) }
 
+.short { display: none }
+
 .branches { display: grid; gap: 10px }
 
 .branch {
@@ -82,6 +84,8 @@ h3 { margin-top: 4px; padding-top: 12px; border-top: 1px solid var(--rule) }
   header { grid-template-columns: 80px 1fr }
   h2 { margin: 0; font-size: 1.1rem }
   h3 { margin-top: 0; padding-top: 8px }
+  .long { display: none }
+  .short { display: inline }
 
   .branches { grid-auto-columns: minmax(0, 1fr); grid-auto-flow: column; gap: 6px }
 

@@ -29,6 +29,17 @@ pub view ForkPanel() {
       <button class="small" aria-pressed={pairing.pinned is not none} on.click={pairing.toggle()}>
         <Icon name={icons.git_fork}/>"Compare"
       </button>
+      if not @branches.is_empty() and desk.expedition is none {
+        <button
+          class="small"
+          aria-label="Mount an expedition"
+          data-tip="Five specimens from here, by eye, for a medal"
+          on.click={desk.mount_expedition(@id)}
+        >
+          <Icon name={icons.compass}/>
+          <span class="long">"Mount an expedition"</span><span class="short">"Expedition"</span>
+        </button>
+      }
     </div>
     if @branches.is_empty() {
       <Tip id={@id}/>

@@ -2,7 +2,10 @@
 import test_tabs { BrowserTab, css, open_blank_tab }
 import ./art/animal
 import ./art/look { Look }
+import ./features { Feature }
 import ./genome { Genome }
+import ./names { name_of }
+import ./tree { Tree }
 
 // The branches that lead to the first specimen.
 pub const way_to_first = [2, 1, 2, 2, 1, 2, 3, 3, 2, 2]
@@ -46,4 +49,27 @@ pub fn show_with_lookalike(tab: BrowserTab, name: Str) {
   tab.click("Compare")
   tab.click("Find its lookalike")
   tab.click("See both on the tree")
+}
+
+pub fn mount_at(tab: BrowserTab, base: Str) {
+  find(tab, base)
+  tab.click("Mount an expedition")
+}
+
+// The name of the one species that has all the features in the tray.
+pub fn name_in_hand(tab: BrowserTab, tree: Tree) -> Text {
+  labels = tab.texts(css(".features li"))
+  genome = Genome.first().gaining(Feature.all.filter(feature => labels.has(feature.label)))
+  matches = List.filled_by(tree.size(), id => id).filter(id => tree.genome(id) == genome)
+  expect matches.size == 1
+  name_of(tree, matches[0])
+}
+
+// Places the specimen in hand and leaves its film. Returns its name.
+pub fn place_specimen(tab: BrowserTab, tree: Tree) -> Text {
+  name = name_in_hand(tab, tree)
+  find(tab, name)
+  tab.click("Place the specimen here")
+  tab.click(css(".film > .primary"))
+  name
 }

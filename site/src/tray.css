@@ -1,5 +1,22 @@
 .tray { display: flex; flex-direction: column; gap: 12px; padding: 14px 16px; overflow-y: auto }
 
+.expedition {
+  display: flex;
+  flex-wrap: wrap;
+  gap: 4px 8px;
+  justify-content: space-between;
+  align-items: center;
+  padding: 8px 10px;
+  border-radius: 6px;
+  background: var(--night);
+  color: var(--paper);
+}
+
+.expedition p { flex: 1 0 100%; margin: 0; line-height: 1.2 }
+.expedition .eyebrow { display: block; color: var(--rule) }
+.expedition .link { color: var(--paper); font-size: 1.05rem; text-align: start }
+.stage { color: var(--gold); font-size: 1.15rem; white-space: nowrap }
+
 figure {
   margin: 0;
   padding: 8px 12px 12px;
@@ -46,6 +63,8 @@ footer {
     background: var(--paper);
   }
 
+  .expedition { grid-column: 1 / -1; flex-wrap: nowrap; margin-right: 12px; padding: 2px 3px 2px 8px }
+  .expedition p { flex: 1 }
   figure { grid-row: span 2; padding: 4px 6px 7px }
   h2 { font-size: 0.85rem }
   figcaption p, .progress, .note { display: none }

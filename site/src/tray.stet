@@ -2,21 +2,37 @@
 import icons { Icon }
 import ./art/look { Look }
 import ./desk
+import ./expedition { Expedition, haul_size }
 import ./explorer
 import ./features { Feature, part_count }
 import ./genome { Genome }
+import ./names { name_of }
 import ./portrait { Portrait }
 import ./tracer
 import ./world
 
 pub view Tray() {
   <section class="tray" aria-label="Mystery specimen">
+    if desk.expedition is some(trip) { <Banner trip={trip}/> }
     if desk.specimen is some(id) {
       <Specimen key={id} genome={world.tree.genome(id)}/>
     } else {
       <p>"Every species that can be told from the rest is in your cabinet."</p>
     }
   </section>
+}
+
+view Banner(trip: Expedition) {
+  <div class="expedition">
+    <p>
+      <span class="eyebrow">"Expedition at "</span>
+      <button class="link latin" data-tip="Back to the base" on.click={explorer.visit(trip.base)}>
+        {name_of(world.tree, trip.base)}
+      </button>
+    </p>
+    <b class="stage" role="status">"{trip.finds.size + 1} of {haul_size}"</b>
+    <button class="small" on.click={desk.give_up()}>"Give up"</button>
+  </div>
 }
 
 view Specimen(genome: Genome) {
@@ -42,6 +58,7 @@ view Specimen(genome: Genome) {
         type="checkbox"
         role="switch"
         checked={desk.marks_matches}
+        disabled={desk.expedition is not none}
         on.change={desk.set_marks_matches(checked)}
       />
       "Mark matches"

@@ -1,0 +1,140 @@
+// Expeditions, as they're played on the page.
+import test_tabs { BrowserTab, css }
+import ./evolution { tree_of_life }
+import ./pages { find, mount_at, name_in_hand, open_still, place_specimen, selected_name }
+
+with test_tabs
+
+const matches = ".clue [role=img], .ruled-out, .shared, .progress"
+
+fn stage(tab: BrowserTab) -> List<Text> { tab.texts(css(".expedition .link, .expedition .stage")) }
+
+test "an expedition with fewer than five to be had is refused, and nothing changes" {
+  tab = open_still()
+  tab.click("Hint")
+  (saved, features) = (tab.stored(:local, "notebook"), tab.texts(css(".features li")))
+  mount_at(tab, "Brachomella spinosa")
+  expect tab.has_text(
+    css(".toasts"),
+    "fewer than five specimens to be had from Brachomella spinosa",
+  )
+  expect stage(tab) == [] and tab.is_checked("Mark matches")
+  expect tab.stored(:local, "notebook") == saved and tab.texts(css(".features li")) == features
+}
+
+test "an expedition survives a reload, and giving it up keeps the finds and the specimen set aside" {
+  set_time_limit(3m)
+  (tab, tree) = (open_still(), tree_of_life())
+  tab.click("Hint")
+  mount_at(tab, "Dorabosa thalassina")
+  expect stage(tab) == ["Dorabosa thalassina", "1 of 5"]
+  expect tab.count(css(matches)) == 0 and tab.is_disabled("Mark matches")
+  expect not tab.is_checked("Mark matches") and not tab.is_visible("Mount an expedition")
+
+  var handed = [place_specimen(tab, tree), place_specimen(tab, tree)][..].map(name => copy name)
+  expect selected_name(tab) == "Dorabosa thalassina"
+  handed.push(name_in_hand(tab, tree))
+  tab.reload()
+  expect stage(tab) == ["Dorabosa thalassina", "3 of 5"] and name_in_hand(tab, tree) == handed[2]
+  expect selected_name(tab) == "Dorabosa thalassina"
+  six = [
+    "Peludora cervina", "Peludora hyalina", "Elubita podophthalma", "Elubita cyclops",
+    "Arctagix grallator", "Arctagix erecta",
+  ]
+  expect six.count(name => handed.has(name)) == 3
+
+  tab.click("Hint")
+  tab.click("Give up")
+  tab.click("Carry on")
+  expect stage(tab) == ["Dorabosa thalassina", "3 of 5"]
+  tab.click("Give up")
+  tab.click("Give it up")
+  expect stage(tab) == [] and tab.texts(css(".count")) == ["2"]
+  expect tab.is_checked("Mark matches") and tab.count(css(matches)) > 0
+  expect selected_name(tab) == "Mater omnium" and name_in_hand(tab, tree) == "Oradilla grallator"
+
+  find(tab, "Oradilla grallator")
+  tab.click("Place the specimen here")
+  expect tab.texts(css(".film .stars")) == ["★★☆"]
+}
+
+test "if she had Mark matches off, it's still off afterwards" {
+  tab = open_still()
+  tab.click("Mark matches")
+  mount_at(tab, "Merebina clavata")
+  tab.click("Give up")
+  tab.click("Give it up")
+  expect tab.is_enabled("Mark matches") and not tab.is_checked("Mark matches")
+}
+
+test "a wrong guess on an expedition is compared as usual, and costs that specimen a star" {
+  (tab, tree) = (open_still(), tree_of_life())
+  mount_at(tab, "Merebina clavata")
+  find(tab, "Oradilla grallator")
+  tab.click("Place the specimen here")
+  expect tab.texts(css(".trio b")) == ["Your specimen", "Mater omnium", "Oradilla grallator"]
+  tab.click("Stay here")
+  expect tab.is_visible("You've tried the specimen here, and it didn't belong.")
+
+  tab.click("Merebina clavata")
+  expect selected_name(tab) == "Merebina clavata"
+  name = name_in_hand(tab, tree)
+  find(tab, name)
+  tab.click("Place the specimen here")
+  expect tab.texts(css(".film h2, .film .stars")) == [name, "★★☆"]
+  expect selected_name(tab) == name
+}
+
+test "a find in one tab takes the other back to the base, with the second specimen" {
+  set_time_limit(2m)
+  (tab, other, tree) = (open_still(), open_still(), tree_of_life())
+  mount_at(tab, "Merebina clavata")
+  expect stage(other) == ["Merebina clavata", "1 of 5"]
+  find(other, "Oradilla grallator")
+  _ = place_specimen(tab, tree)
+  expect stage(other) == ["Merebina clavata", "2 of 5"]
+    and selected_name(other) == "Merebina clavata"
+  expect name_in_hand(other, tree) == name_in_hand(tab, tree)
+}
+
+const at_first = `{"expedition":{"base":10,"specimens":[12,13,15,16,17]}}`
+
+const at_second = `{"cabinet":[{"species":12,"misses":0,"hints":0}],"expedition":{"base":10,`
+  + `"specimens":[12,13,15,16,17],"finds":[{"species":12,"misses":0,"hints":0}]}}`
+
+test "a late guess or hint about the first specimen costs the second nothing" {
+  set_time_limit(3m)
+  (species, control) = each(
+    ("Merebina clavata", "Hint"),
+    ("Galedotha ungulata", "Place the specimen here"),
+    ("Galedotha unguifera", "Place the specimen here"),
+    ("Xanecodon cygnea", "Place the specimen here"),
+  )
+  tab = open_still()
+  tab.store(:local, "notebook", at_first)
+  find(tab, species)
+  tab.store(:local, "notebook", at_second, is_heard: false)
+  tab.click(control)
+  expect stage(tab) == ["Merebina clavata", "2 of 5"] and tab.count(css("dialog")) == 0
+
+  find(tab, "Galedotha unguifera")
+  tab.click("Place the specimen here")
+  expect tab.texts(css(".film .stars")) == ["★★★"]
+}
+
+test "a tab that hasn't heard of an expedition can't mount a second over it" {
+  tab = open_still()
+  tab.store(:local, "notebook", at_second, is_heard: false)
+  tab.click("Mount an expedition")
+  expect tab.has_text(css(".toasts"), "You're already on an expedition.")
+  expect stage(tab) == ["Merebina clavata", "2 of 5"]
+}
+
+test "giving up doesn't end an expedition that another tab mounted meanwhile" {
+  tab = open_still()
+  tab.click("Mount an expedition")
+  tab.click("Give up")
+  tab.store(:local, "notebook", at_second)
+  tab.click("Give it up")
+  expect stage(tab) == ["Merebina clavata", "2 of 5"]
+}
