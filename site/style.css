@@ -8,6 +8,7 @@
   --ink: #33261d;
   --faint-ink: #6f604e;
   --rule: #d9caa8;
+  --sepia: #7a5a3a;
   --night: #12241f;
   --traced: #7fe6f2;
   --pinned: #ff9e8a;

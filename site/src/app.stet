@@ -14,6 +14,7 @@ import ./guide { Guide }
 import ./keys
 import ./map/map { TreeMap }
 import ./notebook { Notebook }
+import ./plate { PlateSheet }
 import ./sheets
 import ./tray { Tray }
 
@@ -57,6 +58,7 @@ view Page() {
     match sheets.current {
       some(:miss(guess, specimen)) => <Miss guess={guess} specimen={specimen}/>
       some(:film(id, is_just_placed)) => <Film key={id} id={id} is_just_placed={is_just_placed}/>
+      some(:plate(at, is_just_earned)) => <PlateSheet at={at} is_just_earned={is_just_earned}/>
       some(:cabinet) => <Cabinet/>
       some(:comparison(first, second)) => <Comparison first={first} second={second}/>
       some(:guide) => <Guide/>

@@ -112,7 +112,9 @@ pub action give_up() {
 task start_at_base {
   restart on @specimen
 
-  if @expedition is some(trip) and sheets.current is not some(:film(_, _)) { explorer.visit(trip.base) }
+  if @expedition is some(trip) and sheets.current is not some(:film(_, _)) {
+    explorer.visit(trip.base)
+  }
 }
 
 fn tell(news: Str) { toasts.show(news, duration: 3s) }

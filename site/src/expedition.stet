@@ -22,9 +22,9 @@ pub fn Expedition.in_hand(self) -> Int { @specimens[@finds.size] }
 
 // Whether the specimens that are still to be placed keep the rules, as a saved list may not.
 pub fn Expedition.is_sound(self, tree: Tree, taken: [Int]) -> Bool {
-  claim result == (are_different(@specimens) and every at in @finds.size..haul_size {
-    is_to_be_had(tree, @base, taken, @specimens[at])
-  })
+  claim result
+    == (are_different(@specimens)
+      and every at in @finds.size..haul_size { is_to_be_had(tree, @base, taken, @specimens[at]) })
 
   for later in 0..haul_size {
     for earlier in 0..later {

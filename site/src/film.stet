@@ -28,6 +28,10 @@ pub view Film(id: Size, is_just_placed: Bool) {
     progress: @still.progress,
   }
 
+  // The plate that this find has just completed.
+  live plate =
+    desk.notebook.plates.find_where(it => is_just_placed and it.finds.last()?.species == id)
+
   task play {
     run while @is_playing
 
@@ -56,6 +60,11 @@ pub view Film(id: Size, is_just_placed: Bool) {
   }
 
   fn finish() {
+    if @plate is some(at) {
+      sheets.open(:plate(at, true))
+      return
+    }
+
     sheets.close()
     explorer.visit(if is_just_placed { desk.starting_point } else { id })
   }
@@ -90,7 +99,13 @@ pub view Film(id: Size, is_just_placed: Bool) {
       />
     </div>
     <button class="primary" on.click={finish()}>
-      if is_just_placed { "Next specimen" } else { "Done" }
+      if @plate is not none {
+        "See your plate"
+      } else if is_just_placed {
+        "Next specimen"
+      } else {
+        "Done"
+      }
     </button>
   </dialog.Sheet>
 }

@@ -4,6 +4,7 @@ import ./art/animal
 import ./art/look { Look }
 import ./features { Feature }
 import ./genome { Genome }
+import ./map/ruler { center_of }
 import ./names { name_of }
 import ./tree { Tree }
 
@@ -72,4 +73,25 @@ pub fn place_specimen(tab: BrowserTab, tree: Tree) -> Text {
   tab.click("Place the specimen here")
   tab.click(css(".film > .primary"))
   name
+}
+
+// An upright family tree as a reader would take it, by following each bough from end to end.
+pub fn upright_tree(tab: BrowserTab) -> List<Text> {
+  (names, pictures) = (tab.texts(css(".seat .name")), tab.bounding_boxes(css(".seat .picture")))
+  (spans, labels) =
+    (tab.texts(css(".span:not(:empty)")), tab.bounding_boxes(css(".span:not(:empty)")))
+  boughs = tab.bounding_boxes(css(".upright > svg path"))
+  expect boughs.size == names.size - 1 and spans.size == boughs.size
+
+  // The foot comes first, and has no bough or label.
+  [names[0]][..].map(name => copy name) + List.filled_by(boughs.size, i => {
+    (bough, tip) = (boughs[i], center_of(labels[i]))
+    (left, right, bottom) = (bough.x, bough.x + bough.width, bough.y + bough.height)
+    expect tip.y.is_near(bough.y, 9.0) and (tip.x.is_near(left, 2.0) or tip.x.is_near(right, 2.0))
+    start = if tip.x.is_near(left, 2.0) { right } else { left }
+    from = pictures.find_where(
+      it => center_of(it).x.is_near(start, 2.0) and it.y < bottom < it.y + it.height
+    )
+    "{names[i + 1]}, {spans[i]} from {names[from else panic("a bough starts at a picture")]}"
+  })
 }

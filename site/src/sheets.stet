@@ -3,6 +3,7 @@
 pub type Sheet =
   | miss(guess: Size, specimen: Size)
   | film(id: Size, is_just_placed: Bool)
+  | plate(at: Size, is_just_earned: Bool)
   | cabinet
   | guide
   | comparison(Size, Size)
