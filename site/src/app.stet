@@ -38,7 +38,7 @@ view Page() {
         "Find where your specimen belongs among {species_count.with_commas()} species."
       </p>
       <Finder/>
-      <button on.click={sheets.open(:cabinet)}>
+      <button on.click={sheets.open(:cabinet(:shelves))}>
         <Icon name={icons.archive}/>"Cabinet " <b class="count">{desk.notebook.cabinet.size}</b>
       </button>
       <button
@@ -59,7 +59,7 @@ view Page() {
       some(:miss(guess, specimen)) => <Miss guess={guess} specimen={specimen}/>
       some(:film(id, is_just_placed)) => <Film key={id} id={id} is_just_placed={is_just_placed}/>
       some(:plate(at, is_just_earned)) => <PlateSheet at={at} is_just_earned={is_just_earned}/>
-      some(:cabinet) => <Cabinet/>
+      some(:cabinet(drawer)) => <Cabinet drawer={drawer}/>
       some(:comparison(first, second)) => <Comparison first={first} second={second}/>
       some(:guide) => <Guide/>
       none => {}

@@ -1,19 +1,23 @@
-// The specimens that have been placed, newest first.
+// All that she has gathered: her specimens and plates, newest first, and the survey.
 import widgets/dialog
+import widgets/tabs
 import ./art/look { Look }
 import ./desk
 import ./explorer
 import ./film { Stars }
 import ./names { name_of }
 import ./notebook { Entry }
+import ./plate { MedalPicture }
+import ./plates { Plate }
 import ./portrait { Portrait }
-import ./sheets
+import ./sheets { Drawer }
+import ./survey { Survey }
 import ./world
 
 // Empty niches fill out the last shelf.
 const niches_per_shelf = 4
 
-pub view Cabinet() {
+pub view Cabinet(drawer: Drawer) {
   live entries = desk.notebook.cabinet
   live stars = @entries.sum(entry => entry.stars())
 
@@ -27,13 +31,33 @@ pub view Cabinet() {
           "{@entries.size.with_noun("specimen", "specimens")}, {@stars.with_noun("star", "stars")}"
         }
       </p>
+      <p class="surveyed">{survey.progress}</p>
       <button class="small" on.click={sheets.close()}>"Close"</button>
     </header>
-    <div class="shelves">
-      for i, entry in reverse @entries { <Niche entry={entry} number={i + 1}/> }
-      for i in 0..niches_per_shelf - @entries.size % niches_per_shelf { <div class="niche"></div> }
-    </div>
+    <tabs.Tabs
+      id="drawers"
+      aria-label="Drawers"
+      items={Drawer.all}
+      selected={drawer}
+      on.select={sheets.open(:cabinet(value))}
+    >
+      view label(it) { {it.title} }
+    </tabs.Tabs>
+    <tabs.Panel key={drawer} id="drawers" class="drawer">
+      match drawer {
+        :shelves => <Shelves entries={@entries}/>
+        :plates => <Plates/>
+        :survey => <Survey/>
+      }
+    </tabs.Panel>
   </dialog.Dialog>
+}
+
+view Shelves(entries: List<Entry>) {
+  <div class="shelves">
+    for i, entry in reverse entries { <Niche entry={entry} number={i + 1}/> }
+    for i in 0..niches_per_shelf - entries.size % niches_per_shelf { <div class="niche"></div> }
+  </div>
 }
 
 view Niche(entry: Entry, number: Int) {
@@ -49,6 +73,32 @@ view Niche(entry: Entry, number: Int) {
     <span class="tag">
       <b class="latin">{@name}</b>
       <small>"No. {number} " <Stars entry={entry}/></small>
+    </span>
+  </button>
+}
+
+view Plates() {
+  if desk.notebook.plates.is_empty() {
+    <p class="empty">"No plates yet. Each expedition that you finish earns one."</p>
+  }
+  <div class="plates">
+    for at, plate in reverse desk.notebook.plates key at { <PlateCard plate={plate} at={at}/> }
+  </div>
+}
+
+view PlateCard(plate: Plate, at: Size) {
+  live base = name_of(world.tree, plate.base)
+
+  <button class="plain plate-card" on.click={sheets.open(:plate(at, false))}>
+    <span class="rosette"><MedalPicture medal={plate.medal()}/></span>
+    <span class="title">
+      <b class="latin">{@base}</b>
+      <small>"Plate {at + 1} · {plate.medal().title} medal, {plate.stars()} stars"</small>
+    </span>
+    <span class="five">
+      for i, find in plate.finds key i {
+        <Portrait look={Look.of(world.tree.genome(find.species))}/>
+      }
     </span>
   </button>
 }

@@ -21,7 +21,7 @@ pub fn run(shortcut: Shortcut) {
     :branch(index) => explorer.visit(world.tree.children(explorer.selected).get(index) else return)
     :back => explorer.go_back()
     :find => Window.focus("finder")
-    :cabinet => sheets.open(:cabinet)
+    :cabinet => sheets.open(:cabinet(:shelves))
     :help => sheets.open(:guide)
   }
 }

@@ -1,5 +1,6 @@
 .folio { width: min(940px, 96vw); max-width: none; max-height: 96dvh }
-footer { display: flex; justify-content: end; margin-top: 16px }
+footer { display: flex; gap: 14px; justify-content: end; align-items: center; margin-top: 16px }
+.surveyed { margin: 0; font-weight: 600 }
 
 .leaf {
   position: relative;

@@ -4,21 +4,39 @@ import ./desk
 import ./explorer
 import ./names { name_of }
 import ./pedigree { Pedigree }
-import ./plates { Medal, Plate }
+import ./plates { Medal, Plate, completes_survey, founders }
 import ./sheets
+import ./survey { Celebration }
 import ./world
 
 // `at` is the plate's position in the notebook.
 pub view PlateSheet(at: Size, is_just_earned: Bool) {
+  live plate = desk.notebook.plates.get(at)
+
   fn finish() {
+    if not is_just_earned {
+      sheets.open(:cabinet(:plates))
+      return
+    }
+
     sheets.close()
-    if is_just_earned { explorer.visit(desk.starting_point) }
+    explorer.visit(desk.starting_point)
   }
 
   <dialog.Dialog class="folio" aria-label="Plate {at + 1}" on.close={finish()}>
-    if desk.notebook.plates.get(at) is some(plate) { <Leaf plate={plate} number={at + 1}/> }
+    if @plate is some(earned) {
+      if is_just_earned and completes_survey(world.tree, desk.notebook.plates, at) {
+        <Celebration/>
+      }
+      <Leaf plate={earned} number={at + 1}/>
+    }
     <footer>
-      <button class="primary" autofocus on.click={finish()}>"Back to the tree"</button>
+      if is_just_earned and founders(world.tree).any(id => id == @plate?.base) {
+        <p class="surveyed">{survey.progress}</p>
+      }
+      <button class="primary" autofocus on.click={finish()}>
+        if is_just_earned { "Back to the tree" } else { "Back to the cabinet" }
+      </button>
     </footer>
   </dialog.Dialog>
 }

@@ -45,6 +45,9 @@ test "five finds by eye at Merebina clavata earn gold, and a plate of eight spec
   tab.click("Back to the tree")
   expect selected_name(tab) == "Mater omnium" and name_in_hand(tab, tree) == "Oradilla grallator"
   expect tab.is_checked("Mark matches") and tab.texts(css(".count")) == ["5"]
+  tab.click("Cabinet 5")
+  expect tab.texts(css(".surveyed")) == ["0 of 7 surveyed"]
+  tab.click("Close")
   mount_at(tab, "Merebina clavata")
   expect tab.has_text(css(".toasts"), "fewer than five") and tab.count(css(".expedition")) == 0
 }

@@ -1,10 +1,17 @@
 // Which sheet lies over the desk. There's never more than one.
 
+// A part of the cabinet.
+pub table Drawer | title: Str {
+  shelves        | "Shelves"
+  plates         | "Plates"
+  survey         | "Survey"
+}
+
 pub type Sheet =
   | miss(guess: Size, specimen: Size)
   | film(id: Size, is_just_placed: Bool)
   | plate(at: Size, is_just_earned: Bool)
-  | cabinet
+  | cabinet(Drawer)
   | guide
   | comparison(Size, Size)
 
