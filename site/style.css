@@ -110,7 +110,9 @@ button.chip:hover { border-color: var(--ink) }
 }
 
 .count {
+  flex: none;
   min-width: 1.5em;
+  padding-inline: 0.35em;
   border-radius: 1em;
   background: var(--primary);
   color: white;

@@ -9,7 +9,7 @@
   max-height: none;
 }
 
-.cabinet > * { flex: none; margin: 0 }
+.cabinet > :global(*) { flex: none; margin: 0 }
 .cabinet > .drawer { flex: 1; min-height: 0; margin: 4px 0 0; padding: 0; overflow: auto }
 
 header { display: flex; flex-wrap: wrap; gap: 2px 14px; align-items: baseline }

@@ -1,4 +1,5 @@
-// All that she has gathered: her specimens and plates, newest first, and the survey.
+// All that she has gathered: her specimens and plates, newest first, her family tree and the
+// survey.
 import widgets/dialog
 import widgets/tabs
 import ./art/look { Look }
@@ -7,6 +8,7 @@ import ./explorer
 import ./film { Stars }
 import ./names { name_of }
 import ./notebook { Entry }
+import ./pedigree { WholePedigree }
 import ./plate { MedalPicture }
 import ./plates { Plate }
 import ./portrait { Portrait }
@@ -46,6 +48,7 @@ pub view Cabinet(drawer: Drawer) {
     <tabs.Panel key={drawer} id="drawers" class="drawer">
       match drawer {
         :shelves => <Shelves entries={@entries}/>
+        :family => <WholePedigree finds={@entries}/>
         :plates => <Plates/>
         :survey => <Survey/>
       }

@@ -95,3 +95,20 @@ pub fn upright_tree(tab: BrowserTab) -> List<Text> {
     "{names[i + 1]}, {spans[i]} from {names[from else panic("a bough starts at a picture")]}"
   })
 }
+
+// Saves a cabinet as the page did before there were expeditions. Each find has three stars.
+pub fn store_finds(tab: BrowserTab, ids: [Int]) {
+  entries = ids.map(id => "\{\"species\":{id},\"misses\":0,\"hints\":0}")
+  tab.store(:local, "notebook", "\{\"cabinet\":[{entries.join(",")}]}")
+}
+
+// Living species from all over the tree.
+pub fn scattered_tips(tree: Tree, count: Size) -> List<Int> {
+  tips = List.filled_by(tree.size(), id => id).filter(id => tree.is_living(id))
+  List.filled_by(count, i => Int(tips[(i * i * 31 + i * 7919) % tips.size]))
+}
+
+pub fn open_drawer(tab: BrowserTab, title: Str) {
+  tab.press("c")
+  tab.click(title)
+}

@@ -3,7 +3,7 @@ import widgets/dialog
 import ./desk
 import ./explorer
 import ./names { name_of }
-import ./pedigree { Pedigree }
+import ./pedigree { Upright }
 import ./plates { Medal, Plate, completes_survey, founders }
 import ./sheets
 import ./survey { Celebration }
@@ -55,7 +55,7 @@ view Leaf(plate: Plate, number: Int) {
         <p><b>"{plate.medal().title} medal"</b> <span>"{plate.stars()} of 15 stars"</span></p>
       </div>
     </header>
-    <Pedigree finds={plate.finds}/>
+    <Upright finds={plate.finds}/>
     <p class="imprint">"Drawn from the specimens, with the ancestors in which their lines meet."</p>
   </article>
 }

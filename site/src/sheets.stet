@@ -3,6 +3,7 @@
 // A part of the cabinet.
 pub table Drawer | title: Str {
   shelves        | "Shelves"
+  family         | "Family tree"
   plates         | "Plates"
   survey         | "Survey"
 }

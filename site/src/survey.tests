@@ -1,14 +1,9 @@
 import test_tabs { BrowserTab, css }
 import ./evolution { tree_of_life }
-import ./pages { drawing, drawing_of, open_still, place_specimen, selected_name }
+import ./pages { drawing, drawing_of, open_drawer, open_still, place_specimen, selected_name }
 import ./tree { Tree }
 
 with test_tabs
-
-fn open_drawer(tab: BrowserTab, title: Str) {
-  tab.press("c")
-  tab.click(title)
-}
 
 test "a new survey pictures the seven founders, with no medals, and there are no plates" {
   (tab, tree) = (open_still(), tree_of_life())

@@ -1,0 +1,114 @@
+import test_tabs { BrowserTab, css }
+import ./evolution { tree_of_life }
+import ./pages {
+  drawing, drawing_of, name_in_hand, open_drawer, open_still, scattered_tips, selected_name,
+  store_finds, upright_tree,
+}
+
+with test_tabs
+
+test "a cabinet from before expeditions opens as it was, and has a family tree of five" {
+  (tab, tree) = (open_still(), tree_of_life())
+  tab.store(
+    :local,
+    "notebook",
+    `{"cabinet":[{"species":25795,"misses":0,"hints":0},{"species":25793,"misses":1,"hints":0},`
+      + `{"species":24305,"misses":1,"hints":2}],"ruled_out":[13],"hints":1,"search_from":11}`,
+  )
+  tab.reload()
+  expect name_in_hand(tab, tree) == "Galedotha ungulata"
+  tab.click("Cabinet 3")
+  expect tab.texts(css(".tag small")) == ["No. 3 ★☆☆", "No. 2 ★★☆", "No. 1 ★★★"]
+
+  tab.click("Family tree")
+  expect upright_tree(tab) == [
+    "Calimuga pinguis",
+    "Lamomica fimbriata, 9 branches from Calimuga pinguis",
+    "Umbrosida laevis, 6 branches from Calimuga pinguis",
+    "Arctagix grallator, 2 branches from Umbrosida laevis",
+    "Oradilla grallator, 1 branch from Umbrosida laevis",
+  ]
+}
+
+test "a find from another bough puts the first animal at the foot, and a press goes to the map" {
+  (width, height) = each((1400, 860), (390, 800))
+  tab = open_still()
+  tab.resize(width, height)
+  store_finds(tab, [25_795, 25_793, 24_305, 48_918])
+  open_drawer(tab, "Family tree")
+  expect upright_tree(tab) == [
+    "Mater omnium",
+    "Calimuga pinguis, 3 branches from Mater omnium",
+    "Lamomica fimbriata, 9 branches from Calimuga pinguis",
+    "Umbrosida laevis, 6 branches from Calimuga pinguis",
+    "Arctagix grallator, 2 branches from Umbrosida laevis",
+    "Oradilla grallator, 1 branch from Umbrosida laevis",
+    "Rhoduna striata, 10 branches from Mater omnium",
+  ]
+
+  tab.click("Umbrosida laevis, 6 branches on from Calimuga pinguis")
+  expect tab.count(css("dialog")) == 0 and selected_name(tab) == "Umbrosida laevis"
+  expect tab.attribute(css(".medallion.selected"), "data-species") == "25791"
+}
+
+test "with no finds there's no tree, and one find stands alone" {
+  tab = open_still()
+  open_drawer(tab, "Family tree")
+  expect tab.is_visible("Your finds will grow into a family tree here.")
+  store_finds(tab, [25_795])
+  expect tab.texts(css(".seat")) == ["Oradilla grallator ★★★"]
+  expect tab.count(css(".upright > svg path")) == 0
+}
+
+data Rung { name: Text, span: Int, indent: F64 }
+
+// The rows that are drawn, from the lowest up.
+fn rungs_drawn(tab: BrowserTab) -> List<Rung> {
+  (names, members) = (tab.texts(css(".rung .name")), tab.bounding_boxes(css(".rung .member")))
+  spans = tab.texts(css(".rung .span")).map(text => text.cut(' ').0.to_int() else -1)
+  List
+    .filled_by(names.size, i => Rung {
+      name: names[i],
+      span: spans.get(i) else 0,
+      indent: members[i].x,
+    })
+    .reversed()
+}
+
+test "a tree of 200 finds opens at its foot, and can be read to its top" {
+  set_time_limit(5m)
+  (width, height) = each((1400, 860), (390, 800))
+  (tab, tree) = (open_still(), tree_of_life())
+  tab.resize(width, height)
+  finds = scattered_tips(tree, 200)
+  store_finds(tab, finds)
+  open_drawer(tab, "Family tree")
+  frame = tab.bounding_box(css("#espalier"))
+  expect frame.overlaps(tab.bounding_box(css(".member[data-species='0']")))
+  expect drawing(tab, ".member[data-species='0']") == drawing_of(tree.genome(0))
+
+  var rungs = List<Rung>()
+  loop {
+    expect not tab.overflows_horizontally(css("#espalier"))
+    fresh = rungs_drawn(tab).filter(rung => not rungs.any(seen => seen.name == rung.name))
+    if fresh.is_empty() { break }
+    rungs.extend(fresh)
+    tab.scroll_by(css("#espalier"), 0.0, -frame.height)
+  }
+
+  // A row's line comes up from the nearest row below it that's further left.
+  read = List.filled_by(rungs.size, at => {
+    from = rungs[..at].last_where(lower => lower.indent < rungs[at].indent - 1.0)
+    "{rungs[at].name}, {rungs[at].span} from {from?.name else "nothing"}"
+  })
+
+  family = Family.of(tree, finds.map(id => Size(id)))
+  expect read == family.members.map(id => match family.lines.get(id) {
+    some(line) => "{name_of(tree, id)}, {line.span} from {name_of(tree, line.ancestor)}"
+    none => "{name_of(tree, id)}, 0 from nothing"
+  })
+
+  top = finds.max() else 0
+  tab.click(css(".member[data-species='{top}']"))
+  expect selected_name(tab) == name_of(tree, Size(top))
+}
