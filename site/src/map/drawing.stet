@@ -8,6 +8,7 @@ import ../point { path_scale }
 import ../portrait { Animal }
 import ../tracer
 import ../world
+import ./finds { Finds }
 import ./layout { places_to, root_place }
 import ./scene { Spot, Tint }
 import ./viewport
@@ -43,6 +44,7 @@ pub view Drawing() {
     </g>
     <Ground/>
     for spot in @pictures { <Medallion spot={spot}/> }
+    <Finds/>
   </g>
 }
 

@@ -6,6 +6,7 @@ import ../explorer
 import ../point { point }
 import ./camera { whole_tree }
 import ./drawing { Drawing }
+import ./finds { find_at }
 import ./notices { Notices }
 import ./overlay { Labels, Trail, pin_at }
 import ./viewport
@@ -69,7 +70,7 @@ fn measure(element: HTMLElement) {
 
 fn tap(event: PointerEvent) {
   at = viewport.camera.to_tree(point(event.x, event.y), viewport.frame)
-  pressed = pin_at(point(event.client_x, event.client_y)) else viewport.scene.species_at(at)
+  pressed = pin_at(point(event.client_x, event.client_y)) else find_at(at) else viewport.scene.species_at(at)
   if pressed is some(id) { explorer.visit(id) }
 }
 

@@ -4,7 +4,7 @@ import ../features { Feature }
 import ../pages { climb, drawing, open_still, selected_name, show_with_lookalike, way_to_first }
 import ../point { point }
 import ../tree { Tree, root }
-import ./ruler { center_of, circles, species_of }
+import ./ruler { center_of, circles, press_at, species_of }
 
 with test_tabs
 
@@ -94,13 +94,6 @@ test "on a phone, all three of the first fork's branches are marked" {
   tab = open_still()
   tab.resize(360, 740)
   expect tab.texts(css(".marks")) == ["six legs", "hooves lantern", "flippers"]
-}
-
-fn press_at(tab: BrowserTab, at: Point) {
-  map = tab.bounding_box(css("#map"))
-  tab.point_at(css("#map"), at.x - map.x, at.y - map.y)
-  tab.pointer_down()
-  tab.pointer_up()
 }
 
 test "a press on a pin goes to its species, and not to one that's hidden under it" {

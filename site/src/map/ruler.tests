@@ -25,3 +25,10 @@ pub fn circles(tab: BrowserTab) -> List<Circle> {
     radius: boxes[i].width / 2.0,
   })
 }
+
+pub fn press_at(tab: BrowserTab, at: Point) {
+  map = tab.bounding_box(css("#map"))
+  tab.point_at(css("#map"), at.x - map.x, at.y - map.y)
+  tab.pointer_down()
+  tab.pointer_up()
+}

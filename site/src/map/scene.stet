@@ -75,7 +75,7 @@ pub fn Scene.pixels(self, length: F64) -> F64 { length * @camera.scale(@frame) }
 
 pub fn Scene.position(self, at: Point) -> Point { (at - @camera.center) * @camera.scale(@frame) }
 
-fn Scene.is_in_sight(self, at: Point, reach: F64) -> Bool {
+pub fn Scene.is_in_sight(self, at: Point, reach: F64) -> Bool {
   (position, margin) = (@position(at), @pixels(reach))
   position.x.abs() < @frame.overscan().x + margin
     and position.y.abs() < @frame.overscan().y + margin

@@ -1,0 +1,43 @@
+import test_tabs { css }
+import ../evolution { tree_of_life }
+import ../pages { find, open_still, scattered_tips, selected_name, store_finds }
+import ./ruler { center_of, press_at, species_of }
+
+with test_tabs
+
+test "a find is starred on its picture, and its neighbors aren't" {
+  tab = open_still()
+  find(tab, "Oradilla grallator")
+  expect tab.count(css(".find")) == 0
+  tab.click("Place the specimen here")
+  tab.click("Next specimen")
+  find(tab, "Umbrosida laevis")
+  expect species_of(tab, ".find") == [25_795]
+  picture = tab.bounding_box(css(".medallion[data-species='25795'] > circle"))
+  expect picture.overlaps(tab.bounding_box(css(".find")))
+}
+
+test "zoomed right out, a star is where its find's pin points, and a press on it goes there" {
+  set_time_limit(2m)
+  (width, height) = each((1400, 860), (390, 800))
+  tab = open_still()
+  tab.resize(width, height)
+  store_finds(tab, [25_795, 48_918, 12])
+  find(tab, "Rhoduna striata")
+  tab.click("Whole tree")
+  for _ in 0..2 { tab.click("Zoom out") }
+
+  (stars, pin) = (tab.bounding_boxes(css(".find")), tab.bounding_box(css(".pin")))
+  expect species_of(tab, ".find") == [25_795, 48_918, 12]
+  expect stars.all(star => star.width > 12.0 and star.overlaps(tab.bounding_box(css("#map"))))
+  expect (center_of(stars[1]) - point(center_of(pin).x, pin.y + pin.height + 10.0)).length() < 2.0
+
+  press_at(tab, center_of(stars[0]))
+  expect selected_name(tab) == "Oradilla grallator"
+}
+
+test "all of 200 finds are starred on the whole tree" {
+  tab = open_still()
+  store_finds(tab, scattered_tips(tree_of_life(), 200))
+  expect tab.count(css(".find")) == 200
+}
