@@ -12,6 +12,7 @@
   --night: #12241f;
   --traced: #7fe6f2;
   --pinned: #ff9e8a;
+  --meeting: #d8b4ff;
   --gold: #f4c95d;
   --font-sans: "Iowan Old Style", "Palatino Linotype", Palatino, Georgia, "Liberation Serif", serif;
   --font-heading: var(--font-sans);

@@ -1,4 +1,5 @@
 import test_tabs { BoundingBox, css }
+import ./map/ruler { center_of, press_at }
 import ./pages {
   climb, drawing, find, open_still, selected_name, show_with_lookalike, way_to_first,
 }
@@ -108,11 +109,35 @@ test "in any window, See both on the tree leaves both in sight with nothing over
     covers = tab.bounding_boxes(css(".notice, .tray, .trail, .map-buttons"))
     pins = tab.bounding_boxes(css(".pin"))
     expect pins.size == 2
-    for pin in pins {
+    for pin in pins + tab.bounding_boxes(css(".meeting, .meeting span")) {
       expect is_inside(pin, window) and is_inside(pin, tab.bounding_box(css("#map")))
       expect not covers.any(cover => cover.overlaps(pin))
     }
 
     tab.click("Stop comparing")
   }
+}
+
+test "the common ancestor has a mark of its own on the map, which follows the selection" {
+  set_time_limit(2m)
+  tab = open_still()
+  find(tab, "Oradilla grallator")
+  tab.click("Compare")
+  expect tab.count(css(".meeting")) == 0
+  for (other, ancestor) in [("Lorinena quadrupes", 20_001), ("Arctagix grallator", 25_791)] {
+    find(tab, other)
+    tab.click("Side by side")
+    tab.click("See both on the tree")
+    picture = tab.bounding_box(css(".medallion[data-species='{ancestor}'] > circle"))
+    ring = tab.bounding_box(css(".meeting"))
+    expect (center_of(ring) - center_of(picture)).length() < 1.5 and is_inside(picture, ring)
+    expect tab.texts(css(".meeting")) == ["Common ancestor"]
+  }
+
+  // It's still there when the ancestor is far too small to draw.
+  tab.click("Whole tree")
+  press_at(tab, center_of(tab.bounding_box(css(".meeting"))))
+  expect selected_name(tab) == "Umbrosida laevis"
+  tab.click("Stop comparing")
+  expect tab.count(css(".meeting")) == 0
 }

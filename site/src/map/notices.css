@@ -24,7 +24,7 @@
 .legend b { display: block; color: var(--traced) }
 .first { color: var(--pinned) }
 .second { color: var(--gold) }
-.ancestor { font-weight: 700 }
+.ancestor { color: var(--meeting); font-weight: 700 }
 
 /* A phone's map has no room to spare, so they go below it. */
 @media (max-width: 860px) {

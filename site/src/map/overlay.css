@@ -65,8 +65,32 @@
   border-top: 13px solid var(--pin-color);
 }
 
+.meeting {
+  position: absolute;
+  translate: -50% -50%;
+  aspect-ratio: 1;
+  border: 4px solid var(--meeting);
+  border-radius: 50%;
+  box-shadow: 0 0 0 2px var(--night), 0 0 14px 3px var(--meeting);
+}
+
+.meeting span {
+  position: absolute;
+  top: 100%;
+  left: 50%;
+  translate: -50%;
+  padding: 1px 8px;
+  border-radius: 9px;
+  background: var(--meeting);
+  color: var(--night);
+  font-size: 0.8rem;
+  font-weight: 700;
+  line-height: 1.25;
+  white-space: nowrap;
+}
+
 @media (max-width: 860px) {
-  .marks { font-size: 0.7rem }
+  .marks, .meeting span { font-size: 0.7rem }
   .trail { gap: 2px; padding: 4px }
   .trail button { width: 32px }
   .pin { width: 44px }

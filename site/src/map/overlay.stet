@@ -17,6 +17,7 @@ pub view Labels() {
 
   <div class="labels" aria-hidden="true">
     for spot in @marked { <Marks spot={spot}/> }
+    if pairing.pair is some(pair) { <Meeting id={pair.ancestor}/> }
     if pairing.pinned is some(id) { <Pin id={id} is_pinned={true}/> }
     <Pin id={explorer.selected}/>
   </div>
@@ -50,11 +51,28 @@ view Pin(id: Size, is_pinned: Bool = false) {
   }
 }
 
-// The species whose pin is at this point of the window. A pin takes no events of its own, so that
-// the map can be dragged and zoomed through it.
+// Rings the common ancestor of the two that are being compared, however small it's drawn.
+view Meeting(id: Size) {
+  live place = place_of(world.tree, id)
+  live at = viewport.camera.to_screen(@place.at, viewport.frame)
+  live radius = @place.radius(false) * viewport.camera.scale(viewport.frame)
+
+  <div
+    class="meeting"
+    style.left="{@at.x}px"
+    style.top="{@at.y}px"
+    style.width="{2.0 * @radius + 18.0}px"
+  >
+    <span>"Common ancestor"</span>
+  </div>
+}
+
+// The species whose pin or ring is at this point of the window. A pin takes no events of its own,
+// so that the map can be dragged and zoomed through it.
 pub fn pin_at(at: Point) -> Size? {
   if covers(".pin:not(.pinned)", at) { return explorer.selected }
-  if covers(".pin.pinned", at) { pairing.pinned } else { none }
+  if covers(".pin.pinned", at) { return pairing.pinned }
+  if covers(".meeting", at) { pairing.pair?.ancestor } else { none }
 }
 
 fn covers(pin: Str, at: Point) -> Bool {

@@ -38,6 +38,9 @@ pub action fly_to(end: Camera, duration: Duration = 900ms) {
 // How far a pin reaches to either side of its species, and above it.
 const pin_reach = point(36.0, 78.0)
 
+// How far the words under the common ancestor's ring reach below the room for its picture.
+const tag_reach = 20.0
+
 // Brings the map into the window, and flies to where nothing that lies over it hides these places
 // or their pins.
 pub action show_all(take places: List<Place>) {
@@ -52,7 +55,7 @@ pub action show_all(take places: List<Place>) {
   top = if are_notices_on_map { notices.y + notices.height - map.y } else { 0.0 }
   clearing = Clearing {
     top_left: point(0.0, top) + pin_reach,
-    bottom_right: point(buttons.x - map.x - pin_reach.x, trail.y - map.y),
+    bottom_right: point(buttons.x - map.x - pin_reach.x, trail.y - map.y - tag_reach),
   }
 
   fly_to(Camera.around(places, clearing, @frame))
