@@ -131,11 +131,11 @@ button.chip:hover { border-color: var(--ink) }
 
 /* On a phone the page scrolls, and the specimen stays at the top to be compared with. */
 @media (max-width: 860px) {
-  .desk { display: block; height: auto }
+  .desk { display: block; height: auto; min-height: 100dvh }
   .desk > main { display: block }
-  .desk > header { flex-wrap: wrap; gap: 6px; padding: 8px 12px }
-  h1 { flex: 1 0 100%; font-size: 1.3rem }
-  .tagline { display: block; flex: 1 0 100%; margin: -6px 0 0; font-size: 0.85rem }
+  .desk > header { flex-wrap: wrap; gap: 4px 6px; padding: 4px 8px 6px }
+  h1 { flex: 1 0 100%; font-size: 1.2rem }
+  .tagline { display: block; flex: 1 0 100%; margin: -6px 0 -2px; font-size: 0.8rem }
   #finder { flex: 1; width: 0 }
   .toasts { --toasts-inset: 170px 12px auto 12px }
 }

@@ -16,7 +16,7 @@ import ./map/map { TreeMap }
 import ./notebook { Notebook }
 import ./plate { PlateSheet }
 import ./sheets
-import ./tray { Tray }
+import ./tray { Enlargement, Tray }
 
 // The search for the next specimen may begin anywhere in the tree.
 claim before Notebook.place(next: start) { Random.below(species_count) returned start }
@@ -61,6 +61,7 @@ view Page() {
       some(:plate(at, is_just_earned)) => <PlateSheet at={at} is_just_earned={is_just_earned}/>
       some(:cabinet(drawer)) => <Cabinet drawer={drawer}/>
       some(:comparison(first, second)) => <Comparison first={first} second={second}/>
+      some(:specimen) => <Enlargement/>
       some(:guide) => <Guide/>
       none => {}
     }

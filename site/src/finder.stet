@@ -27,6 +27,9 @@ pub view Finder() {
       @query = ""
       explorer.visit(value)
       Window.focus("fork")
+
+      // On a phone, the focus would scroll the map under the tray.
+      Window.scroll_into_view("tree")
     }
   >
     view row(id) {

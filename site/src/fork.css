@@ -80,25 +80,35 @@ h3 { margin-top: 4px; padding-top: 12px; border-top: 1px solid var(--rule) }
 }
 
 @media (max-width: 860px) {
-  .fork { gap: 8px; min-height: 440px; padding: 8px 12px 20px }
+  .fork { gap: 6px; min-height: 280px; padding: 4px 8px 12px }
   header { grid-template-columns: 80px 1fr }
   h2 { margin: 0; font-size: 1.1rem }
   h3 { margin-top: 0; padding-top: 8px }
   .long { display: none }
   .short { display: inline }
 
+  /* The cards come first, so that they're in sight with the specimen. */
+  .advice { order: 1 }
   .branches { grid-auto-columns: minmax(0, 1fr); grid-auto-flow: column; gap: 6px }
-
-  .branch {
-    grid-template-columns: 1fr;
-    gap: 0;
-    align-content: start;
-    padding: 2px 5px 8px;
-    font-size: 0.9rem;
-  }
-
+  .branch { grid-template-columns: 1fr; gap: 0; align-content: start; padding: 2px 8px 8px; font-size: 0.9rem }
   .branch :global(.portrait) { max-height: 110px }
+  .about { text-align: center }
   .about small { font-size: 0.76rem }
   .clue small { white-space: nowrap }
-  .plate :global(.portrait) { max-height: 22vh }
+  .plate :global(.portrait) { max-height: 20vh }
+}
+
+@media (max-width: 600px) {
+  header { grid-template-columns: 52px 1fr; gap: 8px }
+  header > div { display: flex; flex-wrap: wrap; column-gap: 10px; align-items: baseline }
+  .rank { order: 1; font-size: 0.66rem; letter-spacing: 0.04em }
+  .origin { order: 2; flex: 1 0 100%; font-size: 0.8rem; line-height: 1.15 }
+  h3 { display: none }
+  .actions { flex-wrap: nowrap; gap: 4px }
+  .actions button { gap: 3px; padding-inline: 2px; font-size: 0.82rem }
+  .branch { padding: 0 4px 5px; font-size: 0.85rem }
+  .branch :global(.portrait) { max-height: 76px }
+  .about { line-height: 1.15 }
+  .about small { font-size: 0.72rem }
+  .name { margin-top: 2px }
 }

@@ -1,5 +1,5 @@
 import test_tabs { BoundingBox, css }
-import ./map/ruler { center_of, press_at }
+import ./map/ruler { center_of, is_inside, press_at }
 import ./pages {
   climb, drawing, find, open_still, selected_name, show_with_lookalike, way_to_first,
 }
@@ -80,11 +80,6 @@ test "side by side, two cousins are framed with their ancestor, and the way back
   tab.click("Side by side")
   expect tab.texts(css(".trio small"))
     == ["8 branches later", "Most recent common ancestor", "The ancestor itself"]
-}
-
-fn is_inside(box: BoundingBox, frame: BoundingBox) -> Bool {
-  frame.x <= box.x <= frame.x + frame.width - box.width
-    and frame.y <= box.y <= frame.y + frame.height - box.height
 }
 
 test "on a phone, See both on the tree doesn't leave them under the notice or the tray" {

@@ -13,6 +13,7 @@ pub type Sheet =
   | film(id: Size, is_just_placed: Bool)
   | plate(at: Size, is_just_earned: Bool)
   | cabinet(Drawer)
+  | specimen
   | guide
   | comparison(Size, Size)
 

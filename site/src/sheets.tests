@@ -12,6 +12,7 @@ test "every sheet opens with its title and the focus in sight, however short the
   for presses in [
     ["Field guide"],
     ["Cabinet 0"],
+    ["Enlarge the specimen"],
     ["Ancestry"],
     ["Place the specimen here"],
     ["Compare", "Find its lookalike"],

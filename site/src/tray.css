@@ -29,6 +29,8 @@ figure {
   animation: fade-in 0.6s;
 }
 
+.enlarge { position: relative; display: block; width: 100%; cursor: zoom-in }
+.enlarge > :global(:last-child) { position: absolute; top: 3px; left: 3px; color: var(--faint-ink) }
 figure :global(.portrait) { max-height: 31vh }
 figcaption { color: var(--ink) }
 h2 { margin: 0; font-size: 1.15rem }
@@ -53,32 +55,41 @@ footer {
 
 .setting { font-size: 0.92rem }
 
+.enlargement { width: min(620px, 94vw); max-width: none }
+.enlargement header { display: flex; justify-content: space-between; align-items: center }
+.enlargement :global(.portrait) { max-height: 56dvh; margin-block: 4px }
+.enlargement .chips { justify-content: center; gap: 6px }
+.enlargement .chip { padding-block: 4px }
+
 @media (max-width: 860px) {
   .tray {
     display: grid;
-    grid-template-columns: 124px minmax(0, 1fr);
-    gap: 4px 10px;
-    padding: 8px 0 8px 12px;
+    grid-template-columns: clamp(100px, 28vw, 132px) minmax(0, 1fr);
+    gap: 4px 8px;
+    padding: 6px 8px;
     border-bottom: 1px solid var(--rule);
     background: var(--paper);
   }
 
-  .expedition { grid-column: 1 / -1; flex-wrap: nowrap; margin-right: 12px; padding: 2px 3px 2px 8px }
+  .expedition { grid-column: 1 / -1; flex-wrap: nowrap; padding: 2px 2px 2px 8px }
   .expedition p { flex: 1 }
-  figure { grid-row: span 2; padding: 4px 6px 7px }
+  .expedition .eyebrow { font-size: 0.6rem }
+  .expedition .link { font-size: 0.92rem; line-height: 1 }
+
+  figure { display: grid; grid-row: span 2; align-content: center; padding: 4px 4px 6px }
   h2 { font-size: 0.85rem }
+  .enlargement h2 { font-size: 1.15rem }
   figcaption p, .progress, .note { display: none }
+  .features { align-content: start }
+  footer { position: static; margin: auto 0 0; padding: 0 }
+}
 
-  .features {
-    display: grid;
-    grid-auto-flow: column;
-    grid-template-rows: repeat(3, auto);
-    align-content: start;
-    overflow-x: auto;
-  }
-
-  .features .chip { width: 100%; white-space: nowrap }
-  footer { position: static; margin: 0; padding: 0 12px 0 0 }
+/* All sixteen features fit beside the specimen. They're larger when it's enlarged. */
+@media (max-width: 600px) {
+  .features { gap: 2px }
+  .features li { display: flex }
+  .features .chip { padding: 1px 5px; font-size: 0.76rem }
+  .setting { font-size: 0.85rem }
 }
 
 @media (max-width: 860px) and (min-height: 600px) {

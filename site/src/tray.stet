@@ -1,5 +1,6 @@
 // The tray that holds the mystery specimen.
 import icons { Icon }
+import widgets/dialog
 import ./art/look { Look }
 import ./desk
 import ./expedition { Expedition, haul_size }
@@ -8,6 +9,7 @@ import ./features { Feature, part_count }
 import ./genome { Genome }
 import ./names { name_of }
 import ./portrait { Portrait }
+import ./sheets
 import ./tracer
 import ./world
 
@@ -37,7 +39,13 @@ view Banner(trip: Expedition) {
 
 view Specimen(genome: Genome) {
   <figure>
-    <Portrait look={Look.of(genome)}/>
+    <button
+      class="plain enlarge"
+      aria-label="Enlarge the specimen"
+      on.click={sheets.open(:specimen)}
+    >
+      <Portrait look={Look.of(genome)}/><Icon name={icons.zoom_in}/>
+    </button>
     <figcaption>
       <h2>"Specimen no. {desk.notebook.cabinet.size + 1}"</h2>
       <p>"One living species has all of its features. Follow them up the tree."</p>
@@ -71,6 +79,25 @@ view Specimen(genome: Genome) {
       <Icon name={icons.lightbulb}/>"Hint"
     </button>
   </footer>
+}
+
+// The specimen in hand, as large as the window allows, with its sixteen features.
+pub view Enlargement() {
+  <dialog.Dialog class="enlargement" aria-label="The specimen, enlarged" on.close={sheets.close()}>
+    <header>
+      <h2>"Specimen no. {desk.notebook.cabinet.size + 1}"</h2>
+      <button class="small" autofocus on.click={sheets.close()}>"Close"</button>
+    </header>
+    if desk.specimen is some(id) {
+      genome = world.tree.genome(id)
+      <Portrait look={Look.of(genome)}/>
+      <ul class="chips" aria-label="Its features">
+        for feature in genome.features key Int(feature) {
+          <li><FeatureChip feature={feature}/></li>
+        }
+      </ul>
+    }
+  </dialog.Dialog>
 }
 
 view FeatureChip(feature: Feature) {

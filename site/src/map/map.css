@@ -25,11 +25,11 @@
 .map-buttons button:hover { background: #2b4d42 }
 
 @media (max-width: 860px) {
-  .map { height: max(250px, 36svh) }
+  .map { height: clamp(250px, 100svh - 600px, 36svh) }
   .map-buttons { right: 8px; bottom: 8px; gap: 4px }
 }
 
-/* The tray stays at the top of the window here, so the map is scrolled to just below it. */
+/* The tray stays at the top of the window here, so the map is scrolled clear of it at its tallest. */
 @media (max-width: 860px) and (min-height: 600px) {
-  #tree { scroll-margin-top: 165px }
+  #tree { scroll-margin-top: 240px }
 }

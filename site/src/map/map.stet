@@ -70,7 +70,9 @@ fn measure(element: HTMLElement) {
 
 fn tap(event: PointerEvent) {
   at = viewport.camera.to_tree(point(event.x, event.y), viewport.frame)
-  pressed = pin_at(point(event.client_x, event.client_y)) else find_at(at) else viewport.scene.species_at(at)
+  pressed = pin_at(point(event.client_x, event.client_y))
+    else find_at(at)
+    else viewport.scene.species_at(at)
   if pressed is some(id) { explorer.visit(id) }
 }
 

@@ -32,3 +32,8 @@ pub fn press_at(tab: BrowserTab, at: Point) {
   tab.pointer_down()
   tab.pointer_up()
 }
+
+pub fn is_inside(box: BoundingBox, frame: BoundingBox) -> Bool {
+  frame.x <= box.x <= frame.x + frame.width - box.width
+    and frame.y <= box.y <= frame.y + frame.height - box.height
+}

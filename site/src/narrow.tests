@@ -1,0 +1,83 @@
+// The page on a phone or a tablet, where the tray, the map and the cards are one above another.
+import test_tabs { BoundingBox, BrowserTab, css }
+import ./evolution { tree_of_life }
+import ./map/ruler { is_inside }
+import ./pages { climb, drawing, find, mount_at, open_still, way_to_first }
+
+with test_tabs
+
+const phone = BoundingBox { x: 0.0, y: 0.0, width: 390.0, height: 800.0 }
+
+fn is_all_in_sight(tab: BrowserTab) -> Bool {
+  parts = tab.bounding_boxes(css("h1, .tray .portrait, .features li, #map, .branch"))
+  tab.count(css(".features li")) == 16 and parts.all(part => is_inside(part, phone))
+}
+
+test "on a phone, the specimen, its features and each fork's cards are in sight together" {
+  set_time_limit(2m)
+  tab = open_still()
+  tab.resize(390, 800)
+  expect tab.texts(css(".clue b")) == ["six legs", "hooves", "lantern", "flippers"]
+  for branch in way_to_first {
+    expect is_all_in_sight(tab)
+    climb(tab, [branch])
+  }
+
+  expect is_inside(tab.bounding_box("Place the specimen here"), phone)
+}
+
+test "they're in sight on an expedition too, with the longest of features" {
+  set_time_limit(2m)
+  (tab, tree) = (open_still(), tree_of_life())
+  tab.resize(390, 800)
+  wordiest = List
+      .filled_by(tree.size(), id => id)
+      .filter(id => tree.is_living(id))
+      .max_by(id => tree.genome(id).features.sum(feature => feature.label.size))
+    else 0
+  tab.store(
+    :local,
+    "notebook",
+    "\{\"expedition\":\{\"base\":0,\"specimens\":[{wordiest},13,15,16,17]}}",
+  )
+  expect tab.is_visible("1 of 5")
+  for branch in way_to_first {
+    expect is_all_in_sight(tab)
+    climb(tab, [branch])
+  }
+}
+
+test "the specimen is enlarged with all sixteen features, which can be traced from there" {
+  tab = open_still()
+  tab.resize(390, 800)
+  tab.click("Enlarge the specimen")
+  expect drawing(tab, "dialog") == drawing(tab, ".tray")
+  expect tab.bounding_box(css("dialog .portrait")).width > 300.0
+  expect tab.texts(css("dialog .chip")) == tab.texts(css(".features li"))
+  expect tab.bounding_boxes(css("dialog .chip")).count(chip => is_inside(chip, phone)) == 16
+
+  tab.click(css("dialog .chip", text: "tusks"))
+  tab.click("Close")
+  expect tab.texts(css(".legend b")) == ["tusks"]
+}
+
+test "picking a search result leaves the whole map in sight, below the tray" {
+  set_time_limit(3m)
+  (width, height) = each((390, 800), (360, 640), (740, 360))
+  tab = open_still()
+  tab.resize(width, height)
+  mount_at(tab, "Merebina clavata")
+  find(tab, "Calimuga pinguis")
+  (map, tray) = (tab.bounding_box(css("#map")), tab.bounding_box(css(".tray")))
+  expect max(tray.y + tray.height, 0.0) <= map.y + 1.0 and map.y + map.height <= F64(height) + 1.0
+  expect tab.is_focused(css("#fork"))
+}
+
+test "on a tablet, a card's words keep clear of its edges" {
+  tab = open_still()
+  tab.resize(820, 1100)
+  for i, card in tab.bounding_boxes(css(".branch")) {
+    words = tab.bounding_boxes(css(".branch:nth-of-type({i + 1}) .clue > *"))
+    expect words.all(it => card.x + 20.0 < it.x and it.x + it.width < card.x + card.width - 20.0)
+  }
+}
