@@ -31,3 +31,12 @@ h2 { margin: 2px 0 0; font-size: 1.8rem }
 
 .controls { display: flex; gap: 10px; align-items: center }
 .controls input { flex: 1 }
+
+.invitation {
+  padding: 8px 12px;
+  border-radius: 6px;
+  background: #f6e2ad;
+  font-size: 0.92rem;
+  line-height: 1.3;
+  text-align: start;
+}

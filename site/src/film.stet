@@ -98,6 +98,22 @@ pub view Film(id: Size, is_just_placed: Bool) {
         on.input={@is_playing = false}
       />
     </div>
+    if is_just_placed and desk.notebook.cabinet.size == 1 {
+      <aside class="invitation">
+        <b>"Your first find! Now for the survey. "</b>
+        "At any ancestor you can mount an expedition: five specimens, placed by eye, for a medal. "
+        "Can you win one at each of the seven founders? "
+        <button
+          class="link"
+          on.click={
+            finish()
+            sheets.open(:cabinet(:survey))
+          }
+        >
+          "See the survey"
+        </button>
+      </aside>
+    }
     <button class="primary" on.click={finish()}>
       if @plate is not none {
         "See your plate"

@@ -23,8 +23,21 @@ pub view Guide() {
         "at the one tip that has all sixteen of its features. That earns three stars, less one for "
         "each hint or wrong guess, and never fewer than one. For a harder hunt, turn off Mark matches."
       </li>
+      <li>
+        <b>"Mount an expedition "</b>
+        "at any ancestor, for five of its descendants, placed by eye. Your specimen waits until "
+        "you're back. Fifteen stars earn a gold medal, twelve silver, and fewer bronze."
+      </li>
+      <li>
+        <b>"Complete the survey "</b>
+        "with an expedition at each of the seven founders, two branches from the first animal. "
+        "They're in the cabinet, with your plates and the family tree of your finds."
+      </li>
     </ol>
-    <p>"Drag the map to move it, scroll or pinch to zoom, and press any animal to go there."</p>
+    <p>
+      "Drag the map to move it, scroll or pinch to zoom, and press any animal to go there. "
+      "White stars mark your finds. Press the specimen to enlarge it."
+    </p>
     <shortcuts.Sheet commands={keys.commands} class="wide-only"/>
     <footer>
       <button class="primary" autofocus on.click={sheets.close()}>"Back to the tree"</button>

@@ -1,6 +1,8 @@
 import test_tabs { BrowserTab, css }
 import ./evolution { tree_of_life }
-import ./pages { drawing, drawing_of, open_drawer, open_still, place_specimen, selected_name }
+import ./pages {
+  drawing, drawing_of, find, name_in_hand, open_drawer, open_still, place_specimen, selected_name,
+}
 import ./tree { Tree }
 
 with test_tabs
@@ -90,4 +92,26 @@ test "the seventh founder is celebrated, and a second plate from the first isn't
   open_drawer(tab, "Survey")
   expect tab.texts(css(".cabinet p.surveyed")) == ["{count} of 7 surveyed"]
   expect tab.is_visible("The survey is complete!") == (count == 7)
+}
+
+test "a newcomer is told of the survey after her first find, and not after her second" {
+  set_time_limit(2m)
+  (tab, tree) = (open_still(), tree_of_life())
+  find(tab, "Oradilla grallator")
+  tab.click("Place the specimen here")
+  expect tab.has_text(css(".invitation"), "seven founders")
+  tab.click("See the survey")
+  expect tab.count(css(".founder")) == 7
+  tab.click("Close")
+  expect selected_name(tab) == "Mater omnium"
+
+  find(tab, name_in_hand(tab, tree))
+  tab.click("Place the specimen here")
+  expect tab.is_visible("Next specimen") and tab.count(css(".invitation")) == 0
+}
+
+test "the guide tells of expeditions and the survey" {
+  tab = open_still()
+  tab.click("Field guide")
+  expect tab.texts(css(".guide li b"))[3..] == ["Mount an expedition", "Complete the survey"]
 }
