@@ -138,3 +138,11 @@ test "giving up doesn't end an expedition that another tab mounted meanwhile" {
   tab.click("Give it up")
   expect stage(tab) == ["Merebina clavata", "2 of 5"]
 }
+
+test "on a small laptop, the banner leaves all sixteen features in sight" {
+  tab = open_still()
+  tab.resize(1366, 650)
+  mount_at(tab, "Merebina clavata")
+  footer = tab.bounding_box(css(".tray footer"))
+  expect tab.bounding_boxes(css(".features li")).count(it => it.y + it.height <= footer.y) == 16
+}

@@ -32,6 +32,11 @@ figure {
 .enlarge { position: relative; display: block; width: 100%; cursor: zoom-in }
 .enlarge > :global(:last-child) { position: absolute; top: 3px; left: 3px; color: var(--faint-ink) }
 figure :global(.portrait) { max-height: 31vh }
+
+/* The banner takes the room of the caption's advice, so that the features stay in sight. */
+.expedition + figure :global(.portrait) { max-height: 27vh }
+.expedition + figure figcaption p { display: none }
+
 figcaption { color: var(--ink) }
 h2 { margin: 0; font-size: 1.15rem }
 
