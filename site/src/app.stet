@@ -22,7 +22,7 @@ import ./tray { Enlargement, Tray }
 claim before Notebook.place(next: start) { Random.below(species_count) returned start }
 
 // Each expedition's draw is left to chance too, and none is given up unless she has just said so.
-claim before Notebook.mount(seed: luck) { Random.below(_) returned luck }
+claim before Notebook.mount(seed: luck) { Random.below(desk.seed_count) returned luck }
 claim before Notebook.give_up { dialog.confirm returned true }
 
 view Page() {

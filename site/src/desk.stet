@@ -12,6 +12,9 @@ import ./specimens
 import ./tree { root }
 import ./world
 
+// How many different draws an expedition can have, at most.
+pub const seed_count = 1 << 48
+
 live saved = storage.slot("notebook", Notebook.new())
 live match_setting = storage.slot("marks matches", true)
 
@@ -74,7 +77,7 @@ pub fn take_hint() {
 }
 
 pub fn mount_expedition(base: Size) {
-  (tree, seed) = (world.tree, Random.below(Int.max_value()))
+  (tree, seed) = (world.tree, Random.below(seed_count))
   @saved.change(it => it.mount(tree, SpeciesId(base), seed)) catch refusal {
     reason: Text = match refusal {
       :one_at_a_time => "You're already on an expedition. Finish it or give it up first."

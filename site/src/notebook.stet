@@ -228,8 +228,10 @@ pub fn Notebook.place(edit self, tree: Tree, guess: SpeciesId, next: SpeciesId) 
     @hints_taken(tree) == old @hints_taken(tree)
       and @tried(tree)
         == old @tried(tree) + (if old @tried(tree).has(guess) { [] } else { [guess] })
-      and @under_way(tree)
-        == old @under_way(tree).map(trip => Expedition { ..trip, ruled_out: @tried(tree) })
+      and match old @under_way(tree) {
+        some(trip) => @under_way(tree) == some(Expedition { ..trip, ruled_out: @tried(tree) })
+        none => @under_way(tree) is none
+      }
   }
 
   // A wrong guess never changes the specimen, and no guess shuts her out of its true place.
@@ -259,6 +261,14 @@ pub fn Notebook.place(edit self, tree: Tree, guess: SpeciesId, next: SpeciesId) 
 
 fn Notebook.rule_out(edit self, tree: Tree, guess: SpeciesId) {
   require tree.size() == species_count
+  claim match old @under_way(tree) {
+    some(trip) => identical(self, Notebook { ..old self, expedition: @expedition })
+      and @under_way(tree) == some(Expedition { ..trip, ruled_out: @tried(tree) })
+    none =>
+      identical(self, Notebook { ..old self, ruled_out: @ruled_out }) and @under_way(tree) is none
+  }
+
+  claim @tried(tree) == old @tried(tree) + (if old @tried(tree).has(guess) { [] } else { [guess] })
 
   if @tried(tree).has(guess) { return }
   if @under_way(tree) is some(trip) {
