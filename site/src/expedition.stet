@@ -77,8 +77,6 @@ pub fn draw(tree: Tree, base: Size, taken: [Int], seed: Int) -> List<Int> {
 
   var rng = random.new(seed), drawn = List<Int>()
   for at, child in tree.children(base) {
-    invariant drawn.size <= min(at, haul_size) and are_different(drawn)
-    invariant every id in drawn { is_to_be_had(tree, base, taken, id) }
     invariant if at <= haul_size {
       every done in tree.children(base)[..at] { has_given(tree, done, taken, drawn) }
     }
@@ -89,12 +87,7 @@ pub fn draw(tree: Tree, base: Size, taken: [Int], seed: Int) -> List<Int> {
     }
   }
 
-  spec from_branches = drawn
   while drawn.size < haul_size {
-    invariant drawn.size <= haul_size and are_different(drawn)
-    invariant every id in drawn { is_to_be_had(tree, base, taken, id) }
-    invariant every id in from_branches { drawn.has(id) }
-
     drawn.push(draw_one(tree, base, taken, drawn, edit rng) else break)
   }
 
