@@ -137,5 +137,5 @@ button.chip:hover { border-color: var(--ink) }
   h1 { flex: 1 0 100%; font-size: 1.2rem }
   .tagline { display: block; flex: 1 0 100%; margin: -6px 0 -2px; font-size: 0.8rem }
   #finder { flex: 1; width: 0 }
-  .toasts { --toasts-inset: 170px 12px auto 12px }
+  .toasts { --toasts-inset: 6px 12px auto 12px }
 }

@@ -1,7 +1,9 @@
 // Expeditions, as they're played on the page.
 import test_tabs { BrowserTab, css }
 import ./evolution { tree_of_life }
-import ./pages { find, mount_at, name_in_hand, open_still, place_specimen, selected_name }
+import ./pages {
+  find, mount_at, name_in_hand, open_drawer, open_still, place_specimen, selected_name,
+}
 
 with test_tabs
 
@@ -52,6 +54,9 @@ test "an expedition survives a reload, and giving it up keeps the finds and the 
   expect stage(tab) == [] and tab.texts(css(".count")) == ["2"]
   expect tab.is_checked("Mark matches") and tab.count(css(matches)) > 0
   expect selected_name(tab) == "Mater omnium" and name_in_hand(tab, tree) == "Oradilla grallator"
+  open_drawer(tab, "Plates")
+  expect tab.has_text(css(".drawer"), "No plates yet")
+  tab.click("Close")
 
   find(tab, "Oradilla grallator")
   tab.click("Place the specimen here")

@@ -81,3 +81,11 @@ test "on a tablet, a card's words keep clear of its edges" {
     expect words.all(it => card.x + 20.0 < it.x and it.x + it.width < card.x + card.width - 20.0)
   }
 }
+
+test "on a phone, a hint's words cover neither the tray nor the map" {
+  tab = open_still()
+  tab.resize(390, 800)
+  tab.click("Hint")
+  toast = tab.bounding_box(css(".toast"))
+  expect not tab.bounding_boxes(css(".tray, #map")).any(part => part.overlaps(toast))
+}

@@ -1,4 +1,4 @@
-import test_tabs { BrowserTab, css }
+import test_tabs { BoundingBox, BrowserTab, css }
 import ./evolution { tree_of_life }
 import ./pages {
   drawing, drawing_of, name_in_hand, open_drawer, open_still, scattered_tips, selected_name,
@@ -111,4 +111,21 @@ test "a tree of 200 finds opens at its foot, and can be read to its top" {
   top = finds.max() else 0
   tab.click(css(".member[data-species='{top}']"))
   expect selected_name(tab) == name_of(tree, Size(top))
+}
+
+test "in the tallest tree of five, and in one of ten that has rows, nothing overlaps" {
+  set_time_limit(3m)
+  (width, height) = each((1400, 860), (360, 740))
+  tab = open_still()
+  tab.resize(width, height)
+  five: List<Int> = [12, 13, 15, 4_681, 48_918]
+  for finds in [five, five + [16, 17, 24_305, 25_793, 25_795]] {
+    store_finds(tab, finds)
+    open_drawer(tab, "Family tree")
+    boxes = tab.bounding_boxes(css(".member .picture, .member .name"))
+      .map(box => BoundingBox { ..box, x: box.x + 0.5, width: box.width - 1.0 })
+    expect boxes.all(box => boxes.count(other => other.overlaps(box)) == 1)
+    expect not tab.overflows_horizontally(css(".pedigree .ground"))
+    tab.click("Close")
+  }
 }

@@ -47,7 +47,7 @@ figcaption p, .note {
   line-height: 1.3;
 }
 
-footer {
+.tray footer {
   position: sticky;
   bottom: -14px;
   display: flex;
@@ -61,8 +61,8 @@ footer {
 .setting { font-size: 0.92rem }
 
 .enlargement { width: min(620px, 94vw); max-width: none }
-.enlargement header { display: flex; justify-content: space-between; align-items: center }
-.enlargement :global(.portrait) { max-height: 56dvh; margin-block: 4px }
+.enlargement footer { display: flex; justify-content: end; margin-top: 20px }
+.enlargement :global(.portrait) { max-height: 52dvh; margin-block: 4px }
 .enlargement .chips { justify-content: center; gap: 6px }
 .enlargement .chip { padding-block: 4px }
 
@@ -86,7 +86,7 @@ footer {
   .enlargement h2 { font-size: 1.15rem }
   figcaption p, .progress, .note { display: none }
   .features { align-content: start }
-  footer { position: static; margin: auto 0 0; padding: 0 }
+  .tray footer { position: static; margin: auto 0 0; padding: 0 }
 }
 
 /* All sixteen features fit beside the specimen. They're larger when it's enlarged. */

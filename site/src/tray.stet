@@ -84,10 +84,7 @@ view Specimen(genome: Genome) {
 // The specimen in hand, as large as the window allows, with its sixteen features.
 pub view Enlargement() {
   <dialog.Dialog class="enlargement" aria-label="The specimen, enlarged" on.close={sheets.close()}>
-    <header>
-      <h2>"Specimen no. {desk.notebook.cabinet.size + 1}"</h2>
-      <button class="small" autofocus on.click={sheets.close()}>"Close"</button>
-    </header>
+    <h2>"Specimen no. {desk.notebook.cabinet.size + 1}"</h2>
     if desk.specimen is some(id) {
       genome = world.tree.genome(id)
       <Portrait look={Look.of(genome)}/>
@@ -97,6 +94,7 @@ pub view Enlargement() {
         }
       </ul>
     }
+    <footer><button class="primary" autofocus on.click={sheets.close()}>"Close"</button></footer>
   </dialog.Dialog>
 }
 
