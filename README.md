@@ -14,8 +14,10 @@ It's written in Stet, whose pages are experimental. It has only been tried in Ch
   A card says what changed on that branch, and how much of the branch has that feature. Turn off
   *Mark matches* to go by eye.
 - **Press the specimen's features,** up to three at once, to light up everywhere that they're found.
+  Press the specimen itself to enlarge it.
 - **Compare** two species to see their most recent common ancestor, and which likenesses evolved
   separately. *Find its lookalike* fetches the closest double from another of the three great boughs.
+  The common ancestor has a violet ring on the map.
 - **Place the specimen** at a tip. If you're right, its ancestry plays as a slow change of shape, and
   it joins your cabinet with three stars, less one for each hint or wrong guess, down to one. If
   you're wrong, you're shown where the two lines parted. A hint at the right tip is free.
@@ -40,13 +42,18 @@ At any ancestor, its *base*, you can mount an expedition for five specimens, han
   no medal.
 - The fifth find earns a *plate* of the five on their family tree, with a medal: gold for fifteen
   stars, silver for twelve to fourteen, and bronze for fewer. The cabinet keeps every plate.
+- Afterwards, finished or given up, you're back at the first animal.
 
 **The survey.** The seven species two branches from the first animal are the *founders*. The cabinet
 shows each with the best medal from an expedition that was based exactly there.
 
 **Your family tree,** in the cabinet, holds your finds and the most recent common ancestor of each
 pair, and nothing else. Each is joined to its nearest ancestor there by a line that says how many
-branches it spans. The map marks where your finds are.
+branches it spans. Up to five finds stand abreast, or up to nine in a wide window. A larger tree has
+a row for each species, and opens at its foot. A press on any species goes to it on the map.
+
+White stars mark your finds on the map, and a press on one goes there. The film of your first find
+tells you about the survey, and the plate from the seventh founder celebrates it.
 
 These must always hold:
 
@@ -73,9 +80,15 @@ and draws its answer, is only tested.
 | Rule | Where, in site/src |
 |-|-|
 | **A species differs from its parent by exactly the changes on its branch.** The list has every difference, once, and nothing else, and it's never empty. | `Tree.changes` in tree.stet |
-| **A specimen is chosen only if no other species, living or extinct, has all of its features.** It's also living and not yet in the cabinet, and one is found whenever there is one, however full the cabinet is. The tree does have exact twins. | specimens.stet, `Notebook.specimen` |
+| **A specimen is chosen only if no other species, living or extinct, has all of its features.** It's also living and not yet in the cabinet, and one is found whenever there is one, however full the cabinet is. The tree does have exact twins. | specimens.stet, `Notebook.ordinary_specimen`, `Notebook.specimen` |
 | **The common ancestor of two species is their most recent one.** Both descend from it, and it descends from every other ancestor that they share. | `Tree.common_ancestor`, `kinship.compare` |
-| After a right guess, the search for the next specimen starts at a place that's drawn at random from the whole tree, and takes the first species that will do. So some are likelier than others. The draw's claim covers every handler, and rests on Stet's experimental model of a page. | app.stet, notebook.stet |
+| After a right guess in an ordinary hunt, the search for the next specimen starts at a place that's drawn at random from the whole tree, and takes the first species that will do. So some are likelier than others. The draw's claim covers every handler, and rests on Stet's experimental model of a page. | app.stet, notebook.stet |
+| **An expedition's five specimens are different, each one of a kind, new to the cabinet, and descended from its base.** None is the specimen set aside, and every branch that has one to give gives one. (That's for forks of up to five branches, and a test checks that none has more than three.) It's refused just if one is running or fewer than five are to be had, and then nothing changes. | `expedition.draw`, `Notebook.mount` |
+| The five are handed over in turn, each starting with no hints or wrong guesses. The fifth find ends the expedition, and adds a plate of those five. Giving up adds none. | `Notebook.place`, `Notebook.give_up` |
+| **No expedition costs a find, a medal, or a star on the specimen set aside.** No change that the notebook offers removes or alters a find or a plate. Mounting, guessing, taking a hint and giving up all leave the specimen set aside, its hints and its wrong guesses as they were. | notebook.stet |
+| Each draw's seed is random, and an expedition is given up only after a yes. These two cover every handler, and rest on Stet's experimental model of a page. That the seed spreads the specimens about is only tested. | app.stet |
+| Fifteen stars earn gold, twelve to fourteen silver, and any other number bronze. A founder's medal is the best of those from plates based exactly there, and it counts as surveyed just if there is one. Which species are the founders, and which plate finishes the survey, are only tested. | plates.stet |
+| **On a family tree of finds, every two finds meet at their most recent common ancestor.** It holds the finds and those ancestors, once each, and nothing else. Each line goes to the nearest ancestor that's there, and has the true count of branches. | family.stet |
 | A guess is accepted just when it's the specimen's species, so an animal that looks exactly like the specimen is never refused. A right guess adds that species to the cabinet with its hints and wrong guesses, which set its stars, and nothing is there twice. | notebook.stet |
 | A wrong guess changes neither the cabinet nor the specimen, and counts once however often it's made. No guess rules out the specimen's own place. | notebook.stet |
 | The specimen's own tip is always open to a guess, whatever the saved notebook says. While there's a specimen, any other tip is closed just if it's been collected or tried. | `Notebook.standing` |
@@ -88,10 +101,12 @@ and draws its answer, is only tested.
 
 ## What's checked as it runs
 
-A saved notebook is checked as it's read. If it names a species that doesn't exist, or has the first
-animal or a repeat in its cabinet, a new one is started. Other edits by hand are believed, but the
-specimen is always chosen afresh by the rule above. A species' number is checked to be in the tree
-wherever that isn't proved, and the count of hints is checked not to overflow.
+A saved notebook is checked as it's read. If it names a species that doesn't exist, has the first
+animal or a repeat in its cabinet, or has a plate or an expedition that isn't for five, a new one is
+started. The exception is a saved expedition whose remaining specimens don't exist or break the
+rules, which is just ignored. Other edits by hand are believed, but the ordinary specimen is always
+chosen afresh by the rule above. A species' number is checked to be in the tree wherever that isn't
+proved, and the count of hints is checked not to overflow.
 
 ## What's only tested
 
@@ -111,6 +126,13 @@ No proof covers what's drawn. Page tests, in Chromium, read it back at a sample 
 - **The game.** Seven specimens in a row are placed by their features alone. Stars, hints and counts
   are read back. A guess or a hint that another tab has overtaken costs the next specimen nothing.
   A double click costs no more than one press, and no control takes anything from the cabinet.
+- **Expeditions** are played to gold, silver and bronze, reloaded and given up. They start at the
+  base with no matches marked. A second tab can't mount another, or give up one that it hasn't seen.
+  A cabinet saved before there were expeditions opens as it was.
+- **The family trees** are read back by following their lines, with up to 200 finds, on a phone too.
+  So are the survey, the stars on the map and the common ancestor's ring.
+- **At 390 by 800,** the specimen, its sixteen features, the map and a fork's cards are in sight
+  together. A notice about tracing or comparing pushes the cards down by its height.
 - **The sheets** open with their titles in sight, even in a short window.
 
 Other tests check that the tree has 50,000 species with different names, that no two pictures on
@@ -124,19 +146,23 @@ legs, nothing checks that a feature looks like its name.
 ## The code
 
 - **Rules,** with no vars or views: features, genome, tree, evolution, names, specimens, notebook,
-  kinship, branches, spread and reel. art/ turns features into shapes, and in map/, layout, camera
-  and scene work out what's in sight. tally_proof has the lemmas behind the counts.
+  expedition, plates, family, seating, kinship, branches, spread and reel. art/ turns features into
+  shapes, and in map/, layout, camera and scene work out what's in sight. tally_proof has the lemmas
+  behind the counts.
 - **State:** world, explorer, desk, tracer, pairing, sheets and map/viewport.
 - **Views:** the rest, each with its own style sheet.
 
 A saved cabinet names species by their position in the tree, so any change to evolution.stet or to
-the list of features would spoil it. A test holds the tree's fingerprint to catch that.
+the list of features would spoil it. A test holds the tree's fingerprint to catch that. A build from
+before expeditions can read today's notebook, but drops its plates and expedition when it saves.
 
-Of Stet's parts, it uses the look, icons, dialog, toasts, tooltips, combobox, shortcuts and
+Of Stet's parts, it uses the look, icons, dialog, tabs, toasts, tooltips, combobox, shortcuts and
 extra/gestures. It leaves out these:
 
 - extra/zoomable magnifies one finished picture. This map zooms thousands of times over, and is
-  redrawn with more detail as it goes.
-- extra/tree_view shows an outline of rows, and here the tree is the picture.
+  redrawn with more detail as it goes. A family tree of 200 finds would fit its frame only with
+  names too small to read.
+- extra/tree_view shows an outline of rows, and here the tree is the picture. A family tree has to
+  rise from its foot, by lines that carry a count, and a press on an ancestor mustn't fold it.
 - extra/data_table, because the cabinet is a shelf of pictures and a comparison is three short lists.
 - extra/panes, because the side panels have nothing to gain from being resized.
