@@ -35,7 +35,7 @@ At any ancestor, its *base*, you can mount an expedition for five specimens, han
   branch of that fork that has one to give gives at least one. With fewer than five to be had, the
   page says so and refuses.
 - The specimen in hand is set aside, and is never one of the five. It comes back afterwards with its
-  hints and wrong guesses.
+  hints and wrong guesses, unless you've accepted a puzzle in its place.
 - Each hunt starts at the base, and goes by eye: *Mark matches* is off until the expedition is over.
   Each find joins the cabinet at once.
 - Only one runs at a time, and it survives a reload. If you give it up, you keep your finds but earn
@@ -62,8 +62,33 @@ These must always hold:
   descended from its base.
 - No expedition, finished or given up, costs you a find, a medal, or a star on the specimen set aside.
 
+## Puzzle links
+
+At a living species, *Copy a puzzle link* copies a link for a friend, or shows it to you if the
+browser won't copy. The link doesn't spell the animal's name, and making it changes nothing of yours.
+
+- Opening a link shows the animal, unnamed, and offers it in place of your ordinary specimen.
+  Declining, or pressing Escape, changes nothing. A reload asks again only until you've answered.
+- If you accept, it's your specimen, with no hints or wrong guesses, and you start at the first
+  animal. The old one is let go. From there it's an ordinary hunt.
+- An expedition carries on, and the animal that you accept is the one waiting afterwards.
+- A link to the ordinary specimen that you already have just says so, and your hints and wrong
+  guesses stand.
+- A link that's garbled, or is for an animal in your cabinet, says why and changes nothing. So does
+  one for an animal that your expedition has yet to place, since the specimen set aside is never one
+  of the five.
+- A species with an exact twin can't be a specimen, so it can't be a puzzle. The button says so and
+  copies nothing, and a link that's made by hand for one, or for an ancestor, is refused.
+
+These must always hold:
+
+- The specimen that a friend accepts is exactly the species that the link was made from.
+- No link costs you a find, a plate or an expedition under way.
+
 ## Limits
 
+- **A puzzle link is no secret.** Nothing stops you from decoding one, or from opening your own and
+  earning three stars for an animal whose place you know.
 - **A cabinet may not outlast a crash.** It's in the browser's local storage, so a browser that's
   killed can lose the last minute of it.
 - **A damaged notebook isn't salvaged.** One bad entry starts a new notebook, without a word to the
