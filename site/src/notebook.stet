@@ -3,7 +3,7 @@ import json { Json }
 import ./evolution { species_count }
 import ./expedition { Expedition, are_different, haul_size }
 import ./plates { Plate }
-import ./specimens { can_be_specimen, comes_first }
+import ./specimens { can_be_specimen, comes_first, is_one_of_a_kind }
 import ./tree { Tree, descends, root }
 
 pub type SpeciesId = Int where 0 <= it < species_count
@@ -359,4 +359,56 @@ pub fn Notebook.give_up(edit self, tree: Tree, sought: [Int]) {
   }
 
   if @under_way(tree) is some(trip) and trip.specimens == sought { @expedition = none }
+}
+
+// Why a friend's puzzle can't be accepted.
+pub type Obstacle = extinct | collected | has_twin | already_hers | in_expedition
+
+pub fn Notebook.obstacle_to(self, tree: Tree, id: SpeciesId) -> Obstacle? {
+  require tree.size() == species_count
+  spec is_hers = @ordinary_specimen(tree) == some(id)
+  spec is_of_the_five = @under_way(tree) is some(trip) and trip.specimens.has(id)
+  claim (result is none)
+    == (can_be_specimen(tree, id, @collected()) and not is_hers and not is_of_the_five)
+
+  // The reason that she's given is true.
+  claim match result {
+    some(:extinct) => not tree.is_living(id)
+    some(:collected) => @collected().has(id)
+    some(:has_twin) => not is_one_of_a_kind(tree, id)
+    some(:already_hers) => is_hers
+    some(:in_expedition) => is_of_the_five
+    none => true
+  }
+
+  if not tree.is_living(id) { return :extinct }
+  if @collected().has(id) { return :collected }
+  if not specimens.will_do(tree, id, []) { return :has_twin }
+  if @ordinary_specimen(tree) == some(id) { return :already_hers }
+  if @under_way(tree) is some(trip) and trip.specimens.has(id) { return :in_expedition }
+  none
+}
+
+// Takes a friend's animal in place of the ordinary specimen, and returns whether it could.
+pub fn Notebook.accept_puzzle(edit self, tree: Tree, id: SpeciesId) -> Bool {
+  require tree.size() == species_count
+  claim result == (old @obstacle_to(tree, id) is none)
+  claim if result {
+    @ordinary_specimen(tree) == some(id) and @hints == 0 and @ruled_out.is_empty()
+  } else {
+    identical(self, old self)
+  }
+
+  // No link costs her a find, a plate or an expedition under way.
+  claim @cabinet == old @cabinet and @plates == old @plates
+  claim @under_way(tree) == old @under_way(tree)
+
+  if @obstacle_to(tree, id) is not none { return false }
+
+  // One that was ignored for holding the old specimen mustn't come to life.
+  @expedition = @under_way(tree)
+  @search_from = id
+  @ruled_out = []
+  @hints = 0
+  true
 }

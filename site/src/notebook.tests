@@ -114,3 +114,57 @@ test "a saved expedition counts only if its specimens keep the rules" {
   )
   expect notebook.specimen(tree) == (if counts { 12 } else { oradilla })
 }
+
+const rhoduna = 48_918
+
+test "a puzzle takes the specimen's place, and owes nothing for its hints and misses" {
+  tree = tree_of_life()
+  var notebook = Notebook.new()
+  notebook.count_hint(tree)
+  expect not notebook.place(tree, rhoduna, 7)
+  expect notebook.accept_puzzle(tree, rhoduna) and notebook.place(tree, rhoduna, 7)
+  expect notebook.cabinet == [Entry { species: rhoduna, misses: 0, hints: 0 }]
+}
+
+test "a puzzle that can't be accepted has its reason, and changes nothing" {
+  (id, obstacle) = each(
+    (0, Obstacle.extinct),
+    (14, Obstacle.extinct),
+    (4682, Obstacle.has_twin),
+    (12, Obstacle.collected),
+    (13, Obstacle.in_expedition),  // In hand.
+    (17, Obstacle.in_expedition),  // Still to come.
+    (oradilla, Obstacle.already_hers),
+  )
+  tree = tree_of_life()
+  var notebook = Notebook {
+    hints: 1,
+    expedition: Expedition { base: merebina, specimens: [12, 13, 15, 16, 17] },
+  }
+
+  expect notebook.place(tree, 12, 7)
+  before = copy notebook
+  expect notebook.obstacle_to(tree, SpeciesId(id)) == obstacle
+  expect not notebook.accept_puzzle(tree, SpeciesId(id)) and notebook == before
+}
+
+test "a puzzle waits for an expedition, which keeps its hints and misses" {
+  tree = tree_of_life()
+  var notebook = Notebook.new()
+  notebook.mount(tree, merebina, 1)
+  notebook.count_hint(tree)
+  expect not notebook.place(tree, rhoduna, 7)
+  trip = notebook.under_way(tree) else panic("she's on one")
+  expect notebook.accept_puzzle(tree, rhoduna) and notebook.under_way(tree) == trip
+  notebook.give_up(tree, trip.specimens)
+  expect notebook.specimen(tree) == rhoduna
+}
+
+test "a puzzle doesn't revive a saved expedition that held the old specimen" {
+  tree = tree_of_life()
+  var notebook = Notebook {
+    expedition: Expedition { base: 0, specimens: [12, 13, 15, 16, oradilla] },
+  }
+
+  expect notebook.accept_puzzle(tree, rhoduna) and notebook.specimen(tree) == rhoduna
+}
