@@ -12,8 +12,10 @@ import ./finder { Finder }
 import ./fork { ForkPanel }
 import ./guide { Guide }
 import ./keys
+import ./links
 import ./map/map { TreeMap }
 import ./notebook { Notebook }
+import ./offer { PuzzleSheet }
 import ./plate { PlateSheet }
 import ./sheets
 import ./tray { Enlargement, Tray }
@@ -65,6 +67,7 @@ view Page() {
       some(:guide) => <Guide/>
       none => {}
     }
+    if links.opened is some(code) { <PuzzleSheet code={code}/> }
     <dialog.ConfirmDialog/>
     <toasts.ToastList/>
     <tooltips.Tooltips/>

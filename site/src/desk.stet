@@ -110,6 +110,14 @@ pub action give_up() {
   explorer.visit(@starting_point)
 }
 
+// Returns false if it can't be accepted.
+pub fn accept_puzzle(id: SpeciesId) -> Bool {
+  tree = world.tree
+  is_accepted = @saved.change(it => it.accept_puzzle(tree, id))
+  if is_accepted { explorer.visit(@starting_point) }
+  is_accepted
+}
+
 // Each hunt starts at the base, after a reload or another tab's find too. A film has the map until
 // it's over, and goes there itself.
 task start_at_base {
