@@ -12,13 +12,15 @@ import ./finder { Finder }
 import ./fork { ForkPanel }
 import ./guide { Guide }
 import ./keys
-import ./links
+import ./links { BrowserCopier, Copier }
 import ./map/map { TreeMap }
 import ./notebook { Notebook }
-import ./offer { PuzzleSheet }
+import ./offer { LinkSheet, PuzzleSheet }
 import ./plate { PlateSheet }
 import ./sheets
 import ./tray { Enlargement, Tray }
+
+with Copier = BrowserCopier {}
 
 // The search for the next specimen may begin anywhere in the tree.
 claim before Notebook.place(next: start) { Random.below(species_count) returned start }
@@ -65,6 +67,7 @@ view Page() {
       some(:comparison(first, second)) => <Comparison first={first} second={second}/>
       some(:specimen) => <Enlargement/>
       some(:guide) => <Guide/>
+      some(:link(link)) => <LinkSheet link={link}/>
       none => {}
     }
     if links.opened is some(code) { <PuzzleSheet code={code}/> }

@@ -4,6 +4,7 @@ import ./art/look { Look }
 import ./branches { Branch, Clue, branches_at, share_in_words }
 import ./desk
 import ./explorer
+import ./links
 import ./names { name_of }
 import ./notebook { SpeciesId }
 import ./pairing
@@ -29,7 +30,17 @@ pub view ForkPanel() {
       <button class="small" aria-pressed={pairing.pinned is not none} on.click={pairing.toggle()}>
         <Icon name={icons.git_fork}/>"Compare"
       </button>
-      if not @branches.is_empty() and desk.expedition is none {
+      if @branches.is_empty() {
+        <button
+          class="small"
+          aria-label="Copy a puzzle link"
+          data-tip="For a friend to hunt for this animal"
+          on.click={links.copy_link(SpeciesId(@id))}
+        >
+          <Icon name={icons.link}/>
+          <span class="long">"Copy a puzzle link"</span><span class="short">"Puzzle link"</span>
+        </button>
+      } else if desk.expedition is none {
         <button
           class="small"
           aria-label="Mount an expedition"

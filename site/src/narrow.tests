@@ -89,3 +89,14 @@ test "on a phone, a hint's words cover neither the tray nor the map" {
   toast = tab.bounding_box(css(".toast"))
   expect not tab.bounding_boxes(css(".tray, #map")).any(part => part.overlaps(toast))
 }
+
+test "on a phone, a tip can be placed at or sent to a friend, with the specimen in sight" {
+  tab = open_still()
+  tab.resize(390, 800)
+  climb(tab, [3, 3, 3, 1, 2, 2, 1, 1, 2, 3])
+  for part in ["Place the specimen here", "Copy a puzzle link", css(".tray .portrait"), css("h1")] {
+    expect is_inside(tab.bounding_box(part), phone)
+  }
+
+  expect not tab.overflows_horizontally(css("html, .actions, .actions button"))
+}

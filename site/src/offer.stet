@@ -1,4 +1,5 @@
-// What she sees on opening a puzzle link. It's shown for as long as the address holds the puzzle.
+// The sheets for a puzzle link that she has opened, or has made.
+import browser
 import widgets/dialog
 import ./art/look { Look }
 import ./desk
@@ -7,6 +8,7 @@ import ./notebook { Obstacle, SpeciesId }
 import ./portrait { Portrait }
 import ./puzzle
 import ./world
+import ./sheets
 
 table explain(obstacle: Obstacle) -> Str {
   :extinct       => "That animal is an extinct ancestor, and only a living species can be a specimen."
@@ -16,6 +18,7 @@ table explain(obstacle: Obstacle) -> Str {
   :in_expedition => "That animal is one of your expedition's five, so you'll hunt for it there."
 }
 
+// This is shown for as long as the address holds a puzzle.
 pub view PuzzleSheet(code: Str) {
   if puzzle.species_in(code) is some(id) {
     match desk.notebook.obstacle_to(world.tree, id) {
@@ -64,3 +67,15 @@ view Unusable(reason: Str) {
     </footer>
   </dialog.Dialog>
 }
+
+// A link that the browser wouldn't copy, selected so that she can.
+pub view LinkSheet(link: Str) {
+  <dialog.Dialog class="offer" aria-label="Your puzzle link" on.close={sheets.close()}>
+    <h2>"Your puzzle link"</h2>
+    <p>"This browser wouldn't copy it. Copy it from here, and send it to a friend."</p>
+    <input aria-label="Link" readonly autofocus value={link} on.mount={select_all(element)}/>
+    <footer><button class="primary" on.click={sheets.close()}>"Done"</button></footer>
+  </dialog.Dialog>
+}
+
+fn select_all(field: HTMLInputElement) { field.select() }

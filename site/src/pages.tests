@@ -12,8 +12,8 @@ import ./tree { Tree }
 pub const way_to_first = [2, 1, 2, 2, 1, 2, 3, 3, 2, 2]
 
 // Opens the page with flights turned off, which most tests needn't sit through.
-pub fn open_still(address: Str = "/") -> BrowserTab {
-  tab = open_blank_tab()
+pub fn open_still(address: Str = "/", browser: Str = "tab") -> BrowserTab {
+  tab = open_blank_tab(browser: browser)
   tab.resize(1400, 860)
   tab.set_reduced_motion(true)
   tab.visit(address)

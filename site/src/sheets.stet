@@ -16,6 +16,7 @@ pub type Sheet =
   | specimen
   | guide
   | comparison(Size, Size)
+  | link(Text)
 
 pub var current: Sheet? = none
 
