@@ -37,7 +37,7 @@ view Founder(id: Size) {
       if @best is some(medal) { "{medal.title} medal" } else { "Not yet surveyed" }
     </small>
     <button
-      class="small"
+      class="small primary"
       aria-label="Mount an expedition at {@name}"
       disabled={desk.expedition is not none}
       on.click={desk.mount_expedition(id)}
