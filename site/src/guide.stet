@@ -33,6 +33,11 @@ pub view Guide() {
         "with an expedition at each of the seven founders, two branches from the first animal. "
         "They're in the cabinet, with your plates and the family tree of your finds."
       </li>
+      <li>
+        <b>"Set a friend a puzzle "</b>
+        "with Copy a puzzle link, at a living species. Whoever opens the link sees the animal, "
+        "unnamed, and can take it as their specimen."
+      </li>
     </ol>
     <p>
       "Drag the map to move it, scroll or pinch to zoom, and press any animal to go there. "

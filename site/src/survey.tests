@@ -111,10 +111,11 @@ test "a newcomer is told of the survey after her first find, and not after her s
   expect tab.is_visible("Next specimen") and tab.count(css(".invitation")) == 0
 }
 
-test "the guide tells of expeditions and the survey" {
+test "the guide tells of expeditions, the survey and puzzle links" {
   tab = open_still()
   tab.click("Field guide")
-  expect tab.texts(css(".guide li b"))[3..] == ["Mount an expedition", "Complete the survey"]
+  expect tab.texts(css(".guide li b"))[3..]
+    == ["Mount an expedition", "Complete the survey", "Set a friend a puzzle"]
 }
 
 test "nothing that she does on an expedition takes a medal, or a star from the specimen set aside" {
