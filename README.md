@@ -89,6 +89,7 @@ These must always hold:
 
 - **A puzzle link is no secret.** Nothing stops you from decoding one, or from opening your own and
   earning three stars for an animal whose place you know.
+- **Links lead to the top of the page's site,** as `/?puzzle=` and ten digits, so serve it there.
 - **A cabinet may not outlast a crash.** It's in the browser's local storage, so a browser that's
   killed can lose the last minute of it.
 - **A damaged notebook isn't salvaged.** One bad entry starts a new notebook, without a word to the
@@ -112,6 +113,8 @@ and draws its answer, is only tested.
 | The five are handed over in turn, each starting with no hints or wrong guesses. The fifth find ends the expedition, and adds a plate of those five. Giving up adds none. | `Notebook.place`, `Notebook.give_up` |
 | **No expedition costs a find, a medal, or a star on the specimen set aside.** No change that the notebook offers removes or alters a find or a plate. Mounting, guessing, taking a hint and giving up all leave the specimen set aside, its hints and its wrong guesses as they were. | notebook.stet |
 | Each draw's seed is random, and an expedition is given up only after a yes. These two cover every handler, and rest on Stet's experimental model of a page. That the seed spreads the specimens about is only tested. | app.stet |
+| **The specimen that a friend accepts is exactly the species that the link was made from.** Each species' code reads back as that species, and no other text does. Accepting a species makes it the ordinary specimen, with no hints or wrong guesses. The code's way into a link, and from the address to the notebook, is only tested. | puzzle.stet, `Notebook.accept_puzzle` |
+| **No link costs a find, a plate or an expedition under way.** Accepting leaves all three exactly as they were. It's refused just if the animal is extinct, collected, a twin, your ordinary specimen already or one of your expedition's five. The reason that's given is true, and then nothing changes. | `Notebook.obstacle_to`, `Notebook.accept_puzzle` |
 | Fifteen stars earn gold, twelve to fourteen silver, and any other number bronze. A founder's medal is the best of those from plates based exactly there, and it counts as surveyed just if there is one. Which species are the founders, and which plate finishes the survey, are only tested. | plates.stet |
 | **On a family tree of finds, every two finds meet at their most recent common ancestor.** It holds the finds and those ancestors, once each, and nothing else. Each line goes to the nearest ancestor that's there, and has the true count of branches. | family.stet |
 | A guess is accepted just when it's the specimen's species, so an animal that looks exactly like the specimen is never refused. A right guess adds that species to the cabinet with its hints and wrong guesses, which set its stars, and nothing is there twice. | notebook.stet |
@@ -154,10 +157,15 @@ No proof covers what's drawn. Page tests, in Chromium, read it back at a sample 
 - **Expeditions** are played to gold, silver and bronze, reloaded and given up. They start at the
   base with no matches marked. A second tab can't mount another, or give up one that it hasn't seen.
   A cabinet saved before there were expeditions opens as it was.
+- **Puzzle links** are copied in one browser and accepted in another, declined, reloaded, opened
+  again, opened on an expedition and overtaken by another tab. Copying or declining saves nothing.
+  A code with one digit changed, lost, added or swapped with the next names no animal. The browser
+  that won't copy is a fake one.
 - **The family trees** are read back by following their lines, with up to 200 finds, on a phone too.
   So are the survey, the stars on the map and the common ancestor's ring.
 - **At 390 by 800,** the specimen, its sixteen features, the map and a fork's cards are in sight
-  together. A notice about tracing or comparing pushes the cards down by its height.
+  together. A notice about tracing or comparing pushes the cards down by its height. A tip's
+  buttons for placing and for a link are in sight too, as is all of a friend's offer.
 - **The sheets** open with their titles in sight, even in a short window.
 
 Other tests check that the tree has 50,000 species with different names, that no two pictures on
@@ -171,15 +179,16 @@ legs, nothing checks that a feature looks like its name.
 ## The code
 
 - **Rules,** with no vars or views: features, genome, tree, evolution, names, specimens, notebook,
-  expedition, plates, family, seating, kinship, branches, spread and reel. art/ turns features into
-  shapes, and in map/, layout, camera and scene work out what's in sight. tally_proof has the lemmas
-  behind the counts.
-- **State:** world, explorer, desk, tracer, pairing, sheets and map/viewport.
+  expedition, plates, puzzle, family, seating, kinship, branches, spread and reel. art/ turns
+  features into shapes, and in map/, layout, camera and scene work out what's in sight. tally_proof
+  has the lemmas behind the counts.
+- **State:** world, explorer, desk, tracer, pairing, links, sheets and map/viewport.
 - **Views:** the rest, each with its own style sheet.
 
-A saved cabinet names species by their position in the tree, so any change to evolution.stet or to
-the list of features would spoil it. A test holds the tree's fingerprint to catch that. A build from
-before expeditions can read today's notebook, but drops its plates and expedition when it saves.
+Saved cabinets and puzzle links name species by their position in the tree, so any change to
+evolution.stet or to the list of features would spoil them. A test holds the tree's fingerprint to
+catch that. A build from before expeditions can read today's notebook, but drops its plates and
+expedition when it saves.
 
 Of Stet's parts, it uses the look, icons, dialog, tabs, toasts, tooltips, combobox, shortcuts and
 extra/gestures. It leaves out these:
