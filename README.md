@@ -99,33 +99,50 @@ These must always hold:
 
 ## The rules, and what's proved
 
-`stet prove` proves these for any tree, or for the notebook's rules, any tree of 50,000 species.
-Each proof stops at the value that a function returns. That the page passes it the right species,
-and draws its answer, is only tested.
+`stet prove` proves the rules below for any tree, or where the notebook is involved, for any tree of
+50,000 species. The *notebook* is the record of your specimen, finds, plates and expedition.
 
-| Rule | Where, in site/src |
+**The proofs cover the rules, and not the page around them.** It's only tested that a press uses the
+right rule on the right species, that the answer is drawn truly, and that the notebook is saved,
+read back and shared between tabs without loss. The two rows marked † are the exception. They cover
+the whole page, and rest on Stet's experimental model of a page.
+
+| The tree | Where, in site/src |
 |-|-|
-| **A species differs from its parent by exactly the changes on its branch.** The list has every difference, once, and nothing else, and it's never empty. | `Tree.changes` in tree.stet |
-| **A specimen is chosen only if no other species, living or extinct, has all of its features.** It's also living and not yet in the cabinet, and one is found whenever there is one, however full the cabinet is. The tree does have exact twins. | specimens.stet, `Notebook.ordinary_specimen`, `Notebook.specimen` |
-| **The common ancestor of two species is their most recent one.** Both descend from it, and it descends from every other ancestor that they share. | `Tree.common_ancestor`, `kinship.compare` |
-| After a right guess in an ordinary hunt, the search for the next specimen starts at a place that's drawn at random from the whole tree, and takes the first species that will do. So some are likelier than others. The draw's claim covers every handler, and rests on Stet's experimental model of a page. | app.stet, notebook.stet |
-| **An expedition's five specimens are different, each one of a kind, new to the cabinet, and descended from its base.** None is the specimen set aside, and every branch that has one to give gives one. (That's for forks of up to five branches, and a test checks that none has more than three.) It's refused just if one is running or fewer than five are to be had, and then nothing changes. | `expedition.draw`, `Notebook.mount` |
-| The five are handed over in turn, each starting with no hints or wrong guesses. The fifth find ends the expedition, and adds a plate of those five. Giving up adds none. | `Notebook.place`, `Notebook.give_up` |
-| **No expedition costs a find, a medal, or a star on the specimen set aside.** No change that the notebook offers removes or alters a find or a plate. Mounting, guessing, taking a hint and giving up all leave the specimen set aside, its hints and its wrong guesses as they were. | notebook.stet |
-| Each draw's seed is random, and an expedition is given up only after a yes. These two cover every handler, and rest on Stet's experimental model of a page. That the seed spreads the specimens about is only tested. | app.stet |
-| **The specimen that a friend accepts is exactly the species that the link was made from.** Each species' code reads back as that species, and no other text does. Accepting a species makes it the ordinary specimen, with no hints or wrong guesses. The code's way into a link, and from the address to the notebook, is only tested. | puzzle.stet, `Notebook.accept_puzzle` |
-| **No link costs a find, a plate or an expedition under way.** Accepting leaves all three exactly as they were. It's refused just if the animal is extinct, collected, a twin, your ordinary specimen already or one of your expedition's five. The reason that's given is true, and then nothing changes. | `Notebook.obstacle_to`, `Notebook.accept_puzzle` |
-| Fifteen stars earn gold, twelve to fourteen silver, and any other number bronze. A founder's medal is the best of those from plates based exactly there, and it counts as surveyed just if there is one. Which species are the founders, and which plate finishes the survey, are only tested. | plates.stet |
+| **A species differs from its parent by exactly the changes on its branch.** Every branch has at least one. | `Tree.changes` |
+| **The common ancestor of two species is their most recent one.** | `Tree.common_ancestor`, `kinship.compare` |
+| A comparison lists each of the sixteen parts once. A shared feature is called inherited if it came down both lines from the common ancestor without a break, and otherwise evolved separately. | kinship.stet |
+| A species' lookalike is living, and shares no ancestor with it but the first animal. No other such species has more of its features. One is found whenever there is one. | kinship.stet |
+| A fork has a card for each branch, with its changes, the number of its species, and how many of those have each new feature. A share is called "all" or "none" only if it's exactly that. | branches.stet, `Tree.tally` |
+| A branch is ruled out exactly when your specimen lacks a feature that's marked on it and that all of its species have. So your specimen's own branch is never ruled out. | branches.stet |
+| Tracing counts the species that have all the traced features. Its origins are those whose parent didn't have them all. | spread.stet |
 | **On a family tree of finds, every two finds meet at their most recent common ancestor.** It holds the finds and those ancestors, once each, and nothing else. Each line goes to the nearest ancestor that's there, and has the true count of branches. | family.stet |
-| A guess is accepted just when it's the specimen's species, so an animal that looks exactly like the specimen is never refused. A right guess adds that species to the cabinet with its hints and wrong guesses, which set its stars, and nothing is there twice. | notebook.stet |
-| A wrong guess changes neither the cabinet nor the specimen, and counts once however often it's made. No guess rules out the specimen's own place. | notebook.stet |
-| The specimen's own tip is always open to a guess, whatever the saved notebook says. While there's a specimen, any other tip is closed just if it's been collected or tried. | `Notebook.standing` |
-| A comparison lists each of the sixteen parts once. A feature is called inherited just if it came down both lines from the common ancestor without a break, and evolved separately just if both have it and it didn't. | kinship.stet |
-| A lookalike is living, shares no ancestor with the species but the first animal, and has as many of its features as any such species does. One is found whenever there is one. | kinship.stet |
+
+| The hunt | Where, in site/src |
+|-|-|
+| **A specimen is chosen only if no other species, living or extinct, has all of its features.** It's living and not yet in your cabinet. You get one as long as any is left. | specimens.stet, `Notebook.specimen` |
+| † After an ordinary find, the next specimen is the first suitable species on from a random place in the whole tree. | app.stet, notebook.stet |
+| A guess is right exactly when that species has all sixteen of the specimen's features. The find joins your cabinet with three stars, less one for each hint or wrong guess, down to one. Nothing is there twice. | notebook.stet |
+| A wrong guess changes neither your cabinet nor your specimen, and counts once however often you make it. | notebook.stet |
+| You can always place the specimen at its own tip. You can try it at any other tip too, unless you've collected that species or already tried it there. | `Notebook.standing` |
 | A hint leads back to the fork where you left the specimen's line, or one branch on along it. | specimens.stet |
-| A fork has a card for each branch, with that branch's changes and the true counts of its species and of those that have each new feature. A share is called "all" or "none" only if it's exactly that. | branches.stet, `Tree.tally` |
-| A branch is ruled out just when the animal lacks a feature that's marked on it and that all of it has. So the branch that the animal is on is never ruled out. | branches.stet |
-| Tracing counts just the species that have all the traced features, and as origins, those whose parent didn't. | spread.stet |
+
+| Expeditions | Where, in site/src |
+|-|-|
+| **An expedition's five specimens are different, each one of a kind, new to the cabinet, and descended from its base.** None is the specimen set aside. | `expedition.draw`, `Notebook.mount` |
+| Every branch from the base that has a specimen to give gives one. That's proved for forks of up to five branches, and a test checks that none has more than three. | `expedition.draw` |
+| An expedition is refused exactly when one is running or fewer than five are to be had, and then nothing changes. | `Notebook.mount` |
+| The five are handed over in turn, each with no hints or wrong guesses. The fifth find ends the expedition, and earns a plate of those five. Giving up earns none. | `Notebook.place`, `Notebook.give_up` |
+| **No expedition costs you a find, a medal, or a star on the specimen set aside.** That specimen keeps its hints and wrong guesses, and no move of any kind removes or alters a find or a plate. | notebook.stet |
+| † The five are drawn from a random seed, and an expedition is given up only after you've said yes. That the seed varies the draw is only tested. | app.stet |
+| A total of fifteen stars earns gold, twelve to fourteen silver, and any other bronze. Adding up the five finds' stars is only tested. | plates.stet |
+| A founder is surveyed once you have a plate based exactly there, and shows the highest-ranked medal of those plates. The order of the medals, which species are the founders, and which plate finishes the survey are only tested. | plates.stet |
+
+| Puzzle links | Where, in site/src |
+|-|-|
+| **The specimen that a friend accepts is exactly the species that the link was made from.** It's proved that a species' ten digits, and no other text, read back as that species, and that accepting it makes it her ordinary specimen, with no hints or wrong guesses. Putting the digits into a link, and taking them out, is only tested. | puzzle.stet, `Notebook.accept_puzzle` |
+| **No link costs you a find, a plate or an expedition under way.** That's proved of accepting one. That copying, opening or declining one changes nothing is only tested. | `Notebook.accept_puzzle` |
+| An animal is refused exactly when it's extinct, in your cabinet, a twin, already your ordinary specimen or one of your expedition's five. The reason is true, and nothing changes. | `Notebook.obstacle_to`, `Notebook.accept_puzzle` |
 
 ## What's checked as it runs
 
