@@ -60,3 +60,69 @@ I drove the built page in Chromium, and worked out the right answers separately 
 - Double clicks and double taps on the buttons that place, hint, mount, give up or accept.
 
 I didn't try a real phone, another browser or a killed browser.
+
+## 2027-01-09, a second review, at ab7c1d4
+
+Three more small bugs, none of which costs a find, a star or a plate. I saw no wrong answer about
+the tree. The code is the same as for the review above, so its two bugs are still open.
+
+### Bugs, worst first
+
+**1. On a phone held sideways, a find's ancestry plays out of sight.**
+
+- *Input:* a new notebook at 740 by 360, with a touch screen or a mouse. Search for Oradilla
+  grallator, and press "Place the specimen here".
+- *Right answer:* she sees the animal change shape, under its name and her stars. SPEC.md says that
+  placing "plays its ancestry as a slow change of shape", and README.md that "The sheets open with
+  their titles in sight, even in a short window".
+- *What it did:* the film opened scrolled to its foot, with the name 186 pixels above the window and
+  none of the animal in sight. It played all ten branches that way, showing only the captions and
+  what's below them. It opened that way at 667 by 375 and 844 by 340 too. For a later find at 740 by
+  360, the name, the stars and the top quarter of the picture were out of sight. At 932 by 430, the
+  sideways size that sheets.tests uses, it fits.
+
+**2. On a phone, a tap on a find's star can go to another species.**
+
+- *Input:* a new notebook at 390 by 800, with a touch screen. Open `/?puzzle=5348243351`, accept,
+  and place it at Lamacira erecta. Press "Next specimen", and tap the one star on the map, once. In
+  a page test, that's `add_touch_screen()` before `visit`, `store_finds(tab, [41519])` and
+  `tab.tap(css(".find"))`.
+- *Right answer:* she's at Lamacira erecta, as she is after a click with a mouse. README.md says
+  "White stars mark your finds on the map, and a press on one goes there".
+- *What it did:* it went to Veligomys costata, an ancestor seven branches short of the find. A tap
+  on Galubalis cochleata's star went to Falimella elongata, and one on Rhoderix viridis's went to
+  Phalinia erecta. I saw it only near the foot of the map, for 5 of 50 stars in its lowest 50 pixels.
+
+**3. A double click on "See both on the tree" can swap one of the two for another species.**
+
+- *Input:* at 1400 by 860, with flights on, search for Lamomica fimbriata. Press "Compare" and "Find
+  its lookalike", let the map settle, and double-click "See both on the tree", 150 ms apart.
+- *Right answer:* the map shows Lamomica fimbriata and Ceridalis piscina, which meet at Mater
+  omnium, as the sheet did. README.md says that this button "leaves both in sight".
+- *What it did:* it dropped Ceridalis piscina, and said that "Lamomica fimbriata and Ithudensis
+  pennata last shared an ancestor in Arctubyma calva". That's true, but she never chose that pair.
+  It's like bug 2 of the review above, at a button that wasn't tried there.
+
+### For the owner to decide
+
+- **With the system's high-contrast colors, the tray doesn't show which features match.** They look
+  like the rest. The count above them, and the cards' ticks and crosses, still show.
+
+### What I tried
+
+I drove the built page in Chromium, where the review above hadn't, and worked out the right answers
+separately from a list of all 50,000 species.
+
+- 84 comparisons at seven sizes, from 320 by 568 up, on and off an expedition and with features
+  traced. The ancestors, and what was called inherited or evolved separately, were right. Both
+  species and the ring were always left in sight.
+- About 500 clicks and taps on the map's pictures and stars, at many zooms. Apart from bug 2, one
+  missed, at the very edge of the trail. Also a pinch, and the wheel to its limit at 3440 by 1440.
+- The keys: a whole climb, shortcuts under a film, Enter held on "Hint", and the film's slider.
+- Double clicks on "Next specimen", on search results and on the buttons after a wrong guess.
+- The sheets on phones held sideways, and the seventh founder's film and plate on small ones.
+- A tab that was frozen, or left and come back to by Back, while another placed the specimen.
+- Odd searches, dark mode, and 400 jumps about the tree, over which memory stayed near 20 MB.
+- One picture for each of the 69 features, which no test checks against its name. None looked wrong.
+
+I didn't try a real phone, another browser, a screen reader or a killed browser.
