@@ -2,7 +2,9 @@
 import test_tabs { BoundingBox, BrowserTab, css }
 import ./evolution { tree_of_life }
 import ./map/ruler { is_inside }
-import ./pages { climb, drawing, find, mount_at, open_still, way_to_first }
+import ./pages {
+  Pointer, climb, drawing, find, mount_at, open_device, open_still, selected_name, way_to_first,
+}
 
 with test_tabs
 
@@ -91,12 +93,24 @@ test "on a phone, a hint's words cover neither the tray nor the map" {
 }
 
 test "on a phone, a tip can be placed at or sent to a friend, with the specimen in sight" {
-  tab = open_still()
-  tab.resize(390, 800)
+  set_time_limit(3m)
+  tab = open_device(390, 800, each(Pointer.finger, Pointer.mouse))
+  if each(false, true) { tab.click("Mount an expedition") }
   climb(tab, [3, 3, 3, 1, 2, 2, 1, 1, 2, 3])
+  expect selected_name(tab) == "Rhoduna striata"
   for part in ["Place the specimen here", "Copy a puzzle link", css(".tray .portrait"), css("h1")] {
     expect is_inside(tab.bounding_box(part), phone)
   }
 
   expect not tab.overflows_horizontally(css("html, .actions, .actions button"))
+}
+
+test "on an expedition with a touch screen, the button for placing is in sight" {
+  tab = open_device(390, 800, :finger)
+  mount_at(tab, "Merebina clavata")
+  climb(tab, [1, 1])
+  expect selected_name(tab) == "Galedotha ungulata" and tab.texts(css(".stage")) == ["1 of 5"]
+  for part in ["Place the specimen here", css(".tray .portrait"), css(".stage"), css("h1")] {
+    expect is_inside(tab.bounding_box(part), phone)
+  }
 }

@@ -20,6 +20,19 @@ pub fn open_still(address: Str = "/", browser: Str = "tab") -> BrowserTab {
   tab
 }
 
+// A touch screen has larger controls, and its taps reach the page in another way than clicks do.
+pub type Pointer = mouse | finger
+
+// The same in a window of this size, on a device that has this pointer.
+pub fn open_device(width: Int, height: Int, pointer: Pointer, address: Str = "/") -> BrowserTab {
+  tab = open_blank_tab()
+  if pointer == :finger { tab.add_touch_screen() }
+  tab.resize(width, height)
+  tab.set_reduced_motion(true)
+  tab.visit(address)
+  tab
+}
+
 // Takes the given branch, counting from 1, at each fork in turn.
 pub fn climb(tab: BrowserTab, branches: [Int]) {
   for branch in branches { tab.click(css(".branch:nth-of-type({branch})")) }
