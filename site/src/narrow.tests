@@ -2,9 +2,12 @@
 import test_tabs { BoundingBox, BrowserTab, css }
 import ./evolution { tree_of_life }
 import ./map/ruler { is_inside }
+import ./names { name_of }
 import ./pages {
-  Pointer, climb, drawing, find, mount_at, open_device, open_still, selected_name, way_to_first,
+  Pointer, climb, drawing, find, greatest_tip, mount_at, open_device, open_still, scattered_tips,
+  selected_name, way_to_first,
 }
+import ./tree { Tree }
 
 with test_tabs
 
@@ -13,6 +16,17 @@ const phone = BoundingBox { x: 0.0, y: 0.0, width: 390.0, height: 800.0 }
 fn is_all_in_sight(tab: BrowserTab) -> Bool {
   parts = tab.bounding_boxes(css("h1, .tray .portrait, .features li, #map, .branch"))
   tab.count(css(".features li")) == 16 and parts.all(part => is_inside(part, phone))
+}
+
+// Puts her on an expedition, with the specimen whose features make the tray tallest.
+fn hunt_wordiest(tab: BrowserTab, tree: Tree) {
+  wordiest = greatest_tip(tree, id => tree.genome(id).features.sum(feature => feature.label.size))
+  tab.store(
+    :local,
+    "notebook",
+    "\{\"expedition\":\{\"base\":0,\"specimens\":[{wordiest},13,15,16,17]}}",
+  )
+  expect tab.is_visible("1 of 5")
 }
 
 test "on a phone, the specimen, its features and each fork's cards are in sight together" {
@@ -32,17 +46,7 @@ test "they're in sight on an expedition too, with the longest of features" {
   set_time_limit(2m)
   (tab, tree) = (open_still(), tree_of_life())
   tab.resize(390, 800)
-  wordiest = List
-      .filled_by(tree.size(), id => id)
-      .filter(id => tree.is_living(id))
-      .max_by(id => tree.genome(id).features.sum(feature => feature.label.size))
-    else 0
-  tab.store(
-    :local,
-    "notebook",
-    "\{\"expedition\":\{\"base\":0,\"specimens\":[{wordiest},13,15,16,17]}}",
-  )
-  expect tab.is_visible("1 of 5")
+  hunt_wordiest(tab, tree)
   for branch in way_to_first {
     expect is_all_in_sight(tab)
     climb(tab, [branch])
@@ -112,5 +116,34 @@ test "on an expedition with a touch screen, the button for placing is in sight" 
   expect selected_name(tab) == "Galedotha ungulata" and tab.texts(css(".stage")) == ["1 of 5"]
   for part in ["Place the specimen here", css(".tray .portrait"), css(".stage"), css("h1")] {
     expect is_inside(tab.bounding_box(part), phone)
+  }
+}
+
+test "on a phone, she can place at any tip without scrolling, whatever else is showing" {
+  set_time_limit(5m)
+  (width, height) = each((390, 800), (360, 740))
+  (tab, tree) = (open_device(width, height, each(Pointer.finger, Pointer.mouse)), tree_of_life())
+  window = BoundingBox { x: 0.0, y: 0.0, width: F64(width), height: F64(height) }
+  longest_heading = greatest_tip(tree, id => name_of(tree, id).size * tree.changes(id).size)
+
+  // Each round takes more of the window: for a banner, and then for one notice and for two.
+  for round in 0..4 {
+    if round == 1 { hunt_wordiest(tab, tree) }
+    if round == 2 { tab.click(css(".features li:first-child .chip")) }
+    if round == 3 { tab.click("Compare") }
+    for tip in [scattered_tips(tree, 5)[round + 1], longest_heading] {
+      find(tab, name_of(tree, Size(tip)))
+      tab.scroll_by(css(".tray"), 0.0, -1000.0)
+      place = tab.bounding_box("Place the specimen here")
+      for part in [place] + tab.bounding_boxes(css("h1, .tray .portrait")) {
+        expect is_inside(part, window)
+      }
+
+      // Short of a notice, the larger window has room for the rest of the tip's panel too.
+      if round < 2 and height == 800 {
+        rest = tab.bounding_boxes(css(".fork header, .actions button, .plate"))
+        expect rest.all(part => is_inside(part, window) and not part.overlaps(place))
+      }
+    }
   }
 }

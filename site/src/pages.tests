@@ -121,6 +121,12 @@ pub fn scattered_tips(tree: Tree, count: Size) -> List<Int> {
   List.filled_by(count, i => Int(tips[(i * i * 31 + i * 7919) % tips.size]))
 }
 
+// The living species that has the most of something.
+pub fn greatest_tip(tree: Tree, measure: fn(Size) -> Int) -> Size {
+  tips = List.filled_by(tree.size(), id => id).filter(id => tree.is_living(id))
+  tips.max_by(id => measure(id)) else panic("a tree has a tip")
+}
+
 pub fn open_drawer(tab: BrowserTab, title: Str) {
   tab.press("c")
   tab.click(title)
