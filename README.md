@@ -181,8 +181,11 @@ No proof covers what's drawn. Page tests, in Chromium, read it back at a sample 
 - **The family trees** are read back by following their lines, with up to 200 finds, on a phone too.
   So are the survey, the stars on the map and the common ancestor's ring.
 - **At 390 by 800,** the specimen, its sixteen features, the map and a fork's cards are in sight
-  together. A notice about tracing or comparing pushes the cards down by its height. A tip's
-  buttons for placing and for a link are in sight too, as is all of a friend's offer.
+  together, with a mouse. A touch screen's taller controls can cut off the foot of the cards on an
+  expedition, and a notice about tracing or comparing pushes them down by its height. A tip's
+  button for a link is in sight too, as is all of a friend's offer.
+- **The button for placing** is in sight at a tip on a phone, upright or sideways, with a finger or
+  a mouse, and whatever banner or notices are showing. Upright, so is the specimen.
 - **The sheets** open with their titles in sight, even in a short window.
 
 Other tests check that the tree has 50,000 species with different names, that no two pictures on

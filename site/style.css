@@ -131,11 +131,15 @@ button.chip:hover { border-color: var(--ink) }
 
 /* On a phone the page scrolls, and the specimen stays at the top to be compared with. */
 @media (max-width: 860px) {
-  .desk { display: block; height: auto; min-height: 100dvh }
-  .desk > main { display: block }
+  .desk, .desk > main { display: flex; flex-direction: column }
+  .desk { height: auto; min-height: 100dvh }
+  .desk > main { flex: 1 }
   .desk > header { flex-wrap: wrap; gap: 4px 6px; padding: 4px 8px 6px }
   h1 { flex: 1 0 100%; font-size: 1.2rem }
   .tagline { display: block; flex: 1 0 100%; margin: -6px 0 -2px; font-size: 0.8rem }
   #finder { flex: 1; width: 0 }
   .toasts { --toasts-inset: 6px 12px auto 12px }
+
+  /* What's scrolled into view stops short of a tip's button for placing. */
+  html:has(.place) { scroll-padding-bottom: 58px }
 }

@@ -73,6 +73,9 @@ h3 { margin-top: 4px; padding-top: 12px; border-top: 1px solid var(--rule) }
 .verdict { margin: 0; color: var(--faint-ink); text-align: center }
 .about .carriers { color: #0b6875; font-weight: 600 }
 
+/* The button for placing is always in sight. Its shadow hides what scrolls under it. */
+.place { position: sticky; bottom: 0; flex: none; box-shadow: 0 6px 0 10px var(--paper) }
+
 @media (max-height: 700px) {
   .fork, .branches { gap: 6px }
   .fork { padding-block: 8px }
@@ -80,7 +83,7 @@ h3 { margin-top: 4px; padding-top: 12px; border-top: 1px solid var(--rule) }
 }
 
 @media (max-width: 860px) {
-  .fork { gap: 6px; min-height: 280px; padding: 4px 8px 12px }
+  .fork { flex: 1; gap: 6px; min-height: 280px; padding: 4px 8px 12px }
   header { grid-template-columns: 80px 1fr }
   h2 { margin: 0; font-size: 1.1rem }
   h3 { margin-top: 0; padding-top: 8px }
@@ -95,7 +98,18 @@ h3 { margin-top: 4px; padding-top: 12px; border-top: 1px solid var(--rule) }
   .about { text-align: center }
   .about small { font-size: 0.76rem }
   .clue small { white-space: nowrap }
-  .plate :global(.portrait) { max-height: 20vh }
+
+  /* Here the whole panel can be below the window, so the button for placing keeps to the window's
+     foot. A tip's picture takes the room that's left. */
+  .place { position: fixed; inset: auto 8px 8px; height: 44px }
+  .fork:has(.place) { min-height: 0; padding-bottom: 58px }
+  .plate { position: relative; flex: 1; min-height: 22vh }
+  .plate :global(.portrait) { position: absolute; inset: 0; height: 100%; max-height: none }
+}
+
+/* A window this tall needn't scroll at a tip, so long as the picture gives way. */
+@media (max-width: 860px) and (min-height: 750px) {
+  .plate { min-height: 64px }
 }
 
 @media (max-width: 600px) {

@@ -89,7 +89,7 @@ view Tip(id: Size) {
   <h3 class="eyebrow">"The end of this branch"</h3>
   <div class="plate"><Portrait look={Look.of(world.tree.genome(id))}/></div>
   match desk.notebook.standing(world.tree, SpeciesId(id)) {
-    :open => <button class="primary" on.click={if event.click_count < 2 { desk.place() }}>
+    :open => <button class="primary place" on.click={if event.click_count < 2 { desk.place() }}>
       "Place the specimen here"
     </button>
     :collected => <p class="verdict">"This one is in your cabinet."</p>

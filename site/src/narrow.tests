@@ -147,3 +147,13 @@ test "on a phone, she can place at any tip without scrolling, whatever else is s
     }
   }
 }
+
+test "on a phone held sideways, the button for placing is in sight, and clear of the map" {
+  set_time_limit(2m)
+  (width, height) = each((844, 340), (932, 430))
+  tab = open_device(width, height, :finger)
+  find(tab, "Rhoduna striata")
+  place = tab.bounding_box("Place the specimen here")
+  expect is_inside(place, BoundingBox { x: 0.0, y: 0.0, width: F64(width), height: F64(height) })
+  expect not place.overlaps(tab.bounding_box(css("#map")))
+}
