@@ -1,7 +1,10 @@
 import test_tabs { BoundingBox, BrowserTab, css, wait }
 import ./evolution { tree_of_life }
-import ./map/ruler { center_of }
-import ./pages { climb, drawing, drawing_of, open_still, selected_name, way_to_first }
+import ./map/ruler { center_of, is_inside }
+import ./pages {
+  climb, drawing, drawing_of, find, open_device, open_still, selected_name, store_finds,
+  way_to_first,
+}
 import ./tree { root }
 
 with test_tabs
@@ -139,4 +142,44 @@ test "with reduced motion, the map steps straight to the species that the animal
     "green coat → rust coat",
   ]
   expect is_same_view(box_of(tab, 20_001), visited[2])
+}
+
+// Whether the name, any stars and the animal's picture are whole in the window, at a fair size,
+// with nothing else of the film over them.
+fn is_reward_in_sight(tab: BrowserTab, width: Int, height: Int) -> Bool {
+  window = BoundingBox { x: 0.0, y: 0.0, width: F64(width), height: F64(height) }
+  reward = tab.bounding_boxes(css(".film :is(h2, .stars, .portrait)"))
+  rest = tab.bounding_boxes(css(".film > :not(header, .stage)"))
+  picture = tab.bounding_box(css(".film .portrait"))
+  min(picture.width, picture.height) >= 150.0
+    and reward.all(part => is_inside(part, window) and not rest.any(it => it.overlaps(part)))
+}
+
+test "on a phone held sideways, the first find's film opens with its name, stars and animal" {
+  set_time_limit(2m)
+  (width, height) = each((740, 360), (667, 375), (844, 340))
+  tab = open_device(width, height, :finger)
+  find(tab, "Oradilla grallator")
+  tab.tap("Place the specimen here")
+  expect tab.texts(css(".film :is(h2, .stars)")) == ["Oradilla grallator", "★★★"]
+  expect is_reward_in_sight(tab, width, height)
+
+  tab.tap("Pause")
+  expect tab.is_visible("Play")
+  tab.tap("Next specimen")
+  expect tab.count(css(".film")) == 0
+}
+
+test "so does a later find's film, and an ancestry" {
+  tab = open_device(740, 360, :finger)
+  store_finds(tab, [41_519])
+  find(tab, "Oradilla grallator")
+  tab.tap("Place the specimen here")
+  expect tab.texts(css(".film :is(h2, .stars)")) == ["Oradilla grallator", "★★★"]
+  expect is_reward_in_sight(tab, 740, 360)
+
+  tab.tap("Next specimen")
+  find(tab, "Rhoduna striata")
+  tab.tap("Ancestry")
+  expect tab.texts(css(".film h2")) == ["Rhoduna striata"] and is_reward_in_sight(tab, 740, 360)
 }
