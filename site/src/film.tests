@@ -1,9 +1,10 @@
 import test_tabs { BoundingBox, BrowserTab, css, wait }
 import ./evolution { tree_of_life }
 import ./map/ruler { center_of, is_inside }
+import ./names { name_of }
 import ./pages {
-  climb, drawing, drawing_of, find, open_device, open_still, selected_name, store_finds,
-  way_to_first,
+  climb, drawing, drawing_of, find, greatest_tip, open_device, open_still, selected_name,
+  store_finds, way_to_first,
 }
 import ./tree { root }
 
@@ -182,4 +183,26 @@ test "so does a later find's film, and an ancestry" {
   find(tab, "Rhoduna striata")
   tab.tap("Ancestry")
   expect tab.texts(css(".film h2")) == ["Rhoduna striata"] and is_reward_in_sight(tab, 740, 360)
+}
+
+test "every kind of film opens with its name, stars and animal, in any window down to 340 high" {
+  set_time_limit(5m)
+  width = each(320, 568, 1400)
+  (tab, tree) = (open_device(width, 340, :finger), tree_of_life())
+  longest_name = greatest_tip(tree, id => name_of(tree, id).size)
+  hunt = "\"expedition\":\{\"base\":0,\"specimens\":[{longest_name},13,15,16,17]}"
+  for i, height in [340, 341, 400, 460, 520, 521, 600] {
+    tab.resize(width, height)
+
+    // First finds, which have more to say, take turns with later ones.
+    cabinet = if i % 2 == 0 { "" } else { `{"species":12,"misses":0,"hints":0}` }
+    tab.store(:local, "notebook", "\{\"cabinet\":[{cabinet}],{hunt}}")
+    for control in ["Ancestry", "Place the specimen here"] {
+      find(tab, name_of(tree, longest_name))
+      tab.tap(control)
+      expect is_reward_in_sight(tab, width, height)
+      expect tab.count(css(".film .stars")) == (if control == "Ancestry" { 0 } else { 1 })
+      tab.press("escape")
+    }
+  }
 }
