@@ -167,7 +167,8 @@ No proof covers what's drawn. Page tests, in Chromium, read it back at a sample 
 - **The pictures** in the tray, the cards, the map, the trail, the search, the cabinet and the
   comparisons are of the species that they stand for. That includes "Your specimen" after a miss.
 - **The film** begins as the first animal, passes through each ancestor and ends as the species,
-  and the map arrives at each in turn.
+  and the map arrives at each in turn. It opens with the name, any stars and the whole animal in
+  sight, in windows down to 340 high. You may have to scroll for the rest.
 - **The game.** Seven specimens in a row are placed by their features alone. Stars, hints and counts
   are read back. A guess or a hint that another tab has overtaken costs the next specimen nothing.
   A double click costs no more than one press, and no control takes anything from the cabinet.

@@ -40,3 +40,35 @@ h2 { margin: 2px 0 0; font-size: 1.8rem }
   line-height: 1.3;
   text-align: start;
 }
+
+/* The pause button has the focus as a film opens, and the browser scrolls to it. So in a short
+   window it comes straight after the name and the animal, and all three fit. */
+@media (max-height: 520px) {
+  .film { gap: 6px; padding: 12px 16px }
+  h2 { margin: 0; font-size: 1.35rem }
+  .caption, .invitation, .primary { order: 1 }
+  .caption { min-height: 5.6em }
+  .change { font-size: 1rem }
+}
+
+/* On a phone held sideways, the animal has the whole height, and the rest scrolls beside it. */
+@media (max-height: 520px) and (min-width: 560px) {
+  .film {
+    display: grid;
+    grid-template: repeat(4, auto) 1fr / minmax(0, 1fr) 290px;
+    column-gap: 16px;
+    align-items: end;
+    width: min(620px, 100vw);
+  }
+
+  .film > * { grid-column: 2 }
+  .film > .primary { grid-row: 5 }
+
+  .film > .stage {
+    position: sticky;
+    top: 0;
+    grid-area: 1 / 1 / -1;
+    align-self: start;
+    height: calc(100dvh - 26px);
+  }
+}
