@@ -1,6 +1,6 @@
-import test_tabs { css }
+import test_tabs { css, wait }
 import ../evolution { tree_of_life }
-import ../pages { find, open_still, scattered_tips, selected_name, store_finds }
+import ../pages { find, open_device, open_still, scattered_tips, selected_name, store_finds }
 import ./ruler { center_of, press_at, species_of }
 
 with test_tabs
@@ -40,4 +40,25 @@ test "all of 200 finds are starred on the whole tree" {
   tab = open_still()
   store_finds(tab, scattered_tips(tree_of_life(), 200))
   expect tab.count(css(".find")) == 200
+}
+
+test "on a phone, a tap on the star of a friend's puzzle goes to that species" {
+  tab = open_device(390, 800, :finger, address: "/?puzzle=5348243351")
+  tab.tap("Accept the puzzle")
+  find(tab, "Lamacira erecta")
+  tab.tap("Place the specimen here")
+  wait(1s)
+  tab.tap("Next specimen")
+  tab.tap(css(".find"))
+  wait(1s)
+  expect selected_name(tab) == "Lamacira erecta"
+}
+
+test "on a phone, a tap on a star near the foot of the map goes to that find" {
+  (id, name) = each((41_622, "Galubalis cochleata"), (41_086, "Rhoderix viridis"))
+  tab = open_device(390, 800, :finger)
+  store_finds(tab, [id])
+  tab.tap(css(".find"))
+  wait(1s)
+  expect selected_name(tab) == name
 }
