@@ -6,6 +6,7 @@ import ./features { Feature }
 import ./genome { Genome }
 import ./map/ruler { center_of }
 import ./names { name_of }
+import ./point { Point }
 import ./tree { Tree }
 
 // The branches that lead to the first specimen.
@@ -31,6 +32,18 @@ pub fn open_device(width: Int, height: Int, pointer: Pointer, address: Str = "/"
   tab.set_reduced_motion(true)
   tab.visit(address)
   tab
+}
+
+// Presses at a point of an element, in pixels from its top left corner.
+pub fn press_with(tab: BrowserTab, pointer: Pointer, target: Str, at: Point) {
+  if pointer == :finger {
+    tab.finger_down(target, at.x, at.y)
+    tab.finger_up()
+  } else {
+    tab.point_at(target, at.x, at.y)
+    tab.pointer_down()
+    tab.pointer_up()
+  }
 }
 
 // Takes the given branch, counting from 1, at each fork in turn.
