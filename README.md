@@ -166,6 +166,8 @@ No proof covers what's drawn. Page tests, in Chromium, read it back at a sample 
   tree* leaves both in sight, in large windows and small, and a press on a pin goes to its species.
 - **The pictures** in the tray, the cards, the map, the trail, the search, the cabinet and the
   comparisons are of the species that they stand for. That includes "Your specimen" after a miss.
+- **A press on a star or a picture,** with a finger or a mouse, goes to its species and stays there,
+  wherever it lies on the map.
 - **The film** begins as the first animal, passes through each ancestor and ends as the species,
   and the map arrives at each in turn. It opens with the name, any stars and the whole animal in
   sight, in windows down to 340 high. You may have to scroll for the rest.

@@ -6,8 +6,9 @@ import ./layout { place_of }
 import ./scene { Spot }
 import ./viewport
 
-// In pixels.
+// In pixels. A star's outline takes it a little beyond its radius.
 const star_radius = 8.0
+const star_reach = 10.0
 
 live spots = desk.notebook.cabinet.map(entry => Spot {
   id: entry.species,
@@ -40,5 +41,5 @@ pub view Finds() {
 pub fn find_at(at: Point) -> Size? {
   pressed = viewport.scene.position(at)
   nearest = try @spots.min_by(spot => ((position(spot) - pressed).length() * 10.0).to_int_clamped())
-  if (position(nearest) - pressed).length() <= star_radius { nearest.id } else { none }
+  if (position(nearest) - pressed).length() <= star_reach { nearest.id } else { none }
 }

@@ -8,28 +8,36 @@ import ./camera { whole_tree }
 import ./drawing { Drawing }
 import ./finds { find_at }
 import ./notices { Notices }
-import ./overlay { Labels, Trail, pin_at }
+import ./overlay { Labels, Trail, pin_at, ring_at }
 import ./viewport
 
 pub view TreeMap() {
   var pointers = gestures.Pointers.new()
 
+  // A tap is followed by a click, on whatever is under the finger by then. So the map only notes
+  // the species as the pointer lifts, and changes nothing until it has had that click.
+  var aimed_at: Size? = none
+
   <section id="tree" aria-label="The tree of life">
     <div class="map" on.mount={measure(element)}>
-      <svg
-        id="map"
-        tabindex="0"
-        role="application"
-        aria-label="Map. The arrow keys move it, and + and - zoom."
-        on.pointerdown={if event.button == 0 { @pointers.press(event) }}
-        on.pointermove={if @pointers.move(event) is some(motion) { viewport.follow(motion) }}
-        on.pointerup={if @pointers.lift(event) { tap(event) }}
-        on.pointercancel={@pointers.cancel(event)}
-        on.wheel.prevent={viewport.follow(gestures.wheel(event, always_zooms: true))}
-        on.keydown={press(event)}
-      >
-        <Drawing/>
-      </svg>
+      <div role="presentation" on.click={explorer.visit(@aimed_at else return)}>
+        <svg
+          id="map"
+          tabindex="0"
+          role="application"
+          aria-label="Map. The arrow keys move it, and + and - zoom."
+          on.pointerdown={if event.button == 0 { @pointers.press(event) }}
+          on.pointermove={if @pointers.move(event) is some(motion) { viewport.follow(motion) }}
+          on.pointerup={@aimed_at = if @pointers.lift(event) { species_under(event) } else { none }}
+          // Otherwise the browser takes a quick drag for a fling, and the next tap only stops that.
+          on.touchmove.prevent={}
+          on.pointercancel={@pointers.cancel(event)}
+          on.wheel.prevent={viewport.follow(gestures.wheel(event, always_zooms: true))}
+          on.keydown={press(event)}
+        >
+          <Drawing/>
+        </svg>
+      </div>
       <Labels/>
       <Trail/>
       <div class="map-buttons">
@@ -68,12 +76,10 @@ fn measure(element: HTMLElement) {
   }).observe(element)
 }
 
-fn tap(event: PointerEvent) {
+fn species_under(event: PointerEvent) -> Size? {
+  in_window = point(event.client_x, event.client_y)
   at = viewport.camera.to_tree(point(event.x, event.y), viewport.frame)
-  pressed = pin_at(point(event.client_x, event.client_y))
-    else find_at(at)
-    else viewport.scene.species_at(at)
-  if pressed is some(id) { explorer.visit(id) }
+  pin_at(in_window) else find_at(at) else ring_at(in_window) else viewport.scene.species_at(at)
 }
 
 fn press(event: KeyEvent) {

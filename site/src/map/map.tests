@@ -62,3 +62,13 @@ test "a press on any part of a star goes to its find, even inside the common anc
   tab.tap(css(".find"))
   expect selected_name(tab) == "Oradilla grallator"
 }
+
+test "a tap just after a quick drag counts, and the drag itself picks nothing" {
+  tab = open_device(390, 800, :finger)
+  tab.finger_down(css("#map"), 60.0, 60.0)
+  tab.finger_move(css("#map"), 140.0, 60.0)
+  tab.finger_up()
+  expect selected_name(tab) == "Mater omnium"
+  tab.tap(css(".medallion[data-species='1'] > circle"))
+  expect selected_name(tab) == "Alaba hexapus"
+}

@@ -67,11 +67,15 @@ view Meeting(id: Size) {
   </div>
 }
 
-// The species whose pin or ring is at this point of the window. A pin takes no events of its own,
-// so that the map can be dragged and zoomed through it.
+// The species whose pin is at this point of the window. A pin takes no events of its own, so that
+// the map can be dragged and zoomed through it.
 pub fn pin_at(at: Point) -> Size? {
   if covers(".pin:not(.pinned)", at) { return explorer.selected }
-  if covers(".pin.pinned", at) { return pairing.pinned }
+  if covers(".pin.pinned", at) { pairing.pinned } else { none }
+}
+
+// The same for the common ancestor's ring.
+pub fn ring_at(at: Point) -> Size? {
   if covers(".meeting", at) { pairing.pair?.ancestor } else { none }
 }
 
