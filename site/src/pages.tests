@@ -6,7 +6,7 @@ import ./features { Feature }
 import ./genome { Genome }
 import ./map/ruler { center_of }
 import ./names { name_of }
-import ./point { Point }
+import ./point { Point, point }
 import ./tree { Tree }
 
 // The branches that lead to the first specimen.
@@ -44,6 +44,13 @@ pub fn press_with(tab: BrowserTab, pointer: Pointer, target: Str, at: Point) {
     tab.pointer_down()
     tab.pointer_up()
   }
+}
+
+// Presses whatever is at a point of the window.
+pub fn press_window(tab: BrowserTab, pointer: Pointer, at: Point) {
+  top = css(if tab.count(css("dialog")) > 0 { "dialog" } else { "html" })
+  box = tab.bounding_box(top)
+  press_with(tab, pointer, top, at - point(box.x, box.y))
 }
 
 // Takes the given branch, counting from 1, at each fork in turn.
