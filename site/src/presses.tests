@@ -1,14 +1,21 @@
 import test_tabs { BrowserTab, css, wait }
-import ./map/ruler { center_of }
-import ./pages { Pointer, find, name_in_hand, open_drawer, open_still, press_window, selected_name }
 import ./evolution { tree_of_life }
+import ./map/ruler { center_of }
+import ./pages {
+  Pointer, find, name_in_hand, open_device, open_drawer, open_still, press_window, selected_name,
+  store_finds,
+}
+import ./point { Point, point }
 
 with test_tabs
 
-// Presses twice in the middle of a control, whatever is there the second time.
-fn press_twice(tab: BrowserTab, pointer: Pointer, control: Str) {
+fn middle(tab: BrowserTab, control: Str) -> Point {
   tab.hover(control)
-  at = center_of(tab.bounding_box(control))
+  center_of(tab.bounding_box(control))
+}
+
+// Presses twice at a point of the window, whatever is there the second time.
+fn press_twice(tab: BrowserTab, pointer: Pointer, at: Point) {
   press_window(tab, pointer, at)
   wait(150ms)
   press_window(tab, pointer, at)
@@ -16,7 +23,11 @@ fn press_twice(tab: BrowserTab, pointer: Pointer, control: Str) {
 
 // The browser counts only `double_click` as one, and only `press_twice` lets a flight get going.
 fn double_click(tab: BrowserTab, control: Str) {
-  if each(true, false) { tab.double_click(control) } else { press_twice(tab, :mouse, control) }
+  if each(true, false) {
+    tab.double_click(control)
+  } else {
+    press_twice(tab, :mouse, middle(tab, control))
+  }
 }
 
 test "a double click on Accept starts at the first animal, and a click a second later counts" {
@@ -54,4 +65,158 @@ test "a double click on See both on the tree leaves the same two on the map" {
   expect tab.texts(css(".pairing p"))
     == ["Lamomica fimbriata and Ceridalis piscina last shared an ancestor in Mater omnium."]
   expect tab.count(css(".pin")) == 2
+}
+
+// Each `press` opens or closes a sheet, and the other steps lead up to one.
+type Step = press(Text) | click(Text) | search(Text) | open_link(Text)
+
+const four_finds = `[{"species":12,"misses":0,"hints":0},{"species":13,"misses":0,"hints":0},`
+  + `{"species":15,"misses":0,"hints":0},{"species":16,"misses":0,"hints":0}]`
+
+fn tour() -> List<Step> {
+  [
+    :press("Field guide"),
+    :press("Back to the tree"),
+    :press("Enlarge the specimen"),
+    :press("Close"),
+    :press("Give up"),
+    :press("Carry on"),
+    :search("Lamomica fimbriata"),
+    :press("Place the specimen here"),
+    :press("Stay here"),
+    :press("Ancestry"),
+    :press("Done"),
+    :click("Compare"),
+    :press("Find its lookalike"),
+    :press("See both on the tree"),
+    :press("Side by side"),
+    :press("Go to where they parted"),
+    :click("Stop comparing"),
+    :search("Xanecodon cygnea"),
+    :press("Place the specimen here"),
+    :press("See your plate"),
+    :press("Back to the tree"),
+    :press("Cabinet 1"),
+    :click("Plates"),
+    :press(css(".plate-card")),
+    :press("Back to the cabinet"),
+    :click("Shelves"),
+    :press(css("button.niche")),
+    :press("Done"),
+    :press("Cabinet 1"),
+    :click("Family tree"),
+    :press(css(".member")),
+    :press("Cabinet 1"),
+    :click("Survey"),
+    :press("Mount an expedition at Quiligys cochleata"),
+    :press("Give up"),
+    :press("Give it up"),
+    :press("Cabinet 1"),
+    :press("Close"),
+    :open_link("/?puzzle=0"),
+    :press("Go to the tree"),
+    :open_link("/?puzzle=6123133222"),
+    :press("Decline"),
+    :open_link("/?puzzle=6123133222"),
+    :press("Accept the puzzle"),
+    :search("Rhoduna striata"),
+    :press("Place the specimen here"),
+    :press("Next specimen"),
+  ]
+}
+
+// What she sees after each press of the tour. The specimens are left out, since they're random.
+fn take_tour(tab: BrowserTab, press: fn(Point)) -> List<Text> {
+  tab.set_frame_rate(2)
+  expedition = "\{\"base\":2,\"specimens\":[12,13,15,16,17],\"finds\":{four_finds}}"
+  tab.store(:local, "notebook", "\{\"expedition\":{expedition}}")
+  tab.visit("/")
+  var seen = List<Text>()
+  for step in tour() {
+    match step {
+      :press(control) => {
+        press(middle(tab, control))
+        wait(600ms)
+        parts = ".fork h2, .count, .stage, .notice, .toast, dialog h2, [aria-selected=true]"
+        controls = tab.count(css("[aria-pressed=true], :checked, [aria-label=Play], #finder:focus"))
+        seen.push("{control}: {tab.texts(css(parts)).join(" | ")}, {controls} on")
+      }
+      :click(control) => tab.click(control)
+      :search(name) => find(tab, name)
+      :open_link(address) => tab.visit(address)
+    }
+  }
+
+  seen
+}
+
+test "all through a tour of the sheets, two quick presses on a control end as one does" {
+  set_time_limit(10m)
+  (width, height, pointer) = each((1400, 860, Pointer.mouse), (390, 800, Pointer.finger))
+  tab = open_device(width, height, pointer)
+  once = take_tour(tab, at => press_window(tab, pointer, at))
+  twice = take_tour(tab, at => press_twice(tab, pointer, at))
+  for i, seen in twice { expect seen == once[i] }
+}
+
+test "wherever a press outside a sheet closes it, a second one there does nothing" {
+  set_time_limit(3m)
+  pointer = each(Pointer.mouse, Pointer.finger)
+  tab = open_device(1400, 860, pointer)
+  page = tab.screen()
+  for behind in ["Find a species", "Hint", "tusks", "Compare", css(".branch:nth-of-type(2)")] {
+    at = middle(tab, behind)
+    tab.click("Enlarge the specimen")
+    press_twice(tab, pointer, at)
+    expect tab.screen() == page and not tab.is_focused(behind)
+  }
+}
+
+test "the second half of a double tap doesn't wind on the film that the first half opened" {
+  tab = open_device(390, 800, :finger)
+  store_finds(tab, [41_519, 12, 13, 15, 16, 17, 48_918, 24_305])
+  open_drawer(tab, "Shelves")
+  tab.click("Play the ancestry of Rhoduna striata")
+  slider = middle(tab, "Time")
+  tab.click("Done")
+  open_drawer(tab, "Shelves")
+  press_twice(tab, :finger, slider + point(100.0, 0.0))
+  expect tab.is_visible("Pause") and tab.has_text(css(".caption"), "Branch 1 of")
+}
+
+test "two quick presses on the map go to one species" {
+  pointer = each(Pointer.mouse, Pointer.finger)
+  tab = open_device(1400, 860, pointer)
+  press_twice(tab, pointer, middle(tab, css(".medallion[data-species='20000'] > circle")))
+  expect selected_name(tab) == "Alaba ungulata"
+}
+
+test "after a sheet closes, a press elsewhere counts at once, and one in the same place soon does" {
+  set_time_limit(2m)
+  pointer = each(Pointer.mouse, Pointer.finger)
+  tab = open_device(1400, 860, pointer)
+  (picture, card) = (
+    middle(tab, css(".medallion[data-species='1'] > circle")),
+    middle(tab, css(".branch:nth-of-type(1)")),
+  )
+
+  tab.click("Enlarge the specimen")
+  press_window(tab, pointer, card)
+  wait(150ms)
+  press_window(tab, pointer, picture)
+  expect selected_name(tab) == "Alaba hexapus"
+
+  tab.click("Enlarge the specimen")
+  press_twice(tab, pointer, card)
+  wait(400ms)
+  press_window(tab, pointer, card)
+  expect selected_name(tab) == "Halacera fulgurata"
+}
+
+test "quick presses on a control that stays where it is all count" {
+  pointer = each(Pointer.mouse, Pointer.finger)
+  tab = open_device(1400, 860, pointer)
+  find(tab, "Quiligys cochleata")
+  press_twice(tab, pointer, middle(tab, "Its parent"))
+  expect selected_name(tab) == "Mater omnium"
 }
