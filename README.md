@@ -22,6 +22,10 @@ It's written in Stet, whose pages are experimental. It has only been tried in Ch
   it joins your cabinet with three stars, less one for each hint or wrong guess, down to one. If
   you're wrong, you're shown where the two lines parted. A hint at the right tip is free.
 
+A double click or double tap on the map, or on anything that opens or closes a sheet, counts as one
+press: for half a second, another in the same place is ignored. Quick presses on a button that
+stays where it is, such as *Its parent* or *Zoom in*, all count, except on *Hint* and the cards.
+
 The book at the top right has a guide and the keys. The cabinet is kept in your browser.
 
 The 50,000 include the ancestors at the forks. Only the living species at the tips become specimens.
@@ -189,7 +193,8 @@ No proof covers what's drawn. Page tests, in Chromium, read it back at a sample 
   button for a link is in sight too, as is all of a friend's offer.
 - **The button for placing** is in sight at a tip on a phone, upright or sideways, with a finger or
   a mouse, and whatever banner or notices are showing. Upright, so is the specimen.
-- **The sheets** open with their titles in sight, even in a short window.
+- **The sheets** open with their titles in sight, even in a short window. On a tour of the controls
+  that open and close them, two quick presses end as one does, with a finger or a mouse.
 
 Other tests check that the tree has 50,000 species with different names, that no two pictures on
 the map touch, that each species still carries a change from every branch that leads to it, and that
@@ -205,7 +210,7 @@ legs, nothing checks that a feature looks like its name.
   expedition, plates, puzzle, family, seating, kinship, branches, spread and reel. art/ turns
   features into shapes, and in map/, layout, camera and scene work out what's in sight. tally_proof
   has the lemmas behind the counts.
-- **State:** world, explorer, desk, tracer, pairing, links, sheets and map/viewport.
+- **State:** world, explorer, desk, tracer, pairing, links, sheets, presses and map/viewport.
 - **Views:** the rest, each with its own style sheet.
 
 Saved cabinets and puzzle links name species by their position in the tree, so any change to
@@ -222,4 +227,6 @@ extra/gestures. It leaves out these:
 - extra/tree_view shows an outline of rows, and here the tree is the picture. A family tree has to
   rise from its foot, by lines that carry a count, and a press on an ancestor mustn't fold it.
 - extra/data_table, because the cabinet is a shelf of pictures and a comparison is three short lists.
+- extra/gestures' `Taps` tells a double tap once it's over, and presses.stet has to know as the
+  finger lands, over a sheet too.
 - extra/panes, because the side panels have nothing to gain from being resized.

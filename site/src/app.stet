@@ -17,6 +17,7 @@ import ./map/map { TreeMap }
 import ./notebook { Notebook }
 import ./offer { LinkSheet, PuzzleSheet }
 import ./plate { PlateSheet }
+import ./presses
 import ./sheets
 import ./tray { Enlargement, Tray }
 
@@ -34,6 +35,7 @@ view Page() {
 
   <div
     class="desk light"
+    on.mount={presses.watch()}
     on.keydown={if @listener.press(event, keys.commands) is some(shortcut) { keys.run(shortcut) }}
   >
     <header>
