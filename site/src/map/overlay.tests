@@ -1,10 +1,12 @@
 import test_tabs { BrowserTab, css }
 import ../evolution { tree_of_life }
 import ../features { Feature }
-import ../pages { climb, drawing, open_still, selected_name, show_with_lookalike, way_to_first }
+import ../pages {
+  climb, drawing, find, open_device, open_still, selected_name, show_with_lookalike, way_to_first,
+}
 import ../point { point }
 import ../tree { Tree, root }
-import ./ruler { center_of, circles, press_at, species_of }
+import ./ruler { center_of, circles, is_inside, press_at, species_of }
 
 with test_tabs
 
@@ -115,5 +117,37 @@ test "whichever animal on the map is pressed, she arrives at that animal" {
     press_at(tab, center_of(box) + side * box.width)
     expect drawing(tab, ".fork header") == animal
     tab.click("Stop comparing")
+  }
+}
+
+// The marks of a fork's branches that are cut off by the map's edge, or lie under its controls.
+fn hidden_marks(tab: BrowserTab, tree: Tree, fork: Size) -> List<Text> {
+  (map, covers) = (tab.bounding_box(css("#map")), tab.bounding_boxes(css(".trail, .map-buttons")))
+  tree.children(fork).flat_map(id => {
+    marks = css(".marks[data-species='{id}']")
+    box = tab.bounding_box(marks)
+    if is_inside(box, map) and not covers.any(it => it.overlaps(box)) {
+      []
+    } else {
+      tab.texts(marks)
+    }
+  })
+}
+
+test "on a phone, a fork's marks can be read clear of the trail, the buttons and each other" {
+  set_time_limit(2m)
+  (tab, tree) = (open_device(390, 800, :finger), tree_of_life())
+  for (name, fork) in [
+    ("Halopuna binocula", 43_463),
+    ("Loraryma curta", 32_046),
+    ("Velarema erecta", 32_118),
+  ] {
+    find(tab, name)
+    expect hidden_marks(tab, tree, Size(fork)) == []
+    all_marks = tab.bounding_boxes(css(".marks"))
+    for id in tree.children(Size(fork)) {
+      box = tab.bounding_box(css(".marks[data-species='{id}']"))
+      expect all_marks.count(it => it.overlaps(box)) == 1
+    }
   }
 }
