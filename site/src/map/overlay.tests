@@ -1,11 +1,15 @@
+import math { pi }
 import test_tabs { BrowserTab, css }
 import ../evolution { tree_of_life }
 import ../features { Feature }
+import ../names { name_of }
 import ../pages {
-  climb, drawing, find, open_device, open_still, selected_name, show_with_lookalike, way_to_first,
+  Pointer, mount_at, climb, drawing, find, open_device, open_still, selected_name,
+  show_with_lookalike, way_to_first,
 }
 import ../point { point }
 import ../tree { Tree, root }
+import ./layout { place_of }
 import ./ruler { center_of, circles, is_inside, press_at, species_of }
 
 with test_tabs
@@ -150,4 +154,41 @@ test "on a phone, a fork's marks can be read clear of the trail, the buttons and
       expect all_marks.count(it => it.overlaps(box)) == 1
     }
   }
+}
+
+// For each of eight directions, the fork that points that way and has the most words to mark.
+fn forks_all_round(tree: Tree) -> List<Size> {
+  forks = List.filled_by(tree.size() / 7, i => Size(i * 7)).filter(id => not tree.is_living(id))
+  List.filled_by(8, direction => {
+    facing = forks.filter(id => {
+      (place_of(tree, id).heading / pi * 4.0).round().to_int_clamped().floor_mod(8) == direction
+    })
+
+    facing.max_by(id => tree.children(id)
+        .sum(child => { tree.changes(child).sum(change => change.to.label.size) }))
+      else panic("the tree branches every way")
+  })
+}
+
+test "whichever way a fork points, she arrives with all of its marks in sight" {
+  set_time_limit(5m)
+  (width, height, pointer) = each(
+    (390, 800, Pointer.finger),
+    (320, 640, Pointer.mouse),
+    (932, 430, Pointer.finger),
+    (1400, 860, Pointer.mouse),
+  )
+  (tab, tree) = (open_device(width, height, pointer), tree_of_life())
+  expect hidden_marks(tab, tree, root) == []
+  for fork in forks_all_round(tree) {
+    find(tab, name_of(tree, fork))
+    expect hidden_marks(tab, tree, fork) == []
+  }
+}
+
+test "a reload on an expedition leaves the marks at its base in sight" {
+  tab = open_device(390, 800, :finger)
+  mount_at(tab, "Halopuna binocula")
+  tab.reload()
+  expect hidden_marks(tab, tree_of_life(), 43_463) == []
 }
