@@ -164,6 +164,8 @@ No proof covers what's drawn. Page tests, in Chromium, read it back at a sample 
 - **The marks** on the map say just what changed, and lie on their own branch, at every fork up to
   the first specimen. All of the selected fork's branches are marked, on a map of any size, unless
   you zoom well out. Any other branch that's too short on the screen has no marks until you zoom in.
+  As you arrive at a fork, its marks are on the map and clear of the trail and the map's buttons.
+  That's read back for forks that point every way, and worked out for every fork on a phone's map.
   On a phone, a mark may cover part of a picture, or now and then of another mark.
 - **The lines.** A branch joins each picture to its parent's. A comparison's two lines are unbroken,
   end at their species or its pin, and part at the common ancestor that's named. *See both on the

@@ -5,6 +5,7 @@ import widgets/toasts
 import ./evolution { species_count }
 import ./explorer
 import ./genome { Genome }
+import ./map/viewport
 import ./names { name_of }
 import ./notebook { Entry, Notebook, SpeciesId }
 import ./sheets
@@ -121,7 +122,7 @@ pub fn accept_puzzle(id: SpeciesId) -> Bool {
 // Each hunt starts at the base, after a reload or another tab's find too. A film has the map until
 // it's over, and goes there itself.
 task start_at_base {
-  restart on @specimen
+  restart on @specimen, viewport.is_measured
 
   if @expedition is some(trip) and sheets.current is not some(:film(_, _)) {
     explorer.visit(trip.base)

@@ -1,6 +1,6 @@
 // Where the naturalist is in the tree.
-import ./map/camera { Camera, whole_tree }
-import ./map/layout
+import ./map/camera { Camera }
+import ./map/scene
 import ./map/viewport
 import ./tree { root }
 import ./world
@@ -22,6 +22,5 @@ pub fn visit(id: Size) {
 pub fn go_back() { visit(world.tree.parent(@selected)) }
 
 pub fn view_of(id: Size) -> Camera {
-  if id == root { return whole_tree }
-  Camera.on(layout.place_of(world.tree, id), world.tree.is_living(id))
+  scene.arrival(world.tree, id, viewport.frame, viewport.uncovered)
 }

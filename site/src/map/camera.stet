@@ -48,6 +48,22 @@ pub fn Camera.around(places: [Place], clearing: Clearing, frame: Frame) -> Camer
   Camera { center: middle + shift / centered.scale(frame), span }
 }
 
+// Slides the view just far enough to bring these pixels of it into a clearing.
+pub fn Camera.nudged(self, pixels: [Point], clearing: Clearing, frame: Frame) -> Camera {
+  shift = point(
+    least_shift(pixels.map(it => it.x), clearing.top_left.x, clearing.bottom_right.x),
+    least_shift(pixels.map(it => it.y), clearing.top_left.y, clearing.bottom_right.y),
+  )
+
+  Camera { ..self, center: @center - shift / @scale(frame) }
+}
+
+// What to add to the numbers to bring them between two bounds. If they can't all fit, `high` wins.
+fn least_shift(numbers: [F64], low: F64, high: F64) -> F64 {
+  (least, greatest) = (numbers.min() else low, numbers.max() else high)
+  min(max(low - least, 0.0), high - greatest)
+}
+
 pub fn Frame.middle(self) -> Point { point(@width, @height) / 2.0 }
 
 // Pixels for each unit of the tree.

@@ -2,7 +2,6 @@
 import ../desk
 import ../point { Point, point }
 import ../world
-import ./layout { place_of }
 import ./scene { Spot }
 import ./viewport
 
@@ -10,11 +9,7 @@ import ./viewport
 const star_radius = 8.0
 const star_reach = 10.0
 
-live spots = desk.notebook.cabinet.map(entry => Spot {
-  id: entry.species,
-  place: place_of(world.tree, entry.species),
-  is_living: world.tree.is_living(entry.species),
-})
+live spots = desk.notebook.cabinet.map(entry => Spot.of(world.tree, entry.species))
 
 // A star sits on the rim of its species' picture, or stands in for one that's too small to draw.
 fn position(spot: Spot) -> Point {

@@ -69,12 +69,7 @@ pub view TreeMap() {
   </section>
 }
 
-fn measure(element: HTMLElement) {
-  ResizeObserver(_ => {
-    box = element.get_bounding_client_rect()
-    viewport.resize(box.width, box.height)
-  }).observe(element)
-}
+fn measure(element: HTMLElement) { ResizeObserver(_ => viewport.measure()).observe(element) }
 
 fn species_under(event: PointerEvent) -> Size? {
   in_window = point(event.client_x, event.client_y)

@@ -15,11 +15,13 @@
   animation: fade-in 0.4s;
 }
 
+/* Its height doesn't change with its length, since the map measures it once to keep clear of it. */
 .trail {
   position: absolute;
   bottom: 10px;
   left: 10px;
   max-width: calc(100% - 70px);
+  height: 56px;
   padding: 5px;
   border-radius: 30px;
   background: #0c1a16e6;
@@ -91,7 +93,7 @@
 
 @media (max-width: 860px) {
   .marks, .meeting span { font-size: 0.7rem }
-  .trail { gap: 2px; padding: 4px }
+  .trail { gap: 2px; height: 40px; padding: 4px }
   .trail button { width: 32px }
   .pin { width: 44px }
 }

@@ -23,16 +23,9 @@ pub view Labels() {
   </div>
 }
 
-// A label that's squeezed steps aside, so as not to hide the animals at the ends of its branch.
-fn label_position(spot: Spot) -> Point {
-  middle = spot.place.middle_of_bare_branch(spot.is_living)
-  aside = if viewport.scene.has_room_for_marks(spot) { 0.0 } else { 30.0 }
-  viewport.camera.to_screen(middle, viewport.frame) + spot.place.outward() * aside
-}
-
 view Marks(spot: Spot) {
   live changes = world.tree.changes(spot.id)
-  live at = label_position(spot)
+  live at = spot.marks_position(viewport.camera, viewport.frame)
 
   <div class="marks" data-species={spot.id} style.left="{@at.x}px" style.top="{@at.y}px">
     for change in @changes key Int(change.to) { <div>{change.to.label}</div> }

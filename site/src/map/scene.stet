@@ -2,10 +2,10 @@
 // clade that's too small to make out is drawn as a single leaf, so the work is much the same at
 // any depth.
 import ../features { Feature }
-import ../point { Point, polar }
+import ../point { Point, point, polar }
 import ../spread { Spread }
 import ../tree { Tree, root }
-import ./camera { Camera, Frame }
+import ./camera { Camera, Clearing, Frame, whole_tree }
 import ./layout { Place, place_of, root_place }
 
 // These are sizes on the screen, in pixels.
@@ -16,8 +16,15 @@ const smallest_target = 5.0
 const smallest_marked_fork = 70.0
 const room_for_marks = 70.0
 
+// How far the largest label reaches from its middle, with a little to spare.
+const marks_reach = point(54.0, 20.0)
+
 // A species that's large enough to be clicked.
 pub data Spot { key id: Size, place: Place, is_living: Bool }
+
+pub fn Spot.of(tree: Tree, id: Size) -> Spot {
+  Spot { id, place: place_of(tree, id), is_living: tree.is_living(id) }
+}
 
 // A leaf has the color of its species' coat, unless features are being traced. Then it's lit if
 // they're found there.
@@ -130,9 +137,29 @@ pub fn Scene.pictures(self) -> List<Spot> {
   )
 }
 
-// Whether the branch to a species has enough bare wood to hold a label.
-pub fn Scene.has_room_for_marks(self, spot: Spot) -> Bool {
-  @pixels(spot.place.bare_length(spot.is_living)) >= room_for_marks
+// Whether the branch to a species has enough bare wood to hold a label, at this scale.
+fn Spot.has_room_for_marks(self, scale: F64) -> Bool {
+  @place.bare_length(@is_living) * scale >= room_for_marks
+}
+
+// A label that's squeezed steps aside, so as not to hide the animals at the ends of its branch.
+pub fn Spot.marks_position(self, camera: Camera, frame: Frame) -> Point {
+  aside = if @has_room_for_marks(camera.snapped().scale(frame)) { 0.0 } else { 30.0 }
+  camera.to_screen(@place.middle_of_bare_branch(@is_living), frame) + @place.outward() * aside
+}
+
+// The view that she arrives at a species with. It has the marks of all the branches from there in
+// the part of the frame that nothing lies over. The first animal's are, in the whole tree's view.
+pub fn arrival(tree: Tree, id: Size, frame: Frame, uncovered: Clearing) -> Camera {
+  if id == root { return whole_tree }
+  camera = Camera.on(place_of(tree, id), tree.is_living(id))
+  marks = tree.children(id).map(child => Spot.of(tree, child).marks_position(camera, frame))
+  clearing = Clearing {
+    top_left: uncovered.top_left + marks_reach,
+    bottom_right: uncovered.bottom_right - marks_reach,
+  }
+
+  camera.nudged(marks, clearing, frame)
 }
 
 // The species whose branches are marked with their changes. The selected fork's are weighed against
@@ -141,7 +168,8 @@ pub fn Scene.marked(self, tree: Tree, selected: Size) -> List<Spot> {
   marks_choices = @pixels(place_of(tree, selected).size) >= smallest_marked_fork
   @spots.filter(spot => {
     is_choice = tree.parent(spot.id) == selected
-    spot.id != root and (@has_room_for_marks(spot) or (is_choice and marks_choices))
+    spot.id != root
+      and (spot.has_room_for_marks(@camera.scale(@frame)) or (is_choice and marks_choices))
   })
 }
 

@@ -1,6 +1,5 @@
 import ../evolution { tree_of_life }
 import ../helpers { add, small_tree }
-import ./camera { whole_tree }
 import ./layout { place_of }
 
 const frame = Frame { width: 800.0, height: 700.0 }
@@ -55,5 +54,24 @@ test "on a map of any size, every branch from the fork that she's flown to is ma
     scene = Scene.of(tree, camera.snapped(), Frame { width, height }, none)
     marked = scene.marked(tree, id).map(spot => spot.id)
     expect tree.children(id).filter(child => not marked.has(child)) == []
+  }
+}
+
+test "at every fork but the first, she arrives with room for each of its marks in the clear" {
+  set_time_limit(2m)
+
+  // The trail and the buttons take as much of each frame as they do with a touch screen.
+  (width, height, trail) = each((320.0, 250.0, 50.0), (390.0, 250.0, 50.0), (330.0, 277.0, 66.0))
+  (tree, frame_size) = (tree_of_life(), Frame { width, height })
+  clear = Clearing { top_left: Point {}, bottom_right: point(width - 56.0, height - trail) }
+  for fork in 1..tree.size() {
+    if tree.is_living(fork) { continue }
+    camera = arrival(tree, fork, frame_size, clear)
+    for id in tree.children(fork) {
+      // The largest label is 98 pixels by 36.
+      at = Spot.of(tree, id).marks_position(camera, frame_size)
+      expect 49.0 <= at.x <= clear.bottom_right.x - 49.0
+      expect 18.0 <= at.y <= clear.bottom_right.y - 18.0
+    }
   }
 }

@@ -11,11 +11,21 @@ import ./scene { Scene }
 pub var camera = whole_tree
 pub var frame = Frame { width: 960.0, height: 500.0 }
 
+// The part of the frame that's clear of the trail and the map's buttons.
+pub var uncovered = Clearing { top_left: point(0.0, 0.0), bottom_right: point(960.0, 500.0) }
+
+// Until the map has been laid out, its frame is only a guess.
+pub var is_measured = false
+
 live snapped = @camera.snapped()
 pub live scene = Scene.of(world.tree, @snapped, @frame, tracer.spread)
 
-pub fn resize(width: F64, height: F64) {
-  if width >= 1.0 and height >= 1.0 { @frame = Frame { width, height } }
+pub fn measure() {
+  (map, trail, buttons) = (box_of("#map"), box_of(".trail"), box_of(".map-buttons"))
+  if map.width < 1.0 or map.height < 1.0 { return }
+  @frame = Frame { width: map.width, height: map.height }
+  @uncovered.bottom_right = point(buttons.x - map.x, trail.y - map.y)
+  @is_measured = true
 }
 
 pub action fly_to(end: Camera, duration: Duration = 900ms) {
