@@ -101,7 +101,7 @@ test "in any window, See both on the tree leaves both in sight with nothing over
   // Between them, these and their lookalikes are at the top of the tree and low on either side.
   for name in ["Oradilla grallator", "Galedotha unguifera", "Brachubornis quadrupes"] {
     show_with_lookalike(tab, name)
-    covers = tab.bounding_boxes(css(".notice, .tray, .trail, .map-buttons"))
+    covers = tab.bounding_boxes(css(".notice, .tray, .trail, .map-buttons, .place"))
     pins = tab.bounding_boxes(css(".pin"))
     expect pins.size == 2
     for pin in pins + tab.bounding_boxes(css(".meeting, .meeting span")) {

@@ -15,13 +15,14 @@
   animation: fade-in 0.4s;
 }
 
-/* Its height doesn't change with its length, since the map measures it once to keep clear of it. */
+/* A long trail has smaller pictures, so this empty box is there to measure one at its tallest. */
+.trail-room { position: absolute; bottom: 10px; height: 56px }
+
 .trail {
   position: absolute;
   bottom: 10px;
   left: 10px;
   max-width: calc(100% - 70px);
-  height: 56px;
   padding: 5px;
   border-radius: 30px;
   background: #0c1a16e6;
@@ -93,7 +94,8 @@
 
 @media (max-width: 860px) {
   .marks, .meeting span { font-size: 0.7rem }
-  .trail { gap: 2px; height: 40px; padding: 4px }
+  .trail-room { height: 40px }
+  .trail { gap: 2px; padding: 4px }
   .trail button { width: 32px }
   .pin { width: 44px }
 }

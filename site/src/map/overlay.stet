@@ -78,6 +78,7 @@ fn covers(pin: Str, at: Point) -> Bool {
 }
 
 pub view Trail() {
+  <div class="trail-room"></div>
   <nav class="trail" aria-label="Line of descent">
     for id in explorer.lineage {
       <button

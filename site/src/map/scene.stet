@@ -149,7 +149,8 @@ pub fn Spot.marks_position(self, camera: Camera, frame: Frame) -> Point {
 }
 
 // The view that she arrives at a species with. It has the marks of all the branches from there in
-// the part of the frame that nothing lies over. The first animal's are, in the whole tree's view.
+// the part of the frame that nothing lies over. At the first animal, the trail is too short to
+// reach them, so she sees the whole tree.
 pub fn arrival(tree: Tree, id: Size, frame: Frame, uncovered: Clearing) -> Camera {
   if id == root { return whole_tree }
   camera = Camera.on(place_of(tree, id), tree.is_living(id))

@@ -21,7 +21,7 @@ live snapped = @camera.snapped()
 pub live scene = Scene.of(world.tree, @snapped, @frame, tracer.spread)
 
 pub fn measure() {
-  (map, trail, buttons) = (box_of("#map"), box_of(".trail"), box_of(".map-buttons"))
+  (map, trail, buttons) = (box_of("#map"), box_of(".trail-room"), box_of(".map-buttons"))
   if map.width < 1.0 or map.height < 1.0 { return }
   @frame = Frame { width: map.width, height: map.height }
   @uncovered.bottom_right = point(buttons.x - map.x, trail.y - map.y)
