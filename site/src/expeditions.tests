@@ -2,7 +2,7 @@
 import test_tabs { BrowserTab, css }
 import ./evolution { tree_of_life }
 import ./pages {
-  find, mount_at, name_in_hand, open_drawer, open_still, place_specimen, selected_name,
+  find, mount_at, name_in_hand, open_drawer, open_still, place_specimen, selected_name, two_hunts,
 }
 
 with test_tabs
@@ -150,4 +150,41 @@ test "on a small laptop, the banner leaves all sixteen features in sight" {
   mount_at(tab, "Merebina clavata")
   footer = tab.bounding_box(css(".tray footer"))
   expect tab.bounding_boxes(css(".features li")).count(it => it.y + it.height <= footer.y) == 16
+}
+
+fn has_tried(tab: BrowserTab, name: Str) -> Bool {
+  find(tab, name)
+  tab.is_visible("You've tried the specimen here, and it didn't belong.")
+}
+
+test "an expedition and the specimen set aside each keep their own hints and wrong guesses" {
+  set_time_limit(2m)
+  tab = open_still()
+  tab.store(:local, "notebook", two_hunts)
+  expect has_tried(tab, "Galedotha unguifera") and not has_tried(tab, "Rhoduna striata")
+  find(tab, "Galedotha ungulata")
+  tab.click("Place the specimen here")
+  expect tab.texts(css(".film .stars")) == ["★☆☆"]
+  tab.click("Next specimen")
+
+  tab.click("Give up")
+  tab.click("Give it up")
+  expect has_tried(tab, "Rhoduna striata") and not has_tried(tab, "Galedotha unguifera")
+  find(tab, "Oradilla grallator")
+  tab.click("Place the specimen here")
+  expect tab.texts(css(".film .stars")) == ["★★☆"]
+}
+
+test "an expedition outlasts a hint that leads back past its base, and Escape at Give up" {
+  tab = open_still()
+  tab.store(:local, "notebook", two_hunts)
+  find(tab, "Oradilla grallator")
+  tab.click("Hint")
+  expect selected_name(tab) == "Mater omnium" and stage(tab) == ["Merebina clavata", "1 of 5"]
+  expect tab.is_visible("You turned the wrong way at this fork.")
+
+  tab.click("Give up")
+  expect tab.count(css("dialog")) == 1
+  tab.press("escape")
+  expect tab.count(css("dialog")) == 0 and stage(tab) == ["Merebina clavata", "1 of 5"]
 }

@@ -151,3 +151,7 @@ pub fn open_drawer(tab: BrowserTab, title: Str) {
   tab.press("c")
   tab.click(title)
 }
+
+// An ordinary hunt and an expedition, each with slips of its own.
+pub const two_hunts = `{"ruled_out":[48918],`
+  + `"expedition":{"base":10,"specimens":[12,13,15,16,17],"ruled_out":[13],"hints":1}}`

@@ -75,6 +75,21 @@ fn rungs_drawn(tab: BrowserTab) -> List<Rung> {
     .reversed()
 }
 
+// Every row, read by scrolling from the foot to the top.
+fn all_rungs(tab: BrowserTab) -> List<Rung> {
+  frame = tab.bounding_box(css("#espalier"))
+  var rungs = List<Rung>()
+  loop {
+    expect not tab.overflows_horizontally(css("#espalier"))
+    fresh = rungs_drawn(tab).filter(rung => not rungs.any(seen => seen.name == rung.name))
+    if fresh.is_empty() { break }
+    rungs.extend(fresh)
+    tab.scroll_by(css("#espalier"), 0.0, -frame.height)
+  }
+
+  rungs
+}
+
 test "a tree of 200 finds opens at its foot, and can be read to its top" {
   set_time_limit(5m)
   (width, height) = each((1400, 860), (390, 800))
@@ -87,16 +102,8 @@ test "a tree of 200 finds opens at its foot, and can be read to its top" {
   expect frame.overlaps(tab.bounding_box(css(".member[data-species='0']")))
   expect drawing(tab, ".member[data-species='0']") == drawing_of(tree.genome(0))
 
-  var rungs = List<Rung>()
-  loop {
-    expect not tab.overflows_horizontally(css("#espalier"))
-    fresh = rungs_drawn(tab).filter(rung => not rungs.any(seen => seen.name == rung.name))
-    if fresh.is_empty() { break }
-    rungs.extend(fresh)
-    tab.scroll_by(css("#espalier"), 0.0, -frame.height)
-  }
-
   // A row's line comes up from the nearest row below it that's further left.
+  rungs = all_rungs(tab)
   read = List.filled_by(rungs.size, at => {
     from = rungs[..at].last_where(lower => lower.indent < rungs[at].indent - 1.0)
     "{rungs[at].name}, {rungs[at].span} from {from?.name else "nothing"}"
@@ -128,4 +135,24 @@ test "in the tallest tree of five, and in one of ten that has rows, nothing over
     expect not tab.overflows_horizontally(css(".pedigree .ground"))
     tab.click("Close")
   }
+}
+
+test "nine finds stand abreast in a wide window and five on a phone, and one more brings rows" {
+  set_time_limit(2m)
+  (width, height, most) = each((1400, 860, 9), (390, 800, 5))
+  (tab, tree) = (open_still(), tree_of_life())
+  tab.resize(width, height)
+  finds = [12, 13, 15, 16, 17, 24_305, 25_793, 25_795, 48_918, 41_519]
+  store_finds(tab, finds[..most])
+  open_drawer(tab, "Family tree")
+  tops = tab.bounding_boxes(css(".seat .find .picture")).map(box => box.y)
+  expect tops.size == most and tops.all(top => top.is_near(tops[0], 1.0))
+  expect tab.count(css(".rung")) == 0
+  tab.click("Close")
+
+  store_finds(tab, finds[..most + 1])
+  open_drawer(tab, "Family tree")
+  expect tab.count(css(".seat")) == 0
+  family = Family.of(tree, finds[..most + 1].map(id => Size(id)))
+  expect all_rungs(tab).map(rung => rung.name) == family.members.map(id => name_of(tree, id))
 }

@@ -1,8 +1,8 @@
 import test_tabs { css }
 import ./evolution { tree_of_life }
 import ./pages {
-  drawing, drawing_of, mount_at, name_in_hand, open_still, place_specimen, selected_name,
-  upright_tree,
+  drawing, drawing_of, mount_at, name_in_hand, open_drawer, open_still, place_specimen,
+  selected_name, upright_tree,
 }
 
 with test_tabs
@@ -50,4 +50,15 @@ test "five finds by eye at Merebina clavata earn gold, and a plate of eight spec
   tab.click("Close")
   mount_at(tab, "Merebina clavata")
   expect tab.has_text(css(".toasts"), "fewer than five") and tab.count(css(".expedition")) == 0
+}
+
+test "Escape leads from a plate back to the drawer that it was opened from" {
+  tab = open_still()
+  finds = [12, 13, 15, 16, 17].map(id => "\{\"species\":{id},\"misses\":0,\"hints\":0}")
+  tab.store(:local, "notebook", "\{\"plates\":[\{\"base\":10,\"finds\":[{finds.join(",")}]}]}")
+  open_drawer(tab, "Plates")
+  tab.click(css(".plate-card"))
+  expect tab.texts(css("dialog h2")) == ["Merebina clavata"]
+  tab.press("escape")
+  expect tab.texts(css("dialog h2, [aria-selected=true]")) == ["Your cabinet", "Plates"]
 }

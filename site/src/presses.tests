@@ -220,3 +220,20 @@ test "quick presses on a control that stays where it is all count" {
   press_twice(tab, pointer, middle(tab, "Its parent"))
   expect selected_name(tab) == "Mater omnium"
 }
+
+test "both halves of a double click count on Compare and on a feature, so each is turned off again" {
+  (control, notice) = each(("Compare", ".pairing"), ("tusks", ".legend"))
+  tab = open_still()
+  tab.double_click(control)
+  expect tab.count(css(notice)) == 0
+  tab.click(control)
+  expect tab.count(css(notice)) == 1
+}
+
+test "Enter pressed twice on Hint takes two hints" {
+  tab = open_still()
+  tab.press_in("Hint", "enter")
+  tab.press("enter")
+  expect selected_name(tab) == "Quiligys cochleata"
+  expect (tab.stored(:local, "notebook") else "").contains(`"hints":2`)
+}

@@ -1,0 +1,16 @@
+import test_tabs { css }
+import ../pages { find, open_device }
+
+with test_tabs
+
+test "Back to the selected species brings back the very view that she arrived with" {
+  tab = open_device(390, 800, :finger)
+  picture = css(".selected > circle")
+  find(tab, "Halopuna binocula")
+  arrived = tab.bounding_box(picture)
+  tab.tap("Zoom out")
+  expect tab.bounding_box(picture).width < arrived.width
+  tab.tap("Whole tree")
+  tab.tap("Back to the selected species")
+  expect tab.bounding_box(picture) == arrived
+}
