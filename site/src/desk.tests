@@ -112,13 +112,13 @@ test "a hint about a specimen that another tab has just placed doesn't cost the 
     is_heard: false,
   )
   tab.click("Hint")
-  expect saved_notebook(tab).hints == 0
+  expect saved_notebook(tab).slips.value.hints == 0
   expect tab.texts(css(".tray h2")) == ["Specimen no. 2"]
   expect selected_name(tab) == "Mater omnium"
 
   // Now that she's seen the new specimen, a hint is about that one.
   tab.click("Hint")
-  expect saved_notebook(tab).hints == 1
+  expect saved_notebook(tab).slips.value.hints == 1
   expect selected_name(tab) == "Alaba ungulata"
 }
 
@@ -156,7 +156,7 @@ test "specimen after specimen is one of a kind, and they come from all over the 
 test "a double click on Hint takes one hint" {
   tab = open_still()
   tab.double_click("Hint")
-  expect saved_notebook(tab).hints == 1
+  expect saved_notebook(tab).slips.value.hints == 1
   expect selected_name(tab) == "Alaba ungulata"
 }
 
@@ -164,7 +164,9 @@ test "a double click on Hint takes one hint" {
 fn charges(tab: BrowserTab) -> Int {
   if tab.stored(:local, "notebook") is none { return 0 }
   book = saved_notebook(tab)
-  book.hints + book.ruled_out.size + book.cabinet.sum(entry => entry.hints + entry.misses)
+  book.slips.value.hints
+    + book.slips.value.ruled_out.size
+    + book.cabinet.sum(entry => entry.hints + entry.misses)
 }
 
 test "no double click costs more than the one press that she meant" {

@@ -1,19 +1,20 @@
 // An expedition for five specimens that descend from one ancestor, which is its base.
+import format { Flat }
 import json { Json }
 import random { Rng }
 import ./notebook { Entry, SpeciesId }
+import ./slips { Slips }
 import ./specimens { can_be_specimen, will_do }
 import ./tree { Tree, descends }
 
 pub const haul_size = 5
 
-// The specimens are handed over in order. The wrong guesses and hints are for the one in hand.
+// The specimens are handed over in order. The slips are those of the one in hand.
 pub data Expedition {
   base: SpeciesId,
   specimens: List<Int>,
   finds: List<Entry> = [],
-  ruled_out: List<SpeciesId> = [],
-  hints: Size = 0,
+  slips: Flat<Slips> = Flat(Slips {}),
 } where finds.size < specimens.size == haul_size
 
 pub Expedition is Json

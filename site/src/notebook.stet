@@ -1,8 +1,10 @@
 // What the naturalist has collected, and how she's getting on with the specimen in hand.
+import format { Flat }
 import json { Json }
 import ./evolution { species_count }
 import ./expedition { Expedition, are_different, haul_size }
 import ./plates { Plate }
+import ./slips { Slip, Slips }
 import ./specimens { can_be_specimen, comes_first, is_one_of_a_kind }
 import ./tree { Tree, descends, root }
 
@@ -29,9 +31,8 @@ pub fn Entry.stars(self) -> Int {
 
 pub type Notebook {
   pub readonly cabinet: List<Entry> = [],
-  // These three are for the ordinary hunt, and an expedition leaves them alone.
-  pub readonly ruled_out: List<SpeciesId> = [],
-  pub readonly hints: Size = 0,
+  // These two are for the ordinary hunt, and an expedition leaves them alone.
+  pub readonly slips: Flat<Slips> = Flat(Slips {}),
   // Only the place to look is saved, so even a saved specimen has to pass `specimens.choose`.
   search_from: SpeciesId = first_specimen,
   // It's only acted on through `under_way`, which checks it.
@@ -56,8 +57,7 @@ spec fn keeps_winnings(was: Notebook, now: Notebook) -> Bool {
 // Whether the ordinary hunt has the same specimen, with the same hints and wrong guesses.
 spec fn keeps_ordinary_hunt(tree: Tree, was: Notebook, now: Notebook) -> Bool {
   now.ordinary_specimen(tree) == was.ordinary_specimen(tree)
-    and now.hints == was.hints
-    and now.ruled_out == was.ruled_out
+    and now.slips == was.slips
     and now.search_from == was.search_from
 }
 
@@ -119,18 +119,31 @@ pub fn Notebook.specimen(self, tree: Tree) -> Size? {
   if @under_way(tree) is some(trip) { Size(trip.in_hand()) } else { @ordinary_specimen(tree) }
 }
 
-// The wrong guesses that have been made about the specimen in hand.
-fn Notebook.tried(self, tree: Tree) -> List<SpeciesId> {
+// The slips that have been made with the specimen in hand.
+fn Notebook.slips_in_hand(self, tree: Tree) -> Slips {
   require tree.size() == species_count
 
-  if @under_way(tree) is some(trip) { trip.ruled_out } else { @ruled_out }
+  if @under_way(tree) is some(trip) { trip.slips.value } else { @slips.value }
 }
 
-// The hints that have been taken about the specimen in hand.
-fn Notebook.hints_taken(self, tree: Tree) -> Size {
+// Holds a slip against the specimen in hand.
+fn Notebook.charge(edit self, tree: Tree, slip: Slip) {
   require tree.size() == species_count
 
-  if @under_way(tree) is some(trip) { trip.hints } else { @hints }
+  if @under_way(tree) is not none and edit @expedition is some(trip) {
+    trip.slips.value.add(slip)
+  } else {
+    @slips.value.add(slip)
+  }
+}
+
+// Whether nothing has changed but the slips of the specimen in hand.
+spec fn changes_only_slips(tree: Tree, was: Notebook, now: Notebook) -> Bool {
+  match was.under_way(tree) {
+    some(trip) => identical(now, Notebook { ..was, expedition: now.expedition })
+      and now.under_way(tree) == some(Expedition { ..trip, slips: Flat(now.slips_in_hand(tree)) })
+    none => identical(now, Notebook { ..was, slips: now.slips }) and now.under_way(tree) is none
+  }
 }
 
 // What the notebook has to say about a tip. The specimen can be tried only at one that's `open`.
@@ -144,160 +157,134 @@ pub fn Notebook.standing(self, tree: Tree, id: SpeciesId) -> Standing {
 
   // Elsewhere, only what she already knows closes a tip, so an open one gives nothing away.
   claim (result == :collected) == @collected().has(id)
-  claim if result == :tried { @tried(tree).has(id) }
+  claim if result == :tried { @slips_in_hand(tree).ruled_out.has(id) }
   claim if result == :nothing_to_place { @specimen(tree) is none }
   claim if result == :open and @specimen(tree) != some(id) {
-    @specimen(tree) is not none and not @tried(tree).has(id)
+    @specimen(tree) is not none and not @slips_in_hand(tree).ruled_out.has(id)
   }
 
   sought = @specimen(tree)
   if sought == some(id) { return :open }
   if @collected().has(id) { return :collected }
-  if @tried(tree).has(id) { return :tried }
+  if @slips_in_hand(tree).ruled_out.has(id) { return :tried }
   if sought is none { :nothing_to_place } else { :open }
 }
 
 pub fn Notebook.count_hint(edit self, tree: Tree) {
   require tree.size() == species_count
-  claim match old @under_way(tree) {
-    some(trip) => identical(self, Notebook { ..old self, expedition: @expedition })
-      and @under_way(tree) == some(Expedition { ..trip, hints: @hints_taken(tree) })
-    none => identical(self, Notebook { ..old self, hints: @hints })
-  }
+  spec before = old @slips_in_hand(tree)
+  claim changes_only_slips(tree, old self, self)
+  claim @slips_in_hand(tree).hints == before.hints + 1
+  claim @slips_in_hand(tree).ruled_out == before.ruled_out
 
-  claim @hints_taken(tree) == old @hints_taken(tree) + 1
-
-  if @under_way(tree) is some(trip) {
-    @expedition = Expedition { ..trip, hints: trip.hints + 1 }
-  } else {
-    @hints += 1
-  }
+  @charge(tree, :hint)
 }
 
 // Tries the specimen at `guess`, and returns whether it belongs there. If so it goes in the
 // cabinet, and in an ordinary hunt, the search for the next begins at `next`.
 pub fn Notebook.place(edit self, tree: Tree, guess: SpeciesId, next: SpeciesId) -> Bool {
   require tree.size() == species_count
-  spec entry = Entry {
-    species: guess,
-    misses: old @tried(tree).size,
-    hints: old @hints_taken(tree),
-  }
+  spec before = old @slips_in_hand(tree)
+  spec entry = Entry { species: guess, misses: before.ruled_out.size, hints: before.hints }
 
+  // Only the specimen's own species is right, and that's whichever has all of its features.
   claim result == (old @specimen(tree) == some(guess))
-
-  // Whoever finds an animal that looks exactly like the specimen is never told that she's wrong.
   claim if old @specimen(tree) is some(id) { result == (tree.genome(guess) == tree.genome(id)) }
+
+  // A find joins the cabinet with what it cost, and the next specimen owes nothing.
+  claim if result { @cabinet == old @cabinet + [entry] }
   claim if result {
-    @cabinet == old @cabinet + [entry]
-  } else {
-    @cabinet == old @cabinet and @search_from == old @search_from and @plates == old @plates
-  }
-
-  // The next specimen is sought from `next`, and owes nothing for this one's hints and misses.
-  claim if result and old @under_way(tree) is none {
-    @search_from == next
-      and @ruled_out.is_empty()
-      and @hints == 0
-      and @under_way(tree) is none
-      and @plates == old @plates
-  }
-
-  // An expedition goes on to its next specimen, which owes nothing either, or ends in a plate.
-  claim if result and old @under_way(tree) is some(trip) {
-    if trip.finds.size + 1 < haul_size {
-      @plates == old @plates
-        and @under_way(tree) is some(now)
-        and now.base == trip.base
-        and now.specimens == trip.specimens
-        and now.finds == trip.finds + [entry]
-        and now.ruled_out.is_empty()
-        and now.hints == 0
-    } else {
-      @under_way(tree) is none
-        and @plates.size == old @plates.size + 1
-        and @plates[old @plates.size].base == trip.base
-        and @plates[old @plates.size].finds == trip.finds + [entry]
+    match old @under_way(tree) {
+      some(trip) => advances_expedition(tree, old self, self, trip, entry)
+      none => starts_next_hunt(tree, old self, self, next)
     }
   }
-
-  claim if old @under_way(tree) is not none { keeps_ordinary_hunt(tree, old self, self) }
 
   // A wrong guess is remembered once, and costs nothing else.
-  claim if not result {
-    @hints_taken(tree) == old @hints_taken(tree)
-      and @tried(tree)
-        == old @tried(tree) + (if old @tried(tree).has(guess) { [] } else { [guess] })
-      and match old @under_way(tree) {
-        some(trip) => @under_way(tree) == some(Expedition { ..trip, ruled_out: @tried(tree) })
-        none => @under_way(tree) is none
-      }
-  }
+  claim if not result { changes_only_slips(tree, old self, self) }
+  claim if not result { remembers_once(before, @slips_in_hand(tree), guess) }
 
-  // A wrong guess never changes the specimen, and no guess shuts her out of its true place.
+  // It never changes the specimen, or shuts her out of its true place.
   claim if not result { @specimen(tree) == old @specimen(tree) }
-  claim every tried in @ruled_out {
-    old @ruled_out.has(tried) or @ordinary_specimen(tree) != some(tried)
-  }
-
   claim if not result {
-    every tried in @tried(tree) {
-      old @tried(tree).has(tried) or @specimen(tree) != some(tried)
+    every tried in @slips_in_hand(tree).ruled_out {
+      before.ruled_out.has(tried) or @specimen(tree) != some(tried)
     }
   }
 
+  // No guess on an expedition touches the specimen that's set aside.
+  claim if old @under_way(tree) is not none { keeps_ordinary_hunt(tree, old self, self) }
+
   if @specimen(tree) != some(guess) {
-    @rule_out(tree, guess)
+    @charge(tree, :wrong_guess(guess))
     return false
   }
 
-  match @under_way(tree) {
-    some(trip) => @collect_on(trip, guess)
-    none => @collect(guess, next)
+  trip = @under_way(tree)
+  slips = trip?.slips.value else @slips.value
+  find = Entry { species: guess, misses: slips.ruled_out.size, hints: slips.hints }
+  @cabinet.push(find)
+  match trip {
+    some(going) => @advance(going, find)
+    none => {
+      @seek_from(next)
+
+      // Only one that broke the rules can be here.
+      @expedition = none
+    }
   }
 
   true
 }
 
-fn Notebook.rule_out(edit self, tree: Tree, guess: SpeciesId) {
-  require tree.size() == species_count
-  claim match old @under_way(tree) {
-    some(trip) => identical(self, Notebook { ..old self, expedition: @expedition })
-      and @under_way(tree) == some(Expedition { ..trip, ruled_out: @tried(tree) })
-    none =>
-      identical(self, Notebook { ..old self, ruled_out: @ruled_out }) and @under_way(tree) is none
-  }
+// Whether the ordinary hunt is now for a specimen that's sought from `next`, and has no slips.
+spec fn starts_next_hunt(tree: Tree, was: Notebook, now: Notebook, next: SpeciesId) -> Bool {
+  now.search_from == next
+    and now.slips.value == Slips {}
+    and now.under_way(tree) is none
+    and now.plates == was.plates
+}
 
-  claim @tried(tree) == old @tried(tree) + (if old @tried(tree).has(guess) { [] } else { [guess] })
-
-  if @tried(tree).has(guess) { return }
-  if @under_way(tree) is some(trip) {
-    @expedition = Expedition { ..trip, ruled_out: trip.ruled_out + [guess] }
+// Whether an expedition has gone on to its next specimen, with no slips, or has ended in a plate.
+spec fn advances_expedition(
+  tree: Tree,
+  was: Notebook,
+  now: Notebook,
+  trip: Expedition,
+  find: Entry,
+) -> Bool {
+  if trip.finds.size + 1 < haul_size {
+    now.plates == was.plates
+      and now.under_way(tree) is some(going)
+      and going.base == trip.base
+      and going.specimens == trip.specimens
+      and going.finds == trip.finds + [find]
+      and going.slips.value == Slips {}
   } else {
-    @ruled_out.push(guess)
+    now.under_way(tree) is none
+      and now.plates.size == was.plates.size + 1
+      and now.plates[was.plates.size].base == trip.base
+      and now.plates[was.plates.size].finds == trip.finds + [find]
   }
 }
 
-fn Notebook.collect(edit self, species: SpeciesId, next: SpeciesId) {
-  require not @collected().has(species)
-
-  @cabinet.push(Entry { species, misses: @ruled_out.size, hints: @hints })
-  @ruled_out = []
-  @hints = 0
-  @search_from = next
-
-  // Only one that broke the rules can be here.
-  @expedition = none
+// Whether a wrong guess has been added, unless it was there already, and no hint has.
+spec fn remembers_once(was: Slips, now: Slips, guess: SpeciesId) -> Bool {
+  now.hints == was.hints
+    and now.ruled_out == was.ruled_out + (if was.ruled_out.has(guess) { [] } else { [guess] })
 }
 
-fn Notebook.collect_on(edit self, trip: Expedition, species: SpeciesId) {
-  require not @collected().has(species)
+// Begins a new ordinary hunt.
+fn Notebook.seek_from(edit self, start: SpeciesId) {
+  @search_from = start
+  @slips.value = Slips {}
+}
 
-  entry = Entry { species, misses: trip.ruled_out.size, hints: trip.hints }
-  finds = trip.finds + [entry]
-  @cabinet.push(entry)
+// Hands over an expedition's next specimen, or its plate after the last.
+fn Notebook.advance(edit self, trip: Expedition, find: Entry) {
+  finds = trip.finds + [find]
   if finds.size < haul_size {
-    @expedition = Expedition { ..trip, finds, ruled_out: [], hints: 0 }
+    @expedition = Expedition { base: trip.base, specimens: trip.specimens, finds }
   } else {
     @expedition = none
     @plates.push(Plate { base: trip.base, finds })
@@ -326,8 +313,7 @@ pub fn Notebook.mount(edit self, tree: Tree, base: SpeciesId, seed: Int) {
     @under_way(tree) is some(trip)
       and trip.base == base
       and trip.finds.is_empty()
-      and trip.ruled_out.is_empty()
-      and trip.hints == 0
+      and trip.slips.value == Slips {}
       and trip.specimens == expedition.draw(tree, base, taken, seed)
   }
 
@@ -394,7 +380,7 @@ pub fn Notebook.accept_puzzle(edit self, tree: Tree, id: SpeciesId) -> Bool {
   require tree.size() == species_count
   claim result == (old @obstacle_to(tree, id) is none)
   claim if result {
-    @ordinary_specimen(tree) == some(id) and @hints == 0 and @ruled_out.is_empty()
+    @ordinary_specimen(tree) == some(id) and @slips.value == Slips {}
   } else {
     identical(self, old self)
   }
@@ -407,8 +393,6 @@ pub fn Notebook.accept_puzzle(edit self, tree: Tree, id: SpeciesId) -> Bool {
 
   // One that was ignored for holding the old specimen mustn't come to life.
   @expedition = @under_way(tree)
-  @search_from = id
-  @ruled_out = []
-  @hints = 0
+  @seek_from(id)
   true
 }

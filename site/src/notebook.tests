@@ -12,7 +12,7 @@ test "a specimen goes in the cabinet with what it cost, and the next starts afre
   notebook.count_hint(tree)
   expect notebook.place(tree, specimen, specimen)
   expect notebook.cabinet == [Entry { species: specimen, misses: 1, hints: 2 }]
-  expect notebook.ruled_out.is_empty() and notebook.hints == 0
+  expect notebook.slips.value == Slips {}
   expect notebook.specimen(tree) is some(next) and next != specimen
 }
 
@@ -138,7 +138,7 @@ test "a puzzle that can't be accepted has its reason, and changes nothing" {
   )
   tree = tree_of_life()
   var notebook = Notebook {
-    hints: 1,
+    slips: Flat(Slips { hints: 1 }),
     expedition: Expedition { base: merebina, specimens: [12, 13, 15, 16, 17] },
   }
 
