@@ -11,6 +11,11 @@ pub data Frame { width: F64, height: F64 }
 // A part of the frame, in pixels from its top left corner.
 pub data Clearing { top_left: Point, bottom_right: Point }
 
+// What's left when each corner is moved in by so much.
+pub fn Clearing.inset(self, top_left: Point, bottom_right: Point) -> Clearing {
+  Clearing { top_left: @top_left + top_left, bottom_right: @bottom_right - bottom_right }
+}
+
 pub const whole_tree = Camera { center: point(-0.14, -0.85), span: 2.9 }
 
 const narrowest_span = 0.0001

@@ -15,24 +15,32 @@
   animation: fade-in 0.4s;
 }
 
-/* A long trail has smaller pictures, so this empty box is there to measure one at its tallest. */
-.trail-room { position: absolute; bottom: 10px; height: 56px }
+/* The most of the map that the trail can cover. A long one has smaller pictures, so it's lower. */
+.trail-room {
+  --trail-picture: 46px;
+  --trail-padding: 5px;
+  position: absolute;
+  inset: auto 60px 10px 10px;
+  height: calc(var(--trail-picture) + 2 * var(--trail-padding));
+  pointer-events: none;
+}
 
 .trail {
   position: absolute;
-  bottom: 10px;
-  left: 10px;
-  max-width: calc(100% - 70px);
-  padding: 5px;
+  bottom: 0;
+  left: 0;
+  max-width: 100%;
+  padding: var(--trail-padding);
   border-radius: 30px;
   background: #0c1a16e6;
   display: flex;
   gap: 4px;
+  pointer-events: auto;
 }
 
 .trail button {
   flex: 0 1 auto;
-  width: 46px;
+  width: var(--trail-picture);
   min-width: 0;
   min-height: 0;
   align-self: center;
@@ -94,8 +102,7 @@
 
 @media (max-width: 860px) {
   .marks, .meeting span { font-size: 0.7rem }
-  .trail-room { height: 40px }
-  .trail { gap: 2px; padding: 4px }
-  .trail button { width: 32px }
+  .trail-room { --trail-picture: 32px; --trail-padding: 4px }
+  .trail { gap: 2px }
   .pin { width: 44px }
 }

@@ -78,18 +78,19 @@ fn covers(pin: Str, at: Point) -> Bool {
 }
 
 pub view Trail() {
-  <div class="trail-room"></div>
-  <nav class="trail" aria-label="Line of descent">
-    for id in explorer.lineage {
-      <button
-        class="plain"
-        aria-label={name_of(world.tree, id)}
-        data-tip={name_of(world.tree, id)}
-        aria-current={if id == explorer.selected { "step" }}
-        on.click={explorer.visit(id)}
-      >
-        <Portrait look={Look.of(world.tree.genome(id))}/>
-      </button>
-    }
-  </nav>
+  <div class="trail-room">
+    <nav class="trail" aria-label="Line of descent">
+      for id in explorer.lineage {
+        <button
+          class="plain"
+          aria-label={name_of(world.tree, id)}
+          data-tip={name_of(world.tree, id)}
+          aria-current={if id == explorer.selected { "step" }}
+          on.click={explorer.visit(id)}
+        >
+          <Portrait look={Look.of(world.tree.genome(id))}/>
+        </button>
+      }
+    </nav>
+  </div>
 }

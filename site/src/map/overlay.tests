@@ -186,6 +186,15 @@ test "whichever way a fork points, she arrives with all of its marks in sight" {
   }
 }
 
+test "a short trail is as tall as its room, and a long one is no taller or wider" {
+  (width, height, pointer) = each((390, 800, Pointer.finger), (1400, 860, Pointer.mouse))
+  tab = open_device(width, height, pointer)
+  room = tab.bounding_box(css(".trail-room"))
+  expect tab.bounding_box(css(".trail")).y == room.y
+  find(tab, "Lamomica fimbriata")
+  expect is_inside(tab.bounding_box(css(".trail")), room)
+}
+
 test "a reload on an expedition leaves the marks at its base in sight" {
   tab = open_device(390, 800, :finger)
   mount_at(tab, "Halopuna binocula")

@@ -155,12 +155,7 @@ pub fn arrival(tree: Tree, id: Size, frame: Frame, uncovered: Clearing) -> Camer
   if id == root { return whole_tree }
   camera = Camera.on(place_of(tree, id), tree.is_living(id))
   marks = tree.children(id).map(child => Spot.of(tree, child).marks_position(camera, frame))
-  clearing = Clearing {
-    top_left: uncovered.top_left + marks_reach,
-    bottom_right: uncovered.bottom_right - marks_reach,
-  }
-
-  camera.nudged(marks, clearing, frame)
+  camera.nudged(marks, uncovered.inset(marks_reach, marks_reach), frame)
 }
 
 // The species whose branches are marked with their changes. The selected fork's are weighed against

@@ -4,11 +4,16 @@ import ./layout { place_of }
 
 const frame = Frame { width: 800.0, height: 700.0 }
 
+// What's left of a frame by a touch screen's buttons, and by a trail of this height.
+fn uncovered(size: Frame, trail: F64) -> Clearing {
+  Clearing { top_left: Point {}, bottom_right: point(size.width - 56.0, size.height - trail) }
+}
+
 test "flying to a species shows it and its children, and a click on it finds it" {
   tree = tree_of_life()
   for id in 0..tree.size() by 397 {
     place = place_of(tree, id)
-    scene = Scene.of(tree, Camera.on(place, tree.is_living(id)).snapped(), frame, none)
+    scene = Scene.of(tree, arrival(tree, id, frame, uncovered(frame, 66.0)).snapped(), frame, none)
     pictured = scene.pictures().map(spot => spot.id)
     expect pictured.has(id) and tree.children(id).all(child => pictured.has(child))
     expect scene.species_at(place.at) == id
@@ -45,13 +50,18 @@ test "on a map of any size, every branch from the fork that she's flown to is ma
   set_time_limit(2m)
 
   // These run from the least that a phone gives the map to what a large monitor does.
-  (width, height) =
-    each((320.0, 250.0), (390.0, 304.0), (454.0, 700.0), (726.0, 590.0), (1280.0, 1020.0))
-  tree = tree_of_life()
+  (width, height, trail) = each(
+    (320.0, 250.0, 50.0),
+    (390.0, 304.0, 50.0),
+    (454.0, 700.0, 66.0),
+    (726.0, 590.0, 66.0),
+    (1280.0, 1020.0, 66.0),
+  )
+  (tree, frame_size) = (tree_of_life(), Frame { width, height })
   for id in 0..tree.size() by 97 {
     if tree.is_living(id) { continue }
-    camera = if id == root { whole_tree } else { Camera.on(place_of(tree, id), false) }
-    scene = Scene.of(tree, camera.snapped(), Frame { width, height }, none)
+    camera = arrival(tree, id, frame_size, uncovered(frame_size, trail))
+    scene = Scene.of(tree, camera.snapped(), frame_size, none)
     marked = scene.marked(tree, id).map(spot => spot.id)
     expect tree.children(id).filter(child => not marked.has(child)) == []
   }
@@ -59,11 +69,9 @@ test "on a map of any size, every branch from the fork that she's flown to is ma
 
 test "at every fork but the first, she arrives with room for each of its marks in the clear" {
   set_time_limit(2m)
-
-  // The trail and the buttons take as much of each frame as they do with a touch screen.
   (width, height, trail) = each((320.0, 250.0, 50.0), (390.0, 250.0, 50.0), (330.0, 277.0, 66.0))
   (tree, frame_size) = (tree_of_life(), Frame { width, height })
-  clear = Clearing { top_left: Point {}, bottom_right: point(width - 56.0, height - trail) }
+  clear = uncovered(frame_size, trail)
   for fork in 1..tree.size() {
     if tree.is_living(fork) { continue }
     camera = arrival(tree, fork, frame_size, clear)

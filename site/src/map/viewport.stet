@@ -11,7 +11,8 @@ import ./scene { Scene }
 pub var camera = whole_tree
 pub var frame = Frame { width: 960.0, height: 500.0 }
 
-// The part of the frame that's clear of the trail and the map's buttons.
+// The part of the frame that's clear wherever she goes. A view is chosen before its trail is drawn,
+// so this allows for the trail at its tallest.
 pub var uncovered = Clearing { top_left: point(0.0, 0.0), bottom_right: point(960.0, 500.0) }
 
 // Until the map has been laid out, its frame is only a guess.
@@ -21,11 +22,24 @@ live snapped = @camera.snapped()
 pub live scene = Scene.of(world.tree, @snapped, @frame, tracer.spread)
 
 pub fn measure() {
-  (map, trail, buttons) = (box_of("#map"), box_of(".trail-room"), box_of(".map-buttons"))
+  map = box_of("#map")
   if map.width < 1.0 or map.height < 1.0 { return }
   @frame = Frame { width: map.width, height: map.height }
-  @uncovered.bottom_right = point(buttons.x - map.x, trail.y - map.y)
+  @uncovered = clear_of(".trail-room")
   @is_measured = true
+}
+
+// The part of the frame that's left of the map's buttons, and above the trail or its room.
+fn clear_of(trail: Str) -> Clearing {
+  map = box_of("#map")
+  corner = point(box_of(".map-buttons").x - map.x, box_of(trail).y - map.y)
+  Clearing { top_left: point(0.0, 0.0), bottom_right: corner }
+}
+
+// How far down the map the notices reach. In a narrow window they're below it, and cover none.
+fn depth_of_notices() -> F64 {
+  (map, notices) = (box_of("#map"), box_of(".notices"))
+  if notices.y < map.y + map.height / 2.0 { notices.y + notices.height - map.y } else { 0.0 }
 }
 
 pub action fly_to(end: Camera, duration: Duration = 900ms) {
@@ -59,15 +73,10 @@ pub action show_all(take places: List<Place>) {
   // The notices and the trail have to be measured as they will be.
   await next_draw()
   Window.scroll_into_view("tree")
-  (map, notices, trail, buttons) =
-    (box_of("#map"), box_of(".notices"), box_of(".trail"), box_of(".map-buttons"))
-  are_notices_on_map = notices.y < map.y + map.height / 2.0
-  top = if are_notices_on_map { notices.y + notices.height - map.y } else { 0.0 }
-  clearing = Clearing {
-    top_left: point(0.0, top) + pin_reach,
-    bottom_right: point(buttons.x - map.x - pin_reach.x, trail.y - map.y - tag_reach),
-  }
 
+  // A short window can't spare the whole of the trail's room, so this goes by the trail itself.
+  clearing = clear_of(".trail")
+    .inset(pin_reach + point(0.0, depth_of_notices()), point(pin_reach.x, tag_reach))
   fly_to(Camera.around(places, clearing, @frame))
 }
 
