@@ -9,6 +9,7 @@ import ./names { name_of }
 import ./notebook { SpeciesId }
 import ./pairing
 import ./portrait { Portrait }
+import ./presses
 import ./sheets
 import ./tracer
 import ./tree { root }
@@ -89,7 +90,10 @@ view Tip(id: Size) {
   <h3 class="eyebrow">"The end of this branch"</h3>
   <div class="plate"><Portrait look={Look.of(world.tree.genome(id))}/></div>
   match desk.notebook.standing(world.tree, SpeciesId(id)) {
-    :open => <button class="primary place" on.click={if event.click_count < 2 { desk.place() }}>
+    :open => <button
+      class="primary place"
+      on.click={if not presses.is_repeat(event) { desk.place() }}
+    >
       "Place the specimen here"
     </button>
     :collected => <p class="verdict">"This one is in your cabinet."</p>
@@ -114,11 +118,10 @@ view BranchCard(branch: Branch) {
   live is_ruled_out = desk.sought is some(sought) and branch.rules_out(sought)
   live name = name_of(world.tree, branch.id)
 
-  // The second half of a double click would land on the next fork's card.
   <button
     class="plain branch"
     class.ruled-out={@is_ruled_out}
-    on.click={if event.click_count < 2 { explorer.visit(branch.id) }}
+    on.click={if not presses.is_repeat(event) { explorer.visit(branch.id) }}
     on.pointermove={explorer.point_at(branch.id)}
     on.pointerleave={explorer.point_at(none)}
   >

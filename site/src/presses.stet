@@ -1,5 +1,17 @@
-// Double clicks and double taps. Where the first half opens or closes a sheet, or moves the map,
-// the second lands on something that she hasn't seen yet. So it's dropped before the page hears it.
+// Which presses are dropped, and why. A double click or double tap is often meant as one press, so
+// its second half is dropped in three cases:
+//
+// 1. The first half opened or closed a sheet, or was on the map. The second would land on something
+//    that she hasn't seen yet, so `watch` drops it before the page hears it.
+// 2. The first half put another control in its place. Stet drops that itself, for half a second
+//    (`stet doc PAGES.unasked`).
+// 3. It's on one of three buttons where a slip is costly, each of which asks `is_repeat`:
+//    - "Hint" would cost a second star.
+//    - A branch's card stays put from one fork to the next, so it would take a second branch.
+//    - "Place the specimen here" can appear where a card was. The third click of a slow run comes
+//      too late for case 2, and would be charged as a wrong guess.
+//
+// Every other press counts, however quick, and so does every press of a key.
 import browser
 import ./point { Point, point }
 
@@ -15,6 +27,9 @@ var first_half: Press? = none
 // Whether the latest press is to be dropped. The browser's own count of clicks can't tell, since
 // it's only given once a finger has lifted, and a slider moves as soon as it's touched.
 var is_astray = false
+
+// Whether the browser counts this click as the second or later of a run.
+pub fn is_repeat(click: PointerEvent) -> Bool { click.click_count > 1 }
 
 pub fn watch() {
   window.on_pointerdown(event => note(event), capture: true)

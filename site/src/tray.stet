@@ -9,6 +9,7 @@ import ./features { Feature, part_count }
 import ./genome { Genome }
 import ./names { name_of }
 import ./portrait { Portrait }
+import ./presses
 import ./sheets
 import ./tracer
 import ./world
@@ -74,7 +75,7 @@ view Specimen(genome: Genome) {
     <button
       class="small"
       data-tip="Costs a star"
-      on.click={if event.click_count < 2 { desk.take_hint() }}
+      on.click={if not presses.is_repeat(event) { desk.take_hint() }}
     >
       <Icon name={icons.lightbulb}/>"Hint"
     </button>
