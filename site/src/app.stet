@@ -16,7 +16,7 @@ import ./links { BrowserCopier, Copier }
 import ./map/map { TreeMap }
 import ./notebook { Notebook }
 import ./offer { LinkSheet, PuzzleSheet }
-import ./plate { PlateSheet }
+import ./plate_sheet { PlateSheet }
 import ./presses
 import ./sheets
 import ./tray { Enlargement, Tray }

@@ -3,13 +3,12 @@
 import widgets/dialog
 import widgets/tabs
 import ./art/look { Look }
+import ./awards { MedalPicture, Stars }
 import ./desk
 import ./explorer
-import ./film { Stars }
 import ./names { name_of }
 import ./notebook { Entry }
 import ./pedigree { WholePedigree }
-import ./plate { MedalPicture }
 import ./plates { Plate }
 import ./portrait { Portrait }
 import ./sheets { Drawer }

@@ -13,7 +13,6 @@
 
 header { display: block }
 h2 { margin: 2px 0 0; font-size: 1.8rem }
-.stars { color: #b97f10; letter-spacing: 0.12em }
 
 .stage {
   flex: 1;

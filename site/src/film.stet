@@ -3,11 +3,11 @@
 import icons { Icon }
 import widgets/dialog
 import ./art/look { Look }
+import ./awards { Stars }
 import ./desk
 import ./explorer
 import ./map/viewport
 import ./names { name_of }
-import ./notebook { Entry }
 import ./portrait { Portrait }
 import ./reel { seconds_per_branch, still_at }
 import ./sheets
@@ -134,10 +134,4 @@ view Caption(id: Size, step: Int, last: Int) {
       <p class="change">"{change.from.label} → " <b>{change.to.label}</b></p>
     }
   </div>
-}
-
-pub view Stars(entry: Entry) {
-  <span class="stars" role="img" aria-label="{entry.stars()} of 3 stars">
-    "{"★".repeat(entry.stars())}{"☆".repeat(3 - entry.stars())}"
-  </span>
 }

@@ -1,9 +1,9 @@
 // A family tree of finds, as a picture.
 import ./art/look { Look }
+import ./awards { Stars }
 import ./expedition { haul_size }
 import ./explorer
 import ./family { Family, Line }
-import ./film { Stars }
 import ./names { name_of }
 import ./notebook { Entry }
 import ./portrait { Portrait }

@@ -1,9 +1,9 @@
 // The survey of the seven founders.
 import icons { Icon }
 import ./art/look { Look }
+import ./awards { MedalPicture }
 import ./desk
 import ./names { name_of }
-import ./plate { MedalPicture }
 import ./plates { best_medal, count_surveyed, founders }
 import ./portrait { Portrait }
 import ./world

@@ -1,10 +1,11 @@
-// The plate that an expedition earns, set like a page of an old natural history.
+// The sheet that shows an expedition's plate, set like a page of an old natural history.
 import widgets/dialog
+import ./awards { MedalPicture }
 import ./desk
 import ./explorer
 import ./names { name_of }
 import ./pedigree { Upright }
-import ./plates { Medal, Plate, completes_survey, founders }
+import ./plates { Plate, completes_survey, founders }
 import ./sheets
 import ./survey { Celebration }
 import ./world
@@ -58,26 +59,4 @@ view Leaf(plate: Plate, number: Int) {
     <Upright finds={plate.finds}/>
     <p class="imprint">"Drawn from the specimens, with the ancestors in which their lines meet."</p>
   </article>
-}
-
-// The words beside it say which medal it is.
-pub view MedalPicture(medal: Medal) {
-  <svg class="medal {medal.name}" viewBox="-50 -50 100 128" aria-hidden="true">
-    <path
-      class="ribbon"
-      d="M -28 20 L -40 72 L -24 64 L -14 77 L 0 30 L 14 77 L 24 64 L 40 72 L 28 20 Z"
-    />
-    <circle class="milling" r="45"/>
-    <circle class="face" r="43"/>
-    <circle class="ring" r="38"/>
-    for side in [-1, 1] {
-      for leaf in 0..7 {
-        <path
-          transform="scale({side} 1) rotate({14 + leaf * 21})"
-          d="M 4 30 Q -3 38 -8 33 Q -4 29 4 30 Q -1 22 -7 25 Q -4 30 4 30"
-        />
-      }
-    }
-    <path d="M 0 -18 L 4.6 -6.3 L 17 -5.6 L 7.4 2.4 L 10.6 14.6 L 0 7.8 L -10.6 14.6 L -7.4 2.4 L -17 -5.6 L -4.6 -6.3 Z"/>
-  </svg>
 }

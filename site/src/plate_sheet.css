@@ -33,23 +33,14 @@ h2 { margin: 0; font-size: 2.1rem; font-weight: 500; letter-spacing: 0; line-hei
 }
 
 .award { position: absolute; top: 44px; right: 26px; display: flex; gap: 8px; align-items: center }
-.award .medal { width: 62px }
+.award :global(.medal) { width: 62px }
 .award p { display: grid; margin: 0; font-size: 0.88rem; line-height: 1.25; text-align: start }
 .award b { font-size: 1rem; font-variant: small-caps }
 .imprint { margin: -18px 0 0; color: var(--faint-ink); font-size: 0.8rem; font-style: italic }
 
-.medal { display: block; fill: var(--relief); filter: drop-shadow(0 1px 1px #33261d66) }
-.gold { --metal: #f0c64e; --relief: #8f6410 }
-.silver { --metal: #d9dde0; --relief: #66707a }
-.bronze { --metal: #cf9160; --relief: #6b3a18 }
-.ribbon { fill: #9c2f2a }
-.milling { fill: none; stroke: var(--relief); stroke-width: 5; stroke-dasharray: 3.2 1.5 }
-.face { fill: var(--metal) }
-.ring { fill: none; stroke: var(--relief) }
-
 @media (max-width: 860px) {
   .award { position: static; margin-top: 6px }
-  .award .medal { width: 46px }
+  .award :global(.medal) { width: 46px }
 }
 
 @media (max-width: 640px) {
