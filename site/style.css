@@ -4,7 +4,7 @@
 
 :root {
   --paper: #f7efdc;
-  --plate: #fdf8ea;
+  --ivory: #fdf8ea;
   --ink: #33261d;
   --faint-ink: #6f604e;
   --rule: #d9caa8;
@@ -53,8 +53,8 @@ h1 {
 .desk {
   --background: var(--paper);
   --foreground: var(--ink);
-  --popover: var(--plate);
-  --card: var(--plate);
+  --popover: var(--ivory);
+  --card: var(--ivory);
   --secondary: #eadfc3;
   --accent: #eadfc3;
   --muted: #eadfc3;
@@ -68,8 +68,8 @@ h1 {
 dialog > footer {
   position: sticky;
   bottom: 0;
-  background: var(--plate);
-  box-shadow: 0 24px 0 32px var(--plate), 0 23px 0 32px var(--rule);
+  background: var(--ivory);
+  box-shadow: 0 24px 0 32px var(--ivory), 0 23px 0 32px var(--rule);
 }
 
 .latin { font-style: italic }
@@ -95,7 +95,7 @@ dialog > footer {
   padding: 2px 9px;
   border: 1px solid var(--rule);
   border-radius: 1em;
-  background: var(--plate);
+  background: var(--ivory);
   color: var(--ink);
   font-size: 0.9rem;
   line-height: 1.4;
@@ -121,7 +121,7 @@ button.chip:hover { border-color: var(--ink) }
   text-align: center;
 }
 
-#finder { width: 230px; background: var(--plate) }
+#finder { width: 230px; background: var(--ivory) }
 
 @media (max-width: 1150px) {
   .desk > main { grid-template-columns: 240px minmax(0, 1fr) 330px }

@@ -49,7 +49,7 @@ button.niche:hover { background: radial-gradient(circle at 50% 40%, white, #f4e3
   display: grid;
   padding: 3px;
   border: 1px solid #b99b6b;
-  background: var(--plate);
+  background: var(--ivory);
   font-size: 0.88rem;
   line-height: 1.25;
   text-align: center;
@@ -68,7 +68,7 @@ button.niche:hover { background: radial-gradient(circle at 50% 40%, white, #f4e3
   text-align: start;
 }
 
-.plate-card:hover { background: var(--plate) }
+.plate-card:hover { background: var(--ivory) }
 .title { display: grid; line-height: 1.25 }
 .title small { color: var(--faint-ink) }
 .five { display: grid; grid-column: 1 / -1; grid-template-columns: repeat(5, minmax(0, 1fr)) }

@@ -45,14 +45,14 @@ fn go_to(id: Size) {
 
 view Findings(kinship: Kinship, first_name: Str) {
   <div class="trio">
-    <Plate id={kinship.first} name={first_name} note={since(kinship.ancestor, kinship.first)}/>
-    <Plate
+    <Figure id={kinship.first} name={first_name} note={since(kinship.ancestor, kinship.first)}/>
+    <Figure
       class="ancestor"
       id={kinship.ancestor}
       name={name_of(world.tree, kinship.ancestor)}
       note="Most recent common ancestor"
     />
-    <Plate
+    <Figure
       id={kinship.second}
       name={name_of(world.tree, kinship.second)}
       note={since(kinship.ancestor, kinship.second)}
@@ -78,7 +78,7 @@ fn since(ancestor: Size, id: Size) -> Text {
   if steps == 0 { "The ancestor itself" } else { "{steps.with_noun("branch", "branches")} later" }
 }
 
-view Plate(id: Size, name: Str, note: Str, ...figure) {
+view Figure(id: Size, name: Str, note: Str, ...figure) {
   <figure ...>
     <Portrait look={Look.of(world.tree.genome(id))}/>
     <figcaption><b class="latin">{name}</b><small>{note}</small></figcaption>

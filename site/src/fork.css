@@ -35,7 +35,7 @@ h3 { margin-top: 4px; padding-top: 12px; border-top: 1px solid var(--rule) }
   padding: 2px 8px;
   border: 1px solid var(--rule);
   border-radius: 10px;
-  background: var(--plate);
+  background: var(--ivory);
   text-align: start;
   transition: box-shadow 0.15s, border-color 0.15s;
 }
@@ -62,14 +62,14 @@ h3 { margin-top: 4px; padding-top: 12px; border-top: 1px solid var(--rule) }
 
 .advice:empty { display: none }
 
-.plate {
+.tip-picture {
   padding: 6px 22px;
   border: 1px solid var(--rule);
   border-radius: 10px;
-  background: var(--plate);
+  background: var(--ivory);
 }
 
-.plate :global(.portrait) { max-height: 36vh }
+.tip-picture :global(.portrait) { max-height: 36vh }
 .verdict { margin: 0; color: var(--faint-ink); text-align: center }
 .about .carriers { color: #0b6875; font-weight: 600 }
 
@@ -103,13 +103,13 @@ h3 { margin-top: 4px; padding-top: 12px; border-top: 1px solid var(--rule) }
      foot. A tip's picture takes the room that's left. */
   .place { position: fixed; inset: auto 8px 8px; height: 44px }
   .fork:has(.place) { min-height: 0; padding-bottom: 58px }
-  .plate { position: relative; flex: 1; min-height: 22vh }
-  .plate :global(.portrait) { position: absolute; inset: 0; height: 100%; max-height: none }
+  .tip-picture { position: relative; flex: 1; min-height: 22vh }
+  .tip-picture :global(.portrait) { position: absolute; inset: 0; height: 100%; max-height: none }
 }
 
 /* A window this tall needn't scroll at a tip, so long as the picture gives way. */
 @media (max-width: 860px) and (min-height: 750px) {
-  .plate { min-height: 64px }
+  .tip-picture { min-height: 64px }
 }
 
 @media (max-width: 600px) {

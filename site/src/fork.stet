@@ -88,7 +88,7 @@ view Heading(id: Size, descendants: Int) {
 // A tip of the tree, where the specimen might belong.
 view Tip(id: Size) {
   <h3 class="eyebrow">"The end of this branch"</h3>
-  <div class="plate"><Portrait look={Look.of(world.tree.genome(id))}/></div>
+  <div class="tip-picture"><Portrait look={Look.of(world.tree.genome(id))}/></div>
   match desk.notebook.standing(world.tree, SpeciesId(id)) {
     :open => <button
       class="primary place"

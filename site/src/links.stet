@@ -31,7 +31,7 @@ pub action copy_link(id: SpeciesId) {
   skip if running
 
   // No friend could accept it.
-  if not specimens.will_do(world.tree, id, []) {
+  if specimens.has_twin(world.tree, id) {
     toasts.show(
       "This species has an exact twin in the tree, so it can't be a puzzle.",
       kind: :warning,

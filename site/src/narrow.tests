@@ -141,7 +141,7 @@ test "on a phone, she can place at any tip without scrolling, whatever else is s
 
       // Short of a notice, the larger window has room for the rest of the tip's panel too.
       if round < 2 and height == 800 {
-        rest = tab.bounding_boxes(css(".fork header, .actions button, .plate"))
+        rest = tab.bounding_boxes(css(".fork header, .actions button, .tip-picture"))
         expect rest.all(part => is_inside(part, window) and not part.overlaps(place))
       }
     }

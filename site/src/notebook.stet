@@ -369,7 +369,7 @@ pub fn Notebook.obstacle_to(self, tree: Tree, id: SpeciesId) -> Obstacle? {
 
   if not tree.is_living(id) { return :extinct }
   if @collected().has(id) { return :collected }
-  if not specimens.will_do(tree, id, []) { return :has_twin }
+  if specimens.has_twin(tree, id) { return :has_twin }
   if @ordinary_specimen(tree) == some(id) { return :already_hers }
   if @under_way(tree) is some(trip) and trip.specimens.has(id) { return :in_expedition }
   none

@@ -1,6 +1,6 @@
 .member { color: var(--ink); line-height: 1.12 }
 .picture { display: block; border-radius: 50% }
-.member:not(.find) .picture { padding: 3px; border: 1px solid var(--sepia); background: var(--plate) }
+.member:not(.find) .picture { padding: 3px; border: 1px solid var(--sepia); background: var(--ivory) }
 .member:hover .picture { background: white; box-shadow: 0 0 0 3px var(--gold) }
 .label { display: grid; font-size: 0.82rem }
 .find .name { font-weight: 700 }
@@ -49,7 +49,7 @@
   padding: 0 6px;
   border: 1px solid var(--sepia);
   border-radius: 9px;
-  background: var(--plate);
+  background: var(--ivory);
   color: var(--faint-ink);
   font-size: 0.7rem;
   line-height: 15px;

@@ -44,7 +44,7 @@ test "the pictures in the search, at a tip and in the cabinet are of their speci
   tab.type("Find a species", "Arctagix grallator")
   expect drawing(tab, "[role=option]") == cousin
   tab.press("enter")
-  expect drawing(tab, ".plate") == cousin
+  expect drawing(tab, ".tip-picture") == cousin
 
   tab.store(:local, "notebook", `{"cabinet":[{"species":25793,"misses":0,"hints":0}]}`)
   tab.click(css(".trail button:first-child"))

@@ -52,12 +52,19 @@ pub fn will_do(tree: Tree, id: Size, collected: [Int]) -> Bool {
   require id < tree.size()
   claim result == can_be_specimen(tree, id, collected)
 
-  if not tree.is_living(id) or collected.has(id) { return false }
+  tree.is_living(id) and not collected.has(id) and not has_twin(tree, id)
+}
+
+// Whether another species, living or extinct, has all the same features.
+pub fn has_twin(tree: Tree, id: Size) -> Bool {
+  require id < tree.size()
+  claim result == not is_one_of_a_kind(tree, id)
+
   for other in 0..tree.size() {
-    if other != id and tree.genome(other) == tree.genome(id) { return false }
+    if other != id and tree.genome(other) == tree.genome(id) { return true }
   }
 
-  true
+  false
 }
 
 pub type Hint = arrived | back_to(Size) | on_to(Size)

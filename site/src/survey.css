@@ -49,7 +49,7 @@ h3 { margin: 0; color: var(--gold); font-size: 1.6rem; font-style: italic }
   flex: 0 1 84px;
   padding: 3px;
   border-radius: 50%;
-  background: var(--plate);
+  background: var(--ivory);
 }
 
 .parade .rosette { position: absolute; right: -5%; bottom: -12%; width: 34% }

@@ -23,7 +23,7 @@ figure {
   border: 1px solid var(--rule);
   outline: 1px solid var(--rule);
   outline-offset: -5px;
-  background: var(--plate);
+  background: var(--ivory);
   box-shadow: 0 2px 8px #33261d1a;
   text-align: center;
   animation: fade-in 0.6s;

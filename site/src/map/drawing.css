@@ -7,7 +7,7 @@
 .unlit { fill: #2f4a3e }
 
 .medallion { cursor: pointer; animation: fade-in 0.3s }
-.medallion > circle { fill: var(--plate); stroke: #b99b6b; stroke-width: 5 }
+.medallion > circle { fill: var(--ivory); stroke: #b99b6b; stroke-width: 5 }
 .medallion.traced > circle { stroke: var(--traced); stroke-width: 10 }
 .medallion.selected > circle { stroke: var(--gold); stroke-width: 8 }
 .medallion > :not(circle) { pointer-events: none }

@@ -61,7 +61,7 @@
   translate: -50% calc(-100% - 10px);
   border: 3px solid var(--pin-color);
   border-radius: 50%;
-  background: var(--plate);
+  background: var(--ivory);
   animation: fade-in 0.3s 0.5s backwards;
 }
 

@@ -1,5 +1,5 @@
-// What's written over the map: the changes on each branch, and the trail of
-// ancestors.
+// What lies over the map: the changes that are marked on each branch, the pins of species that are
+// too small to see, the ring round a common ancestor, and the trail of ancestors.
 import page
 import ../art/look { Look }
 import ../explorer
