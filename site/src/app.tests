@@ -1,5 +1,5 @@
 import test_tabs { css, open_blank_tab, open_tab, wait }
-import ./pages { open_still, selected_name }
+import ./testing/steps { open_still, selected_name }
 
 with test_tabs
 

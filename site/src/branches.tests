@@ -1,5 +1,5 @@
 import ./features { Feature }
-import ./helpers { small_tree, tree_from }
+import ./testing/small_trees { small_tree, tree_from }
 
 test "a branch counts its species, and those that still have what it gained" {
   // Species 7 has lost the six legs that species 1 gained.

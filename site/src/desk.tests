@@ -3,7 +3,7 @@ import test_tabs { BrowserTab, css }
 import ./evolution { tree_of_life }
 import ./features { Feature, part_count }
 import ./names { name_of }
-import ./pages { climb, drawing, drawing_of, find, open_still, selected_name, way_to_first }
+import ./testing/steps { climb, drawing, drawing_of, find, open_still, selected_name, way_to_first }
 
 with test_tabs
 

@@ -1,7 +1,8 @@
+// The draw of an expedition's five. expedition_on_page.tests plays them.
 import ./evolution { tree_of_life }
 import ./features { Feature }
-import ./helpers { small_tree, tree_from }
 import ./names { name_of }
+import ./testing/small_trees { small_tree, tree_from }
 
 test "twins, ancestors and what's taken aren't drawn" (seed: Int) {
   tree = small_tree()

@@ -1,7 +1,7 @@
 import ./evolution { tree_of_life }
 import ./features { Feature }
-import ./helpers { small_tree, tree_from }
 import ./names { name_of }
+import ./testing/small_trees { small_tree, tree_from }
 
 fn in_words(tree: Tree, family: Family) -> List<Text> {
   family.members.map(id => match family.lines.get(id) {

@@ -1,8 +1,8 @@
 import test_tabs { BoundingBox, BrowserTab, css, wait }
 import ./evolution { tree_of_life }
-import ./map/ruler { center_of, is_inside }
 import ./names { name_of }
-import ./pages {
+import ./testing/ruler { center_of, is_inside }
+import ./testing/steps {
   climb, drawing, drawing_of, find, greatest_tip, open_device, open_still, selected_name,
   store_finds, way_to_first,
 }

@@ -1,7 +1,7 @@
 import test_tabs { css, open_tab, wait }
-import ./map/ruler { center_of }
-import ./pages { climb, drawing, open_still, selected_name }
 import ./point { point }
+import ./testing/ruler { center_of }
+import ./testing/steps { climb, drawing, open_still, selected_name }
 
 with test_tabs
 

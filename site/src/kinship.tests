@@ -1,4 +1,4 @@
-import ./helpers { small_tree, tree_from }
+import ./testing/small_trees { small_tree, tree_from }
 
 test "cousins inherit their legs, and each evolves stripes" {
   kinship = compare(small_tree(), 3, 8)

@@ -1,6 +1,6 @@
-import test_tabs { BrowserTab, css }
+import test_tabs { css }
 import ./evolution { tree_of_life }
-import ./pages { find, mount_at, name_in_hand, open_still, store_finds }
+import ./testing/steps { find, mount_at, name_in_hand, open_still, store_finds }
 
 with test_tabs
 

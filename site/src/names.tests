@@ -1,5 +1,5 @@
 import ./evolution { tree_of_life }
-import ./helpers { small_tree }
+import ./testing/small_trees { small_tree }
 
 test "siblings share a genus, and are named for what's new in them" {
   tree = small_tree()

@@ -1,9 +1,9 @@
 // The page on a phone or a tablet, where the tray, the map and the cards are one above another.
 import test_tabs { BoundingBox, BrowserTab, css }
 import ./evolution { tree_of_life }
-import ./map/ruler { is_inside }
 import ./names { name_of }
-import ./pages {
+import ./testing/ruler { is_inside }
+import ./testing/steps {
   Pointer, climb, drawing, find, greatest_tip, mount_at, open_device, open_still, scattered_tips,
   selected_name, way_to_first,
 }

@@ -1,7 +1,7 @@
 import test_tabs { BoundingBox, BrowserTab, css }
 import ./evolution { tree_of_life }
-import ./map/ruler { is_inside }
-import ./pages {
+import ./testing/ruler { is_inside }
+import ./testing/steps {
   climb, drawing, drawing_of, find, name_in_hand, open_still, place_specimen, selected_name,
 }
 

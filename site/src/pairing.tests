@@ -1,6 +1,6 @@
 import test_tabs { BoundingBox, css }
-import ./map/ruler { center_of, is_inside, press_at }
-import ./pages {
+import ./testing/ruler { center_of, is_inside, press_at }
+import ./testing/steps {
   climb, drawing, find, open_still, selected_name, show_with_lookalike, way_to_first,
 }
 

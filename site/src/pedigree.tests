@@ -1,6 +1,6 @@
 import test_tabs { BoundingBox, BrowserTab, css }
 import ./evolution { tree_of_life }
-import ./pages {
+import ./testing/steps {
   drawing, drawing_of, name_in_hand, open_drawer, open_still, scattered_tips, selected_name,
   store_finds, upright_tree,
 }

@@ -1,6 +1,6 @@
 import test_tabs { css }
 import ./evolution { tree_of_life }
-import ./pages {
+import ./testing/steps {
   drawing, drawing_of, mount_at, name_in_hand, open_drawer, open_still, place_specimen,
   selected_name, upright_tree,
 }

@@ -2,7 +2,7 @@ import test_tabs { css }
 import ./art/color { Color }
 import ./evolution { tree_of_life }
 import ./names { name_of }
-import ./pages { climb, drawing, drawing_of, open_still }
+import ./testing/steps { climb, drawing, drawing_of, open_still }
 
 with test_tabs
 

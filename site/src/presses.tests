@@ -1,11 +1,11 @@
 import test_tabs { BrowserTab, css, wait }
 import ./evolution { tree_of_life }
-import ./map/ruler { center_of }
-import ./pages {
+import ./point { Point, point }
+import ./testing/ruler { center_of }
+import ./testing/steps {
   Pointer, find, name_in_hand, open_device, open_drawer, open_still, press_window, selected_name,
   store_finds,
 }
-import ./point { Point, point }
 
 with test_tabs
 

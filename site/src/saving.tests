@@ -1,6 +1,6 @@
 // The notebook's saved form. It's spelled out here, since people's browsers hold this very text.
 import test_tabs { css }
-import ./pages { open_still, two_hunts }
+import ./testing/steps { open_still, two_hunts }
 
 with test_tabs
 

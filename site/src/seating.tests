@@ -1,5 +1,5 @@
 import ./features { Feature }
-import ./helpers { small_tree, tree_from }
+import ./testing/small_trees { small_tree, tree_from }
 
 test "the tips are abreast, with each ancestor below the middle of its lines" {
   seats = seats_of(Family.of(small_tree(), [6, 8, 7, 3]))

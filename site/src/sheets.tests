@@ -1,5 +1,5 @@
 import test_tabs { css }
-import ./pages { find, open_still }
+import ./testing/steps { find, open_still }
 
 with test_tabs
 

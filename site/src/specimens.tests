@@ -1,6 +1,6 @@
 import ./evolution { tree_of_life }
 import ./genome { Genome }
-import ./helpers { small_tree }
+import ./testing/small_trees { small_tree }
 
 test "twins, ancestors and what's been collected are passed over" {
   tree = small_tree()

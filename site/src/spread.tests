@@ -1,4 +1,4 @@
-import ./helpers { small_tree }
+import ./testing/small_trees { small_tree }
 
 test "stripes arose three times, and six legs twice" {
   stripes = Spread.of(small_tree(), [:stripes])

@@ -1,7 +1,7 @@
 import test_tabs { BrowserTab, css }
 import ./evolution { tree_of_life }
-import ./map/ruler { is_inside }
-import ./pages {
+import ./testing/ruler { is_inside }
+import ./testing/steps {
   drawing, drawing_of, find, name_in_hand, open_drawer, open_still, place_specimen, selected_name,
 }
 import ./tree { Tree }

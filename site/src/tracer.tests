@@ -1,5 +1,5 @@
 import test_tabs { css }
-import ./pages { climb, open_still, way_to_first }
+import ./testing/steps { climb, open_still, way_to_first }
 
 with test_tabs
 

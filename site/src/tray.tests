@@ -1,5 +1,5 @@
 import test_tabs { css }
-import ./pages { climb, find, open_still, selected_name, way_to_first }
+import ./testing/steps { climb, find, open_still, selected_name, way_to_first }
 
 with test_tabs
 

@@ -1,5 +1,5 @@
 import ./features { Feature }
-import ./helpers { small_tree, tree_from }
+import ./testing/small_trees { small_tree, tree_from }
 
 test "a branch is marked with what changed on it, and not with what was inherited" {
   expect small_tree().changes(4)

@@ -1,9 +1,9 @@
 import test_tabs { BrowserTab, css }
 import ../evolution { tree_of_life }
-import ../pages { climb, drawing, open_still, way_to_first }
 import ../point { Point, middle_of, point }
+import ../testing/ruler { center_of, circles, species_of }
+import ../testing/steps { climb, drawing, open_still, way_to_first }
 import ../tree { Tree, root }
-import ./ruler { center_of, circles, species_of }
 
 with test_tabs
 

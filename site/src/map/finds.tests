@@ -1,7 +1,9 @@
 import test_tabs { css, wait }
 import ../evolution { tree_of_life }
-import ../pages { find, open_device, open_still, scattered_tips, selected_name, store_finds }
-import ./ruler { center_of, press_at, species_of }
+import ../testing/ruler { center_of, press_at, species_of }
+import ../testing/steps {
+  find, open_device, open_still, scattered_tips, selected_name, store_finds,
+}
 
 with test_tabs
 

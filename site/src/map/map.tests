@@ -1,9 +1,9 @@
 import test_tabs { BrowserTab, css, wait }
 import ../evolution { tree_of_life }
 import ../names { name_of }
-import ../pages { Pointer, find, open_device, press_with, selected_name, store_finds }
 import ../point { Point, point }
-import ./ruler { center_of }
+import ../testing/ruler { center_of }
+import ../testing/steps { Pointer, find, open_device, press_with, selected_name, store_finds }
 
 with test_tabs
 

@@ -3,14 +3,14 @@ import test_tabs { BrowserTab, css }
 import ../evolution { tree_of_life }
 import ../features { Feature }
 import ../names { name_of }
-import ../pages {
-  Pointer, mount_at, climb, drawing, find, open_device, open_still, selected_name,
+import ../point { point }
+import ../testing/ruler { center_of, circles, is_inside, press_at, species_of }
+import ../testing/steps {
+  Pointer, climb, drawing, find, mount_at, open_device, open_still, selected_name,
   show_with_lookalike, way_to_first,
 }
-import ../point { point }
 import ../tree { Tree, root }
 import ./layout { place_of }
-import ./ruler { center_of, circles, is_inside, press_at, species_of }
 
 with test_tabs
 

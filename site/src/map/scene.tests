@@ -1,5 +1,5 @@
 import ../evolution { tree_of_life }
-import ../helpers { add, small_tree }
+import ../testing/small_trees { add, small_tree }
 import ./layout { place_of }
 
 const frame = Frame { width: 800.0, height: 700.0 }

@@ -1,5 +1,5 @@
 import test_tabs { css }
-import ../pages { find, open_device }
+import ../testing/steps { find, open_device }
 
 with test_tabs
 

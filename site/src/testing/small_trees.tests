@@ -1,6 +1,7 @@
-import ./features { Feature }
-import ./genome { Genome }
-import ./tree { Tree }
+// Small trees for the tests of the rules.
+import ../features { Feature }
+import ../genome { Genome }
+import ../tree { Tree }
 
 // Adds a child that has gained these features.
 pub fn add(edit tree: Tree, parent: Size, gains: [Feature]) {

@@ -1,7 +1,7 @@
 // Expeditions, as they're played on the page.
 import test_tabs { BrowserTab, css }
 import ./evolution { tree_of_life }
-import ./pages {
+import ./testing/steps {
   find, mount_at, name_in_hand, open_drawer, open_still, place_specimen, selected_name, two_hunts,
 }
 

@@ -1,13 +1,13 @@
 // Steps that the page tests share.
 import test_tabs { BrowserTab, css, open_blank_tab }
-import ./art/animal
-import ./art/look { Look }
-import ./features { Feature }
-import ./genome { Genome }
-import ./map/ruler { center_of }
-import ./names { name_of }
-import ./point { Point, point }
-import ./tree { Tree }
+import ../art/animal
+import ../art/look { Look }
+import ../features { Feature }
+import ../genome { Genome }
+import ../names { name_of }
+import ../point { Point, point }
+import ../tree { Tree }
+import ./ruler { center_of }
 
 // The branches that lead to the first specimen.
 pub const way_to_first = [2, 1, 2, 2, 1, 2, 3, 3, 2, 2]
