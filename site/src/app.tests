@@ -1,12 +1,13 @@
-import test_tabs { css, open_blank_tab, open_tab, wait }
-import ./testing/steps { open_still, selected_name }
+import test_tabs { css, wait }
+import ./testing/steps { selected_name }
+import ./testing/windows { open_page }
 
 with test_tabs
 
 const first_animal = ".medallion[data-species='0'] > circle"
 
 test "the map is zoomed by its buttons and dragged by the pointer" {
-  tab = open_tab("/")
+  tab = open_page(has_flights: true)
   before = tab.bounding_box(css(first_animal))
   tab.click("Zoom out")
   wait(1s)
@@ -23,7 +24,7 @@ test "the map is zoomed by its buttons and dragged by the pointer" {
 }
 
 test "the keys take branches and go back, but not while a name is being typed" {
-  tab = open_still()
+  tab = open_page()
   for key in ["2", "3", "1", "2", "p"] { tab.press(key) }
   expect selected_name(tab) == "Quiligys cochleata"
   tab.press("/")
@@ -32,7 +33,7 @@ test "the keys take branches and go back, but not while a name is being typed" {
 }
 
 test "the map is zoomed by the wheel, and moved and zoomed by its keys" {
-  tab = open_still()
+  tab = open_page()
   start = tab.bounding_box(css(first_animal))
   tab.scroll_by(css("#map"), 0.0, -100.0)
   expect tab.bounding_box(css(first_animal)).width > start.width * 1.05
@@ -47,13 +48,13 @@ test "the map is zoomed by the wheel, and moved and zoomed by its keys" {
 
 test "the keys open the cabinet and the guide" {
   (key, title) = each(("c", "Your cabinet"), ("?", "Field guide"))
-  tab = open_still()
+  tab = open_page()
   tab.press(key)
   expect tab.texts(css("dialog h2")) == [title]
 }
 
 test "the keys leave the tree alone while the guide is open" {
-  tab = open_still()
+  tab = open_page()
   tab.click("Field guide")
   tab.press("1")
   tab.click("Back to the tree")
@@ -61,11 +62,7 @@ test "the keys leave the tree alone while the guide is open" {
 }
 
 test "it fits a phone, where a pinch zooms and a tap picks a species" {
-  tab = open_blank_tab()
-  tab.add_touch_screen()
-  tab.resize(360, 740)
-  tab.set_reduced_motion(true)
-  tab.visit("/")
+  tab = open_page(size: (360, 740), pointer: :finger)
   expect not tab.overflows_horizontally(css("html"))
 
   before = tab.bounding_box(css(first_animal))
@@ -82,7 +79,7 @@ test "it fits a phone, where a pinch zooms and a tap picks a species" {
 
 test "nothing breaks under random use" {
   set_time_limit(3m)
-  tab = open_still()
+  tab = open_page()
   tab.set_frame_rate(4)
   tab.run_random_steps(60)
 }

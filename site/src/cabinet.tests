@@ -1,10 +1,11 @@
 import test_tabs { css }
-import ./testing/steps { climb, find, open_still, selected_name, way_to_first }
+import ./testing/steps { climb, find, selected_name, way_to_first }
+import ./testing/windows { open_page }
 
 with test_tabs
 
 test "the cabinet starts empty, and a hint costs the first specimen a star" {
-  tab = open_still()
+  tab = open_page()
   tab.click("Cabinet 0")
   expect tab.has_text(css(".total"), "Nothing yet")
   tab.click("Close")
@@ -22,7 +23,7 @@ test "the cabinet starts empty, and a hint costs the first specimen a star" {
 }
 
 test "the newest comes first, and a click on one plays its ancestry" {
-  tab = open_still()
+  tab = open_page()
   tab.store(
     :local,
     "notebook",
@@ -40,7 +41,7 @@ test "the newest comes first, and a click on one plays its ancestry" {
 }
 
 test "each specimen in the cabinet plays its own ancestry, with its own stars" {
-  tab = open_still()
+  tab = open_page()
   tab.store(
     :local,
     "notebook",
@@ -59,7 +60,7 @@ test "each specimen in the cabinet plays its own ancestry, with its own stars" {
 
 test "nothing that she does takes a specimen or a star from her cabinet" {
   set_time_limit(3m)
-  tab = open_still()
+  tab = open_page()
   tab.store(:local, "notebook", `{"cabinet":[{"species":25795,"misses":1,"hints":0}]}`)
   find(tab, "Arctagix grallator")
   for control in [

@@ -1,9 +1,11 @@
 import json
 import test_tabs { BrowserTab, css }
 import ./evolution { tree_of_life }
-import ./features { Feature, part_count }
 import ./names { name_of }
-import ./testing/steps { climb, drawing, drawing_of, find, open_still, selected_name, way_to_first }
+import ./testing/steps {
+  climb, drawing, drawing_of, find, selected_name, species_in_hand, way_to_first,
+}
+import ./testing/windows { open_page }
 
 with test_tabs
 
@@ -15,7 +17,7 @@ fn saved_notebook(tab: BrowserTab) -> Notebook {
 }
 
 test "a wrong guess shows the common ancestor, and what only looks inherited" {
-  tab = open_still()
+  tab = open_page()
   climb(tab, way_to_cousin)
   tab.click("Place the specimen here")
   expect tab.texts(css(".trio b")) == ["Your specimen", "Umbrosida laevis", "Arctagix grallator"]
@@ -31,7 +33,7 @@ test "a wrong guess shows the common ancestor, and what only looks inherited" {
 }
 
 test "a wrong guess pictures the specimen, the ancestor and the guess, and keeps the name secret" {
-  (tab, tree) = (open_still(), tree_of_life())
+  (tab, tree) = (open_page(), tree_of_life())
   find(tab, "Arctagix grallator")
   tab.click("Place the specimen here")
   pictures = [1, 2, 3].map(n => drawing(tab, ".trio figure:nth-child({n})"))
@@ -50,7 +52,7 @@ test "a wrong guess pictures the specimen, the ancestor and the guess, and keeps
 
 test "the same wrong guess can't be made again, even after a reload" {
   set_time_limit(120s)
-  tab = open_still()
+  tab = open_page()
   climb(tab, way_to_cousin)
   tab.click("Place the specimen here")
   tab.reload()
@@ -61,7 +63,7 @@ test "the same wrong guess can't be made again, even after a reload" {
 
 test "the right guess brings a new specimen, in every tab" {
   set_time_limit(120s)
-  (tab, other) = (open_still(), open_still())
+  (tab, other) = (open_page(), open_page())
   climb(other, way_to_first)
   climb(tab, way_to_first)
   tab.click("Place the specimen here")
@@ -71,14 +73,14 @@ test "the right guess brings a new specimen, in every tab" {
 }
 
 test "a notebook that names a species that doesn't exist is started again" {
-  tab = open_still()
+  tab = open_page()
   tab.store(:local, "notebook", `{"cabinet":[{"species":50000,"misses":0,"hints":0}]}`)
   tab.reload()
   expect tab.texts(css(".tray h2")) == ["Specimen no. 1"]
 }
 
 test "a notebook that has a species in its cabinet twice is started again" {
-  tab = open_still()
+  tab = open_page()
   entry = `{"species":25795,"misses":0,"hints":0}`
   tab.store(:local, "notebook", "\{\"cabinet\":[{entry},{entry}]}")
   tab.reload()
@@ -89,7 +91,7 @@ test "a notebook that has a species in its cabinet twice is started again" {
 }
 
 test "a guess at a specimen that another tab has just placed isn't held against the next" {
-  tab = open_still()
+  tab = open_page()
   tab.type("Find a species", "Oradilla grallator")
   tab.press("enter")
   tab.store(
@@ -104,7 +106,7 @@ test "a guess at a specimen that another tab has just placed isn't held against 
 }
 
 test "a hint about a specimen that another tab has just placed doesn't cost the next a star" {
-  tab = open_still()
+  tab = open_page()
   tab.store(
     :local,
     "notebook",
@@ -123,7 +125,7 @@ test "a hint about a specimen that another tab has just placed doesn't cost the 
 }
 
 test "the first animal, which has no ancestry to play, can't be put in the cabinet by hand" {
-  tab = open_still()
+  tab = open_page()
   tab.store(:local, "notebook", `{"cabinet":[{"species":0,"misses":0,"hints":0}]}`)
   tab.reload()
   expect tab.texts(css(".count")) == ["0"]
@@ -131,22 +133,15 @@ test "the first animal, which has no ancestry to play, can't be put in the cabin
 
 test "specimen after specimen is one of a kind, and they come from all over the tree" {
   set_time_limit(3m)
-  (tab, tree) = (open_still(), tree_of_life())
+  (tab, tree) = (open_page(), tree_of_life())
   var placed = List<Size>()
   for number in 1..=7 {
     expect tab.texts(css(".tray h2")) == ["Specimen no. {number}"]
-
-    // She has only the features in the tray to go by.
-    labels = tab.texts(css(".features li"))
-    features = Feature.all.filter(feature => labels.has(feature.label))
-    genome = Genome.first().gaining(features)
-    matches = List.filled_by(tree.size(), id => id).filter(id => tree.genome(id) == genome)
-    expect features.size == part_count and matches.size == 1
-
-    find(tab, name_of(tree, matches[0]))
+    id = species_in_hand(tab, tree)
+    find(tab, name_of(tree, id))
     tab.click("Place the specimen here")
     tab.click("Next specimen")
-    placed.push(matches[0])
+    placed.push(id)
   }
 
   // Near neighbors would all descend from the same great-grandchild of the first animal.
@@ -154,7 +149,7 @@ test "specimen after specimen is one of a kind, and they come from all over the 
 }
 
 test "a double click on Hint takes one hint" {
-  tab = open_still()
+  tab = open_page()
   tab.double_click("Hint")
   expect saved_notebook(tab).slips.value.hints == 1
   expect selected_name(tab) == "Alaba ungulata"
@@ -180,14 +175,14 @@ test "no double click costs more than the one press that she meant" {
     // This card gives way to a tip that's the wrong one, and to its Place button.
     ("Oradilla pennata", css(".branch:nth-of-type(2)"), 0),
   )
-  tab = open_still()
+  tab = open_page()
   find(tab, species)
   tab.double_click(control)
   expect charges(tab) == cost
 }
 
 test "a saved notebook that rules out its own specimen doesn't stop her from placing it" {
-  tab = open_still()
+  tab = open_page()
   tab.store(:local, "notebook", `{"ruled_out":[25795]}`)
   find(tab, "Oradilla grallator")
   expect tab.texts(css(".verdict")) == []
@@ -196,8 +191,7 @@ test "a saved notebook that rules out its own specimen doesn't stop her from pla
 }
 
 test "in a short window, a wrong guess opens at the words that say that it's wrong" {
-  tab = open_still()
-  tab.resize(932, 430)
+  tab = open_page(size: (932, 430))
   find(tab, "Arctagix grallator")
   tab.click("Place the specimen here")
   expect tab.bounding_box(css("dialog h2")).y > tab.bounding_box(css("dialog")).y

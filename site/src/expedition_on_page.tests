@@ -2,8 +2,9 @@
 import test_tabs { BrowserTab, css }
 import ./evolution { tree_of_life }
 import ./testing/steps {
-  find, mount_at, name_in_hand, open_drawer, open_still, place_specimen, selected_name, two_hunts,
+  find, mount_at, name_in_hand, open_drawer, place_specimen, selected_name, two_hunts,
 }
+import ./testing/windows { open_page }
 
 with test_tabs
 
@@ -12,7 +13,7 @@ const matches = ".clue [role=img], .ruled-out, .shared, .progress"
 fn stage(tab: BrowserTab) -> List<Text> { tab.texts(css(".expedition .link, .expedition .stage")) }
 
 test "an expedition with fewer than five to be had is refused, and nothing changes" {
-  tab = open_still()
+  tab = open_page()
   tab.click("Hint")
   (saved, features) = (tab.stored(:local, "notebook"), tab.texts(css(".features li")))
   mount_at(tab, "Brachomella spinosa")
@@ -26,7 +27,7 @@ test "an expedition with fewer than five to be had is refused, and nothing chang
 
 test "an expedition survives a reload, and giving it up keeps the finds and the specimen set aside" {
   set_time_limit(3m)
-  (tab, tree) = (open_still(), tree_of_life())
+  (tab, tree) = (open_page(), tree_of_life())
   tab.click("Hint")
   mount_at(tab, "Dorabosa thalassina")
   expect stage(tab) == ["Dorabosa thalassina", "1 of 5"]
@@ -64,7 +65,7 @@ test "an expedition survives a reload, and giving it up keeps the finds and the 
 }
 
 test "if she had Mark matches off, it's still off afterwards" {
-  tab = open_still()
+  tab = open_page()
   tab.click("Mark matches")
   mount_at(tab, "Merebina clavata")
   tab.click("Give up")
@@ -73,7 +74,7 @@ test "if she had Mark matches off, it's still off afterwards" {
 }
 
 test "a wrong guess on an expedition is compared as usual, and costs that specimen a star" {
-  (tab, tree) = (open_still(), tree_of_life())
+  (tab, tree) = (open_page(), tree_of_life())
   mount_at(tab, "Merebina clavata")
   find(tab, "Oradilla grallator")
   tab.click("Place the specimen here")
@@ -92,7 +93,7 @@ test "a wrong guess on an expedition is compared as usual, and costs that specim
 
 test "a find in one tab takes the other back to the base, with the second specimen" {
   set_time_limit(2m)
-  (tab, other, tree) = (open_still(), open_still(), tree_of_life())
+  (tab, other, tree) = (open_page(), open_page(), tree_of_life())
   mount_at(tab, "Merebina clavata")
   expect stage(other) == ["Merebina clavata", "1 of 5"]
   find(other, "Oradilla grallator")
@@ -115,7 +116,7 @@ test "a late guess or hint about the first specimen costs the second nothing" {
     ("Galedotha unguifera", "Place the specimen here"),
     ("Xanecodon cygnea", "Place the specimen here"),
   )
-  tab = open_still()
+  tab = open_page()
   tab.store(:local, "notebook", at_first)
   find(tab, species)
   tab.store(:local, "notebook", at_second, is_heard: false)
@@ -128,7 +129,7 @@ test "a late guess or hint about the first specimen costs the second nothing" {
 }
 
 test "a tab that hasn't heard of an expedition can't mount a second over it" {
-  tab = open_still()
+  tab = open_page()
   tab.store(:local, "notebook", at_second, is_heard: false)
   tab.click("Mount an expedition")
   expect tab.has_text(css(".toasts"), "You're already on an expedition.")
@@ -136,7 +137,7 @@ test "a tab that hasn't heard of an expedition can't mount a second over it" {
 }
 
 test "giving up doesn't end an expedition that another tab mounted meanwhile" {
-  tab = open_still()
+  tab = open_page()
   tab.click("Mount an expedition")
   tab.click("Give up")
   tab.store(:local, "notebook", at_second)
@@ -145,8 +146,7 @@ test "giving up doesn't end an expedition that another tab mounted meanwhile" {
 }
 
 test "on a small laptop, the banner leaves all sixteen features in sight" {
-  tab = open_still()
-  tab.resize(1366, 650)
+  tab = open_page(size: (1366, 650))
   mount_at(tab, "Merebina clavata")
   footer = tab.bounding_box(css(".tray footer"))
   expect tab.bounding_boxes(css(".features li")).count(it => it.y + it.height <= footer.y) == 16
@@ -159,7 +159,7 @@ fn has_tried(tab: BrowserTab, name: Str) -> Bool {
 
 test "an expedition and the specimen set aside each keep their own hints and wrong guesses" {
   set_time_limit(2m)
-  tab = open_still()
+  tab = open_page()
   tab.store(:local, "notebook", two_hunts)
   expect has_tried(tab, "Galedotha unguifera") and not has_tried(tab, "Rhoduna striata")
   find(tab, "Galedotha ungulata")
@@ -176,7 +176,7 @@ test "an expedition and the specimen set aside each keep their own hints and wro
 }
 
 test "an expedition outlasts a hint that leads back past its base, and Escape at Give up" {
-  tab = open_still()
+  tab = open_page()
   tab.store(:local, "notebook", two_hunts)
   find(tab, "Oradilla grallator")
   tab.click("Hint")

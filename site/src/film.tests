@@ -1,18 +1,18 @@
 import test_tabs { BoundingBox, BrowserTab, css, wait }
 import ./evolution { tree_of_life }
 import ./names { name_of }
-import ./testing/ruler { center_of, is_inside }
+import ./testing/ruler { center_of }
 import ./testing/steps {
-  climb, drawing, drawing_of, find, greatest_tip, open_device, open_still, selected_name,
-  store_finds, way_to_first,
+  climb, drawing, drawing_of, find, greatest_tip, selected_name, store_finds, way_to_first,
 }
+import ./testing/windows { WindowSize, is_in_window, open_page }
 import ./tree { root }
 
 with test_tabs
 
 test "placing the specimen plays its ancestry, from the first animal to the specimen itself" {
   set_time_limit(120s)
-  tab = open_still()
+  tab = open_page()
   tab.set_frame_rate(5)
   (first_animal, specimen) = (drawing(tab, ".fork header"), drawing(tab, ".tray"))
   climb(tab, way_to_first)
@@ -33,7 +33,7 @@ test "placing the specimen plays its ancestry, from the first animal to the spec
 }
 
 test "an ancestry can be paused, wound on and played again" {
-  tab = open_still()
+  tab = open_page()
   tab.set_frame_rate(5)
   climb(tab, [2, 1, 2])
   tab.click("Ancestry")
@@ -50,7 +50,7 @@ test "an ancestry can be paused, wound on and played again" {
 }
 
 test "leaving in the middle of the film doesn't lose the specimen" {
-  tab = open_still()
+  tab = open_page()
   climb(tab, way_to_first)
   tab.click("Place the specimen here")
   tab.reload()
@@ -58,14 +58,14 @@ test "leaving in the middle of the film doesn't lose the specimen" {
 }
 
 test "a double click on Place doesn't close the film that it opens" {
-  tab = open_still()
+  tab = open_page()
   climb(tab, way_to_first)
   tab.double_click("Place the specimen here")
   expect tab.is_visible("Next specimen")
 }
 
 test "between two species, the animal passes through shapes that are neither" {
-  tab = open_still()
+  tab = open_page()
   climb(tab, [1])
   tab.click("Ancestry")
   shapes = ["0", "0.4", "0.6", "1"].map(time => {
@@ -100,7 +100,7 @@ fn is_same_view(a: BoundingBox, b: BoundingBox) -> Bool {
 
 test "as an ancestry plays, the map leaves the first animal and arrives at the species" {
   set_time_limit(2m)
-  tab = open_still()
+  tab = open_page()
   tab.set_frame_rate(5)
   visited = visit_short_line(tab)
   tab.set_reduced_motion(false)
@@ -112,7 +112,7 @@ test "as an ancestry plays, the map leaves the first animal and arrives at the s
 
 test "at each species on the way, the film shows that animal and the map has arrived there" {
   set_time_limit(2m)
-  (tab, tree) = (open_still(), tree_of_life())
+  (tab, tree) = (open_page(), tree_of_life())
   visited = visit_short_line(tab)
   tab.set_reduced_motion(false)
   tab.click("Ancestry")
@@ -132,7 +132,7 @@ test "at each species on the way, the film shows that animal and the map has arr
 }
 
 test "with reduced motion, the map steps straight to the species that the animal is becoming" {
-  tab = open_still()
+  tab = open_page()
   visited = visit_short_line(tab)
   tab.click("Ancestry")
   tab.type("Time", "1.5")
@@ -147,23 +147,22 @@ test "with reduced motion, the map steps straight to the species that the animal
 
 // Whether the name, any stars and the animal's picture are whole in the window, at a fair size,
 // with nothing else of the film over them.
-fn is_reward_in_sight(tab: BrowserTab, width: Int, height: Int) -> Bool {
-  window = BoundingBox { x: 0.0, y: 0.0, width: F64(width), height: F64(height) }
+fn is_reward_in_sight(tab: BrowserTab, size: WindowSize) -> Bool {
   reward = tab.bounding_boxes(css(".film :is(h2, .stars, .portrait)"))
   rest = tab.bounding_boxes(css(".film > :not(header, .stage)"))
   picture = tab.bounding_box(css(".film .portrait"))
   min(picture.width, picture.height) >= 150.0
-    and reward.all(part => is_inside(part, window) and not rest.any(it => it.overlaps(part)))
+    and reward.all(part => is_in_window(part, size) and not rest.any(it => it.overlaps(part)))
 }
 
 test "on a phone held sideways, the first find's film opens with its name, stars and animal" {
   set_time_limit(2m)
-  (width, height) = each((740, 360), (667, 375), (844, 340))
-  tab = open_device(width, height, :finger)
+  size = each((740, 360), (667, 375), (844, 340))
+  tab = open_page(size: size, pointer: :finger)
   find(tab, "Oradilla grallator")
   tab.tap("Place the specimen here")
   expect tab.texts(css(".film :is(h2, .stars)")) == ["Oradilla grallator", "★★★"]
-  expect is_reward_in_sight(tab, width, height)
+  expect is_reward_in_sight(tab, size)
 
   tab.tap("Pause")
   expect tab.is_visible("Play")
@@ -172,23 +171,23 @@ test "on a phone held sideways, the first find's film opens with its name, stars
 }
 
 test "so does a later find's film, and an ancestry" {
-  tab = open_device(740, 360, :finger)
+  tab = open_page(size: (740, 360), pointer: :finger)
   store_finds(tab, [41_519])
   find(tab, "Oradilla grallator")
   tab.tap("Place the specimen here")
   expect tab.texts(css(".film :is(h2, .stars)")) == ["Oradilla grallator", "★★★"]
-  expect is_reward_in_sight(tab, 740, 360)
+  expect is_reward_in_sight(tab, (740, 360))
 
   tab.tap("Next specimen")
   find(tab, "Rhoduna striata")
   tab.tap("Ancestry")
-  expect tab.texts(css(".film h2")) == ["Rhoduna striata"] and is_reward_in_sight(tab, 740, 360)
+  expect tab.texts(css(".film h2")) == ["Rhoduna striata"] and is_reward_in_sight(tab, (740, 360))
 }
 
 test "every kind of film opens with its name, stars and animal, in any window down to 340 high" {
   set_time_limit(5m)
   width = each(320, 568, 1400)
-  (tab, tree) = (open_device(width, 340, :finger), tree_of_life())
+  (tab, tree) = (open_page(size: (width, 340), pointer: :finger), tree_of_life())
   longest_name = greatest_tip(tree, id => name_of(tree, id).size)
   hunt = "\"expedition\":\{\"base\":0,\"specimens\":[{longest_name},13,15,16,17]}"
   for i, height in [340, 341, 400, 460, 520, 521, 600] {
@@ -200,7 +199,7 @@ test "every kind of film opens with its name, stars and animal, in any window do
     for control in ["Ancestry", "Place the specimen here"] {
       find(tab, name_of(tree, longest_name))
       tab.tap(control)
-      expect is_reward_in_sight(tab, width, height)
+      expect is_reward_in_sight(tab, (width, height))
       expect tab.count(css(".film .stars")) == (if control == "Ancestry" { 0 } else { 1 })
       tab.press("escape")
     }

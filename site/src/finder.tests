@@ -1,10 +1,11 @@
 import test_tabs { css }
-import ./testing/steps { open_still, selected_name }
+import ./testing/steps { selected_name }
+import ./testing/windows { open_page }
 
 with test_tabs
 
 test "a species is found by part of its name" {
-  tab = open_still()
+  tab = open_page()
   tab.type("Find a species", "qqq")
   expect tab.is_visible("No species has that name.")
   tab.type("Find a species", "oradilla gr")
@@ -15,7 +16,7 @@ test "a species is found by part of its name" {
 }
 
 test "a whole name and Enter lead to that species, and not to one with a longer name" {
-  tab = open_still()
+  tab = open_page()
   tab.type("Find a species", "Rhoduna striata")
   tab.press("enter")
   expect selected_name(tab) == "Rhoduna striata"

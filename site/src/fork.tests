@@ -1,12 +1,13 @@
-import test_tabs { css, open_tab, wait }
+import test_tabs { css, wait }
 import ./point { point }
 import ./testing/ruler { center_of }
-import ./testing/steps { climb, drawing, open_still, selected_name }
+import ./testing/steps { climb, drawing, selected_name }
+import ./testing/windows { open_page, press_at }
 
 with test_tabs
 
 test "the first fork shows three branches that add up to the whole tree" {
-  tab = open_still()
+  tab = open_page()
   expect selected_name(tab) == "Mater omnium"
   expect tab.texts(css(".rank")) == ["Ancestor of 49,999"]
   expect tab.texts(css(".branch .name")) == ["Alaba hexapus", "Alaba ungulata", "Alaba palmipes"]
@@ -18,7 +19,7 @@ test "the first fork shows three branches that add up to the whole tree" {
 }
 
 test "a branch's changes are the same in the panel and on the map" {
-  tab = open_still()
+  tab = open_page()
   climb(tab, [2])
   expect tab.texts(css(".origin")) == ["peg feet → hooves", "bare head → lantern"]
   expect tab.texts(css(".marks[data-species='20000'] > div")) == ["hooves", "lantern"]
@@ -26,7 +27,7 @@ test "a branch's changes are the same in the panel and on the map" {
 }
 
 test "a species is picked on the map, and the trail leads back" {
-  tab = open_still()
+  tab = open_page()
   tab.click(css(".medallion[data-species='2'] > circle"))
   expect selected_name(tab) == "Halacera fulgurata"
   expect tab.count(css(".trail button")) == 3
@@ -37,7 +38,7 @@ test "a species is picked on the map, and the trail leads back" {
 }
 
 test "a double click takes one branch, and a drag that ends on a species doesn't pick it" {
-  tab = open_still()
+  tab = open_page()
   tab.drag(
     css(".medallion[data-species='1'] > circle"),
     css(".medallion[data-species='2'] > circle"),
@@ -48,7 +49,7 @@ test "a double click takes one branch, and a drag that ends on a species doesn't
 }
 
 test "a flight that's interrupted by another ends at the second species" {
-  tab = open_tab("/")
+  tab = open_page(has_flights: true)
   tab.set_frame_rate(10)
   climb(tab, [1])
   wait(400ms)
@@ -60,7 +61,7 @@ test "a flight that's interrupted by another ends at the second species" {
 }
 
 test "pointing at a branch's card picks it out on the map" {
-  tab = open_still()
+  tab = open_page()
   tab.hover(css(".branch:nth-of-type(3)"))
   expect tab.attribute(css(".pointed-at"), "data-species") == "35715"
   tab.hover("Hint")
@@ -68,7 +69,7 @@ test "pointing at a branch's card picks it out on the map" {
 }
 
 test "a species is the same animal on its card, on the map, in the trail and in the heading" {
-  tab = open_still()
+  tab = open_page()
   (parent, card) = (drawing(tab, ".fork header"), drawing(tab, ".branch:nth-of-type(2)"))
   expect card != parent
   climb(tab, [2])
@@ -78,7 +79,7 @@ test "a species is the same animal on its card, on the map, in the trail and in 
 }
 
 test "the golden route reaches the selected species, and no further" {
-  tab = open_still()
+  tab = open_page()
   climb(tab, [1])
   route = tab.bounding_box(css(".route:not(.pinned)"))
   expect route.overlaps(tab.bounding_box(css(".selected > circle")))
@@ -87,17 +88,13 @@ test "the golden route reaches the selected species, and no further" {
 
 test "a press picks a species up to a finger's width from its edge, and no further" {
   set_time_limit(2m)
-  tab = open_still()
-  (map, circle) = (tab.bounding_box(css("#map")), tab.bounding_box(css(".selected > circle")))
-  center = center_of(circle) - point(map.x, map.y)
+  tab = open_page()
+  circle = tab.bounding_box(css(".selected > circle"))
   for side in [point(1.0, 0.0), point(-1.0, 0.0), point(0.0, 1.0)] {
     for (gap, is_picked) in [(30.0, false), (15.0, true)] {
       climb(tab, [3])
       tab.click("Whole tree")
-      at = center + side * (circle.width / 2.0 + gap)
-      tab.point_at(css("#map"), at.x, at.y)
-      tab.pointer_down()
-      tab.pointer_up()
+      press_at(tab, center_of(circle) + side * (circle.width / 2.0 + gap), target: css("#map"))
       expect (selected_name(tab) == "Mater omnium") == is_picked
       tab.click(css(".trail button:first-child"))
     }

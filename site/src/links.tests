@@ -1,20 +1,21 @@
 import test_tabs { css }
 import ./evolution { tree_of_life }
-import ./testing/steps { find, mount_at, name_in_hand, open_still, store_finds }
+import ./testing/steps { find, mount_at, name_in_hand, store_finds }
+import ./testing/windows { open_page }
 
 with test_tabs
 
 // The animal that a friend has in hand after accepting this link in her own browser.
 fn animal_in(link: Str) -> Text {
   address = link.strip_prefix("https://page.test") else panic("a link leads to the page's own site")
-  friend = open_still(address: address, browser: "friend")
+  friend = open_page(address: address, browser: "friend")
   friend.click("Accept the puzzle")
   name_in_hand(friend, tree_of_life())
 }
 
 test "a link gives a friend that very animal, doesn't name it, and changes nothing of hers" {
   set_time_limit(2m)
-  tab = open_still()
+  tab = open_page()
   tab.click("Hint")
   saved = tab.stored(:local, "notebook")
   find(tab, "Rhoduna striata")
@@ -29,7 +30,7 @@ test "a link gives a friend that very animal, doesn't name it, and changes nothi
 
 test "an ancestor offers no link, but a species in her cabinet does, on an expedition too" {
   set_time_limit(2m)
-  tab = open_still()
+  tab = open_page()
   store_finds(tab, [24_305])
   find(tab, "Umbrosida laevis")
   expect not tab.is_visible("Copy a puzzle link")
@@ -42,7 +43,7 @@ test "an ancestor offers no link, but a species in her cabinet does, on an exped
 }
 
 test "a species with an exact twin can't be sent, and she's told why" {
-  tab = open_still()
+  tab = open_page()
   find(tab, "Halenera murina")
   tab.click("Copy a puzzle link")
   expect tab.has_text(css(".toasts"), "has an exact twin") and tab.copied() is none
@@ -57,7 +58,7 @@ ShutClipboard is Copier {
 test "if the browser won't copy the link, she's shown it"
     with test_tabs, Copier = ShutClipboard {} {
   set_time_limit(2m)
-  tab = open_still()
+  tab = open_page()
   find(tab, "Rhoduna striata")
   tab.click("Copy a puzzle link")
   expect tab.count(css(".toast")) == 0 and tab.is_focused("Link")

@@ -1,9 +1,10 @@
-import test_tabs { BoundingBox, BrowserTab, css }
+import test_tabs { BrowserTab, css }
 import ./evolution { tree_of_life }
 import ./testing/ruler { is_inside }
 import ./testing/steps {
-  climb, drawing, drawing_of, find, name_in_hand, open_still, place_specimen, selected_name,
+  climb, drawing, drawing_of, find, name_in_hand, place_specimen, selected_name,
 }
+import ./testing/windows { is_in_window, open_page, phone }
 
 with test_tabs
 
@@ -33,7 +34,7 @@ fn refusal_of(tab: BrowserTab, link: Str) -> Text {
 
 test "a friend sees the animal unnamed, accepts it, and hunts for it as for any other" {
   set_time_limit(2m)
-  (tab, tree) = (open_still(address: link_to(rhoduna)), tree_of_life())
+  (tab, tree) = (open_page(address: link_to(rhoduna)), tree_of_life())
   expect drawing(tab, "dialog") == drawing_of(tree.genome(rhoduna))
   expect not tab.screen().contains("Rhoduna") and not tab.has_text(css("dialog"), "striata")
   expect tab.has_text(css("dialog"), "At each fork, take the branch that has its features")
@@ -54,7 +55,7 @@ test "a friend sees the animal unnamed, accepts it, and hunts for it as for any 
 test "declining changes nothing, and only an answer stops a reload from asking again" {
   set_time_limit(2m)
   is_by_escape = each(false, true)
-  tab = open_still()
+  tab = open_page()
   tab.click("Hint")
   saved = tab.stored(:local, "notebook")
   tab.visit(link_to(rhoduna))
@@ -68,7 +69,7 @@ test "declining changes nothing, and only an answer stops a reload from asking a
 }
 
 test "a hint about the old specimen costs the puzzle nothing" {
-  tab = open_still()
+  tab = open_page()
   tab.click("Hint")
   tab.visit(link_to(rhoduna))
   tab.click("Accept the puzzle")
@@ -77,7 +78,7 @@ test "a hint about the old specimen costs the puzzle nothing" {
 
 test "an accepted puzzle survives a reload, and opening it again doesn't forgive a hint" {
   set_time_limit(2m)
-  tab = open_still(address: link_to(rhoduna))
+  tab = open_page(address: link_to(rhoduna))
   tab.click("Accept the puzzle")
   tab.click("Hint")
   tab.reload()
@@ -98,7 +99,7 @@ const at_third = `{"cabinet":`
 test "an expedition carries on, and the puzzle is in hand once it's finished or given up" {
   set_time_limit(4m)
   is_finished = each(true, false)
-  (tab, tree) = (open_still(), tree_of_life())
+  (tab, tree) = (open_page(), tree_of_life())
   tab.store(:local, "notebook", at_third)
   tab.visit(link_to(lamomica))
   expect tab.has_text(css("dialog"), "Your expedition carries on.")
@@ -120,7 +121,7 @@ test "an expedition carries on, and the puzzle is in hand once it's finished or 
 
 test "a link for an animal that she can't be given says why, and leaves her expedition alone" {
   set_time_limit(3m)
-  tab = open_still()
+  tab = open_page()
   tab.store(:local, "notebook", at_third)
   for (id, words) in [
     (15, "one of your expedition's five"),
@@ -136,7 +137,7 @@ test "a link for an animal that she can't be given says why, and leaves her expe
 
 test "a garbled link says that it can't be read, and the page works as usual" {
   set_time_limit(2m)
-  tab = open_still()
+  tab = open_page()
   for link in [
     "/?puzzle=nonsense", "/?puzzle=", "/?puzzle", "/?puzzle=%E0%A4%A", "/?puzzle=612313322",
   ] {
@@ -152,7 +153,7 @@ test "an offer that another tab has overtaken costs her neither an expedition no
     (at_third, "one of your expedition's five", "★★★"),
     (`{"search_from":15,"hints":1}`, "already have that specimen", "★★☆"),
   )
-  tab = open_still(address: link_to(15))
+  tab = open_page(address: link_to(15))
   tab.store(:local, "notebook", saved, is_heard: false)
   tab.click("Accept the puzzle")
   expect tab.has_text(css("dialog"), words)
@@ -162,14 +163,14 @@ test "an offer that another tab has overtaken costs her neither an expedition no
 }
 
 test "accepting keeps the finds and the expedition that this tab hasn't heard of" {
-  tab = open_still(address: link_to(rhoduna))
+  tab = open_page(address: link_to(rhoduna))
   tab.store(:local, "notebook", at_third, is_heard: false)
   tab.click("Accept the puzzle")
   expect tab.is_visible("3 of 5") and tab.texts(css(".count")) == ["2"]
 }
 
 test "a puzzle that's accepted in one tab is in hand in another, which stops offering it" {
-  (tab, other) = (open_still(address: link_to(rhoduna)), open_still(address: link_to(rhoduna)))
+  (tab, other) = (open_page(address: link_to(rhoduna)), open_page(address: link_to(rhoduna)))
   tab.click("Accept the puzzle")
   expect other.texts(css("dialog p")) == ["You already have that specimen."]
   other.click("Go to the tree")
@@ -179,12 +180,11 @@ test "a puzzle that's accepted in one tab is in hand in another, which stops off
 test "on a phone, the whole animal and both answers are in sight, and a double press is one" {
   set_time_limit(2m)
   (saved, start) = each(("\{}", "Mater omnium"), (at_third, "Merebina clavata"))
-  tab = open_still()
-  tab.resize(390, 800)
+  tab = open_page(size: phone)
   tab.store(:local, "notebook", saved)
   tab.visit(link_to(rhoduna))
   (sheet, footer) = (tab.bounding_box(css("dialog")), tab.bounding_box(css("dialog footer")))
-  expect is_inside(sheet, BoundingBox { x: 0.0, y: 0.0, width: 390.0, height: 800.0 })
+  expect is_in_window(sheet, phone)
   expect ["Decline", "Accept the puzzle"].all(answer => is_inside(tab.bounding_box(answer), sheet))
   for part in tab.bounding_boxes(css("dialog :is(h2, .portrait, p)")) {
     expect is_inside(part, sheet) and not part.overlaps(footer)

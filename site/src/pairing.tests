@@ -1,13 +1,12 @@
-import test_tabs { BoundingBox, css }
-import ./testing/ruler { center_of, is_inside, press_at }
-import ./testing/steps {
-  climb, drawing, find, open_still, selected_name, show_with_lookalike, way_to_first,
-}
+import test_tabs { css }
+import ./testing/ruler { center_of, is_inside }
+import ./testing/steps { climb, drawing, find, selected_name, show_with_lookalike, way_to_first }
+import ./testing/windows { is_in_window, open_page, press_at }
 
 with test_tabs
 
 test "the common ancestor follows the selection" {
-  tab = open_still()
+  tab = open_page()
   climb(tab, [2, 1, 2])
   tab.click("Compare")
   expect tab.texts(css(".pairing i")) == ["Calimuga pinguis"]
@@ -29,7 +28,7 @@ test "the common ancestor follows the selection" {
 }
 
 test "a lookalike is shown beside its double, and both are pinned on the map" {
-  tab = open_still()
+  tab = open_page()
   climb(tab, way_to_first)
   tab.click("Compare")
   tab.click("Find its lookalike")
@@ -47,7 +46,7 @@ test "a lookalike is shown beside its double, and both are pinned on the map" {
 }
 
 test "the three pictures are of the two species and their common ancestor" {
-  tab = open_still()
+  tab = open_page()
   ancestor = drawing(tab, ".fork header")
   (first, second) = (drawing(tab, ".branch:nth-of-type(1)"), drawing(tab, ".branch:nth-of-type(3)"))
   climb(tab, [1])
@@ -60,7 +59,7 @@ test "the three pictures are of the two species and their common ancestor" {
 }
 
 test "side by side, two cousins are framed with their ancestor, and the way back leads to it" {
-  tab = open_still()
+  tab = open_page()
   find(tab, "Oradilla grallator")
   tab.click("Compare")
   find(tab, "Lorinena quadrupes")
@@ -83,8 +82,7 @@ test "side by side, two cousins are framed with their ancestor, and the way back
 }
 
 test "on a phone, See both on the tree doesn't leave them under the notice or the tray" {
-  tab = open_still()
-  tab.resize(360, 740)
+  tab = open_page(size: (360, 740))
   show_with_lookalike(tab, "Oradilla grallator")
   (pins, covers) = (tab.bounding_boxes(css(".pin")), tab.bounding_boxes(css(".notice, .tray")))
   expect pins.size == 2
@@ -93,10 +91,8 @@ test "on a phone, See both on the tree doesn't leave them under the notice or th
 
 test "in any window, See both on the tree leaves both in sight with nothing over them" {
   set_time_limit(4m)
-  (width, height) = each((360, 640), (740, 360), (932, 430), (1366, 650))
-  tab = open_still()
-  tab.resize(width, height)
-  window = BoundingBox { x: 0.0, y: 0.0, width: F64(width), height: F64(height) }
+  size = each((360, 640), (740, 360), (932, 430), (1366, 650))
+  tab = open_page(size: size)
 
   // Between them, these and their lookalikes are at the top of the tree and low on either side.
   for name in ["Oradilla grallator", "Galedotha unguifera", "Brachubornis quadrupes"] {
@@ -105,7 +101,7 @@ test "in any window, See both on the tree leaves both in sight with nothing over
     pins = tab.bounding_boxes(css(".pin"))
     expect pins.size == 2
     for pin in pins + tab.bounding_boxes(css(".meeting, .meeting span")) {
-      expect is_inside(pin, window) and is_inside(pin, tab.bounding_box(css("#map")))
+      expect is_in_window(pin, size) and is_inside(pin, tab.bounding_box(css("#map")))
       expect not covers.any(cover => cover.overlaps(pin))
     }
 
@@ -115,7 +111,7 @@ test "in any window, See both on the tree leaves both in sight with nothing over
 
 test "the common ancestor has a mark of its own on the map, which follows the selection" {
   set_time_limit(2m)
-  tab = open_still()
+  tab = open_page()
   find(tab, "Oradilla grallator")
   tab.click("Compare")
   expect tab.count(css(".meeting")) == 0
@@ -131,7 +127,7 @@ test "the common ancestor has a mark of its own on the map, which follows the se
 
   // It's still there when the ancestor is far too small to draw.
   tab.click("Whole tree")
-  press_at(tab, center_of(tab.bounding_box(css(".meeting"))))
+  press_at(tab, center_of(tab.bounding_box(css(".meeting"))), target: css("#map"))
   expect selected_name(tab) == "Umbrosida laevis"
   tab.click("Stop comparing")
   expect tab.count(css(".meeting")) == 0

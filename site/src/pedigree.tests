@@ -1,14 +1,15 @@
 import test_tabs { BoundingBox, BrowserTab, css }
 import ./evolution { tree_of_life }
 import ./testing/steps {
-  drawing, drawing_of, name_in_hand, open_drawer, open_still, scattered_tips, selected_name,
-  store_finds, upright_tree,
+  drawing, drawing_of, name_in_hand, open_drawer, scattered_tips, selected_name, store_finds,
+  upright_tree,
 }
+import ./testing/windows { desktop, open_page, phone }
 
 with test_tabs
 
 test "a cabinet from before expeditions opens as it was, and has a family tree of five" {
-  (tab, tree) = (open_still(), tree_of_life())
+  (tab, tree) = (open_page(), tree_of_life())
   tab.store(
     :local,
     "notebook",
@@ -31,9 +32,8 @@ test "a cabinet from before expeditions opens as it was, and has a family tree o
 }
 
 test "a find from another bough puts the first animal at the foot, and a press goes to the map" {
-  (width, height) = each((1400, 860), (390, 800))
-  tab = open_still()
-  tab.resize(width, height)
+  size = each(desktop, phone)
+  tab = open_page(size: size)
   store_finds(tab, [25_795, 25_793, 24_305, 48_918])
   open_drawer(tab, "Family tree")
   expect upright_tree(tab) == [
@@ -52,7 +52,7 @@ test "a find from another bough puts the first animal at the foot, and a press g
 }
 
 test "with no finds there's no tree, and one find stands alone" {
-  tab = open_still()
+  tab = open_page()
   open_drawer(tab, "Family tree")
   expect tab.is_visible("Your finds will grow into a family tree here.")
   store_finds(tab, [25_795])
@@ -92,9 +92,8 @@ fn all_rungs(tab: BrowserTab) -> List<Rung> {
 
 test "a tree of 200 finds opens at its foot, and can be read to its top" {
   set_time_limit(5m)
-  (width, height) = each((1400, 860), (390, 800))
-  (tab, tree) = (open_still(), tree_of_life())
-  tab.resize(width, height)
+  size = each(desktop, phone)
+  (tab, tree) = (open_page(size: size), tree_of_life())
   finds = scattered_tips(tree, 200)
   store_finds(tab, finds)
   open_drawer(tab, "Family tree")
@@ -122,9 +121,8 @@ test "a tree of 200 finds opens at its foot, and can be read to its top" {
 
 test "in the tallest tree of five, and in one of ten that has rows, nothing overlaps" {
   set_time_limit(3m)
-  (width, height) = each((1400, 860), (360, 740))
-  tab = open_still()
-  tab.resize(width, height)
+  size = each(desktop, (360, 740))
+  tab = open_page(size: size)
   five: List<Int> = [12, 13, 15, 4_681, 48_918]
   for finds in [five, five + [16, 17, 24_305, 25_793, 25_795]] {
     store_finds(tab, finds)
@@ -139,9 +137,8 @@ test "in the tallest tree of five, and in one of ten that has rows, nothing over
 
 test "nine finds stand abreast in a wide window and five on a phone, and one more brings rows" {
   set_time_limit(2m)
-  (width, height, most) = each((1400, 860, 9), (390, 800, 5))
-  (tab, tree) = (open_still(), tree_of_life())
-  tab.resize(width, height)
+  (size, most) = each((desktop, 9), (phone, 5))
+  (tab, tree) = (open_page(size: size), tree_of_life())
   finds = [12, 13, 15, 16, 17, 24_305, 25_793, 25_795, 48_918, 41_519]
   store_finds(tab, finds[..most])
   open_drawer(tab, "Family tree")

@@ -1,15 +1,16 @@
 import test_tabs { css }
 import ./evolution { tree_of_life }
 import ./testing/steps {
-  drawing, drawing_of, mount_at, name_in_hand, open_drawer, open_still, place_specimen,
-  selected_name, upright_tree,
+  drawing, drawing_of, mount_at, name_in_hand, open_drawer, place_specimen, selected_name,
+  upright_tree,
 }
+import ./testing/windows { open_page }
 
 with test_tabs
 
 test "five finds by eye at Merebina clavata earn gold, and a plate of eight species" {
   set_time_limit(4m)
-  (tab, tree) = (open_still(), tree_of_life())
+  (tab, tree) = (open_page(), tree_of_life())
   mount_at(tab, "Merebina clavata")
   var handed = List<Text>()
   for number in 1..=5 {
@@ -53,7 +54,7 @@ test "five finds by eye at Merebina clavata earn gold, and a plate of eight spec
 }
 
 test "Escape leads from a plate back to the drawer that it was opened from" {
-  tab = open_still()
+  tab = open_page()
   finds = [12, 13, 15, 16, 17].map(id => "\{\"species\":{id},\"misses\":0,\"hints\":0}")
   tab.store(:local, "notebook", "\{\"plates\":[\{\"base\":10,\"finds\":[{finds.join(",")}]}]}")
   open_drawer(tab, "Plates")

@@ -2,14 +2,15 @@ import test_tabs { css }
 import ./art/color { Color }
 import ./evolution { tree_of_life }
 import ./names { name_of }
-import ./testing/steps { climb, drawing, drawing_of, open_still }
+import ./testing/steps { climb, drawing, drawing_of }
+import ./testing/windows { open_page }
 
 with test_tabs
 
 fn rgb(color: Color) -> Text { "rgb({color.red} {color.green} {color.blue})" }
 
 test "the specimen is painted in its own colors" {
-  tab = open_still()
+  tab = open_page()
   shapes = animal.draw(Look.of(tree_of_life().genome(25_795)))
   expect drawing(tab, ".tray").size == shapes.size
   for i, shape in shapes {
@@ -22,7 +23,7 @@ test "the specimen is painted in its own colors" {
 
 test "the pictures on the map, the cards and the trail are of the species that they stand for" {
   set_time_limit(2m)
-  (tab, tree) = (open_still(), tree_of_life())
+  (tab, tree) = (open_page(), tree_of_life())
   climb(tab, [2, 1, 2])
   for i, id in [0, 20_000, 20_001, 24_118] {
     step = ".trail button:nth-child({i + 1})"
@@ -39,7 +40,7 @@ test "the pictures on the map, the cards and the trail are of the species that t
 
 test "the pictures in the search, at a tip and in the cabinet are of their species" {
   set_time_limit(2m)
-  tab = open_still()
+  tab = open_page()
   cousin = drawing_of(tree_of_life().genome(25_793))
   tab.type("Find a species", "Arctagix grallator")
   expect drawing(tab, "[role=option]") == cousin

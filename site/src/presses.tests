@@ -2,10 +2,8 @@ import test_tabs { BrowserTab, css, wait }
 import ./evolution { tree_of_life }
 import ./point { Point, point }
 import ./testing/ruler { center_of }
-import ./testing/steps {
-  Pointer, find, name_in_hand, open_device, open_drawer, open_still, press_window, selected_name,
-  store_finds,
-}
+import ./testing/steps { find, name_in_hand, open_drawer, selected_name, store_finds }
+import ./testing/windows { Pointer, desktop, open_page, phone, press_at }
 
 with test_tabs
 
@@ -16,9 +14,9 @@ fn middle(tab: BrowserTab, control: Str) -> Point {
 
 // Presses twice at a point of the window, whatever is there the second time.
 fn press_twice(tab: BrowserTab, pointer: Pointer, at: Point) {
-  press_window(tab, pointer, at)
+  press_at(tab, at, pointer: pointer)
   wait(150ms)
-  press_window(tab, pointer, at)
+  press_at(tab, at, pointer: pointer)
 }
 
 // The browser counts only `double_click` as one, and only `press_twice` lets a flight get going.
@@ -31,7 +29,7 @@ fn double_click(tab: BrowserTab, control: Str) {
 }
 
 test "a double click on Accept starts at the first animal, and a click a second later counts" {
-  tab = open_still(address: "/?puzzle=6123133222")
+  tab = open_page(address: "/?puzzle=6123133222")
   double_click(tab, "Accept the puzzle")
   expect selected_name(tab) == "Mater omnium"
   expect name_in_hand(tab, tree_of_life()) == "Rhoduna striata"
@@ -42,9 +40,8 @@ test "a double click on Accept starts at the first animal, and a click a second 
 
 test "a double click on a founder's Expedition button begins the hunt at its base" {
   set_time_limit(2m)
-  tab = open_still()
+  tab = open_page(has_flights: true)
   tab.set_frame_rate(10)
-  tab.set_reduced_motion(false)
   open_drawer(tab, "Survey")
   double_click(tab, "Mount an expedition at Quiligys cochleata")
   wait(1s)
@@ -53,9 +50,8 @@ test "a double click on a founder's Expedition button begins the hunt at its bas
 
 test "a double click on See both on the tree leaves the same two on the map" {
   set_time_limit(2m)
-  tab = open_still()
+  tab = open_page(has_flights: true)
   tab.set_frame_rate(10)
-  tab.set_reduced_motion(false)
   find(tab, "Lamomica fimbriata")
   tab.click("Compare")
   tab.click("Find its lookalike")
@@ -152,9 +148,9 @@ fn take_tour(tab: BrowserTab, press: fn(Point)) -> List<Text> {
 
 test "all through a tour of the sheets, two quick presses on a control end as one does" {
   set_time_limit(10m)
-  (width, height, pointer) = each((1400, 860, Pointer.mouse), (390, 800, Pointer.finger))
-  tab = open_device(width, height, pointer)
-  once = take_tour(tab, at => press_window(tab, pointer, at))
+  (size, pointer) = each((desktop, Pointer.mouse), (phone, Pointer.finger))
+  tab = open_page(size: size, pointer: pointer)
+  once = take_tour(tab, at => press_at(tab, at, pointer: pointer))
   twice = take_tour(tab, at => press_twice(tab, pointer, at))
   for i, seen in twice { expect seen == once[i] }
 }
@@ -162,7 +158,7 @@ test "all through a tour of the sheets, two quick presses on a control end as on
 test "wherever a press outside a sheet closes it, a second one there does nothing" {
   set_time_limit(3m)
   pointer = each(Pointer.mouse, Pointer.finger)
-  tab = open_device(1400, 860, pointer)
+  tab = open_page(pointer: pointer)
   page = tab.screen()
   for behind in ["Find a species", "Hint", "tusks", "Compare", css(".branch:nth-of-type(2)")] {
     at = middle(tab, behind)
@@ -173,7 +169,7 @@ test "wherever a press outside a sheet closes it, a second one there does nothin
 }
 
 test "the second half of a double tap doesn't wind on the film that the first half opened" {
-  tab = open_device(390, 800, :finger)
+  tab = open_page(size: phone, pointer: :finger)
   store_finds(tab, [41_519, 12, 13, 15, 16, 17, 48_918, 24_305])
   open_drawer(tab, "Shelves")
   tab.click("Play the ancestry of Rhoduna striata")
@@ -186,7 +182,7 @@ test "the second half of a double tap doesn't wind on the film that the first ha
 
 test "two quick presses on the map go to one species" {
   pointer = each(Pointer.mouse, Pointer.finger)
-  tab = open_device(1400, 860, pointer)
+  tab = open_page(pointer: pointer)
   press_twice(tab, pointer, middle(tab, css(".medallion[data-species='20000'] > circle")))
   expect selected_name(tab) == "Alaba ungulata"
 }
@@ -194,28 +190,28 @@ test "two quick presses on the map go to one species" {
 test "after a sheet closes, a press elsewhere counts at once, and one in the same place soon does" {
   set_time_limit(2m)
   pointer = each(Pointer.mouse, Pointer.finger)
-  tab = open_device(1400, 860, pointer)
+  tab = open_page(pointer: pointer)
   (picture, card) = (
     middle(tab, css(".medallion[data-species='1'] > circle")),
     middle(tab, css(".branch:nth-of-type(1)")),
   )
 
   tab.click("Enlarge the specimen")
-  press_window(tab, pointer, card)
+  press_at(tab, card, pointer: pointer)
   wait(150ms)
-  press_window(tab, pointer, picture)
+  press_at(tab, picture, pointer: pointer)
   expect selected_name(tab) == "Alaba hexapus"
 
   tab.click("Enlarge the specimen")
   press_twice(tab, pointer, card)
   wait(400ms)
-  press_window(tab, pointer, card)
+  press_at(tab, card, pointer: pointer)
   expect selected_name(tab) == "Halacera fulgurata"
 }
 
 test "quick presses on a control that stays where it is all count" {
   pointer = each(Pointer.mouse, Pointer.finger)
-  tab = open_device(1400, 860, pointer)
+  tab = open_page(pointer: pointer)
   find(tab, "Quiligys cochleata")
   press_twice(tab, pointer, middle(tab, "Its parent"))
   expect selected_name(tab) == "Mater omnium"
@@ -223,7 +219,7 @@ test "quick presses on a control that stays where it is all count" {
 
 test "both halves of a double click count on Compare and on a feature, so each is turned off again" {
   (control, notice) = each(("Compare", ".pairing"), ("tusks", ".legend"))
-  tab = open_still()
+  tab = open_page()
   tab.double_click(control)
   expect tab.count(css(notice)) == 0
   tab.click(control)
@@ -231,7 +227,7 @@ test "both halves of a double click count on Compare and on a feature, so each i
 }
 
 test "Enter pressed twice on Hint takes two hints" {
-  tab = open_still()
+  tab = open_page()
   tab.press_in("Hint", "enter")
   tab.press("enter")
   expect selected_name(tab) == "Quiligys cochleata"

@@ -1,11 +1,12 @@
 // The notebook's saved form. It's spelled out here, since people's browsers hold this very text.
 import test_tabs { css }
-import ./testing/steps { open_still, two_hunts }
+import ./testing/steps { two_hunts }
+import ./testing/windows { open_page }
 
 with test_tabs
 
 test "a hint on an expedition is saved with the expedition, and the rest as it was" {
-  tab = open_still()
+  tab = open_page()
   tab.store(:local, "notebook", two_hunts)
   tab.click("Hint")
   expect tab.stored(:local, "notebook")
@@ -15,7 +16,7 @@ test "a hint on an expedition is saved with the expedition, and the rest as it w
 
 test "the text of a notebook that can't be read is kept when a new one is saved over it" {
   damaged = `{"cabinet":[{"species":50000,"misses":0,"hints":0}]}`
-  tab = open_still()
+  tab = open_page()
   tab.store(:local, "notebook", damaged)
   tab.reload()
   tab.click("Hint")

@@ -1,13 +1,13 @@
 import test_tabs { css }
-import ./testing/steps { find, open_still }
+import ./testing/steps { find }
+import ./testing/windows { open_page }
 
 with test_tabs
 
 test "every sheet opens with its title and the focus in sight, however short the window" {
   set_time_limit(4m)
-  (width, height) = each((932, 430), (360, 500))
-  tab = open_still()
-  tab.resize(width, height)
+  size = each((932, 430), (360, 500))
+  tab = open_page(size: size)
   find(tab, "Arctagix grallator")
   for presses in [
     ["Field guide"],

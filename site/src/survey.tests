@@ -2,14 +2,15 @@ import test_tabs { BrowserTab, css }
 import ./evolution { tree_of_life }
 import ./testing/ruler { is_inside }
 import ./testing/steps {
-  drawing, drawing_of, find, name_in_hand, open_drawer, open_still, place_specimen, selected_name,
+  drawing, drawing_of, find, name_in_hand, open_drawer, place_specimen, selected_name,
 }
+import ./testing/windows { open_page }
 import ./tree { Tree }
 
 with test_tabs
 
 test "a new survey pictures the seven founders, with no medals, and there are no plates" {
-  (tab, tree) = (open_still(), tree_of_life())
+  (tab, tree) = (open_page(), tree_of_life())
   open_drawer(tab, "Survey")
   expect tab.texts(css(".cabinet p.surveyed")) == ["0 of 7 surveyed"]
   expect tab.texts(css(".founder small")) == List<Text>.filled(7, "Not yet surveyed")
@@ -23,7 +24,7 @@ test "a new survey pictures the seven founders, with no medals, and there are no
 }
 
 test "from the survey, she can mount one expedition at a time" {
-  tab = open_still()
+  tab = open_page()
   open_drawer(tab, "Survey")
   tab.click("Mount an expedition at Quiligys cochleata")
   expect tab.count(css("dialog")) == 0 and selected_name(tab) == "Quiligys cochleata"
@@ -47,7 +48,7 @@ fn survey_halacera(tab: BrowserTab, tree: Tree, hints: Int) -> List<Text> {
 
 test "twelve stars at a founder earn silver, which a later bronze there doesn't replace" {
   set_time_limit(6m)
-  (tab, tree) = (open_still(), tree_of_life())
+  (tab, tree) = (open_page(), tree_of_life())
   for (hints, award) in [(3, "Silver medal 12 of 15 stars"), (4, "Bronze medal 11 of 15 stars")] {
     expect survey_halacera(tab, tree, hints)
       == ["Mormososa crassicollis", "Mormososa grallator", "Mormososa striata"]
@@ -85,7 +86,7 @@ fn all_but_one(base: Int, last: Int) -> Text {
 test "the seventh founder is celebrated, and a second plate from the first isn't" {
   set_time_limit(3m)
   (base, last, count) = each((45_490, 48_918, 7), (2, 17, 6))
-  tab = open_still()
+  tab = open_page()
   tab.store(:local, "notebook", all_but_one(base, last))
   _ = place_specimen(tab, tree_of_life())
   expect tab.is_visible("The survey is complete!") == (count == 7)
@@ -97,7 +98,7 @@ test "the seventh founder is celebrated, and a second plate from the first isn't
 
 test "a newcomer is told of the survey after her first find, and not after her second" {
   set_time_limit(2m)
-  (tab, tree) = (open_still(), tree_of_life())
+  (tab, tree) = (open_page(), tree_of_life())
   find(tab, "Oradilla grallator")
   tab.click("Place the specimen here")
   expect tab.has_text(css(".invitation"), "seven founders")
@@ -112,7 +113,7 @@ test "a newcomer is told of the survey after her first find, and not after her s
 }
 
 test "the guide tells of expeditions, the survey and puzzle links" {
-  tab = open_still()
+  tab = open_page()
   tab.click("Field guide")
   expect tab.texts(css(".guide li b"))[3..]
     == ["Mount an expedition", "Complete the survey", "Set a friend a puzzle"]
@@ -120,7 +121,7 @@ test "the guide tells of expeditions, the survey and puzzle links" {
 
 test "nothing that she does on an expedition takes a medal, or a star from the specimen set aside" {
   set_time_limit(4m)
-  (tab, tree) = (open_still(), tree_of_life())
+  (tab, tree) = (open_page(), tree_of_life())
   tab.store(:local, "notebook", all_but_one(2, 17))
   tab.click("Hint")
   _ = place_specimen(tab, tree)
@@ -159,8 +160,7 @@ test "nothing that she does on an expedition takes a medal, or a star from the s
 test "however she leaves the fifth film, the plate opens at its title, even in a short window" {
   set_time_limit(3m)
   is_by_escape = each(true, false)
-  tab = open_still()
-  tab.resize(932, 430)
+  tab = open_page(size: (932, 430))
   tab.store(:local, "notebook", all_but_one(2, 17))
   find(tab, "Xanecodon cygnea")
   tab.click("Place the specimen here")

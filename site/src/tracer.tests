@@ -1,10 +1,11 @@
 import test_tabs { css }
-import ./testing/steps { climb, open_still, way_to_first }
+import ./testing/steps { climb, way_to_first }
+import ./testing/windows { open_page }
 
 with test_tabs
 
 test "traced features are counted on each branch, and lit where they're inherited" {
-  tab = open_still()
+  tab = open_page()
   tab.click("six legs")
   expect tab.texts(css(".carriers"))[0] == "19,999 of them lit"
   expect tab.count(css(".medallion.traced[data-species='1']")) == 1
@@ -18,7 +19,7 @@ test "traced features are counted on each branch, and lit where they're inherite
 }
 
 test "a fourth feature replaces the first, and a second press stops tracing one" {
-  tab = open_still()
+  tab = open_page()
   for label in ["tusks", "frill", "stilts", "hooves", "stilts"] {
     tab.click(css(".chip", text: label))
   }
@@ -27,7 +28,7 @@ test "a fourth feature replaces the first, and a second press stops tracing one"
 }
 
 test "the next specimen starts with nothing traced" {
-  tab = open_still()
+  tab = open_page()
   tab.click("tusks")
   climb(tab, way_to_first)
   expect tab.count(css(".legend")) == 1

@@ -2,7 +2,8 @@ import test_tabs { BrowserTab, css }
 import ../evolution { tree_of_life }
 import ../point { Point, middle_of, point }
 import ../testing/ruler { center_of, circles, species_of }
-import ../testing/steps { climb, drawing, open_still, way_to_first }
+import ../testing/steps { climb, drawing, way_to_first }
+import ../testing/windows { open_page }
 import ../tree { Tree, root }
 
 with test_tabs
@@ -62,7 +63,7 @@ fn spike_of(tab: BrowserTab, pin: Str) -> Point {
 
 test "the two lines of a comparison reach their species, and part at the common ancestor" {
   set_time_limit(2m)
-  tab = open_still()
+  tab = open_page()
   climb(tab, [2, 1, 2])
   tab.click("Compare")
   tab.click("Its parent")
@@ -85,7 +86,7 @@ test "the two lines of a comparison reach their species, and part at the common 
 
 test "species that are too small to see are pinned at the ends of their lines" {
   set_time_limit(2m)
-  tab = open_still()
+  tab = open_page()
   climb(tab, way_to_first)
   first = drawing(tab, ".fork header")
   tab.click("Compare")
@@ -121,7 +122,7 @@ fn species_reached(tab: BrowserTab, tree: Tree, path: Str) -> List<Size> {
 
 test "a branch joins each species to its parent, and it's lit just where a traced feature is" {
   set_time_limit(2m)
-  (tab, tree) = (open_still(), tree_of_life())
+  (tab, tree) = (open_page(), tree_of_life())
   climb(tab, [2, 1])
   pictured = species_of(tab, ".medallion")
   expect species_reached(tab, tree, ".wood") == pictured
@@ -133,7 +134,7 @@ test "a branch joins each species to its parent, and it's lit just where a trace
 }
 
 test "tracing six legs lights the leaves at the top of the tree, and not all of the rest" {
-  tab = open_still()
+  tab = open_page()
   tab.click("six legs")
 
   // The first bough, which all has six legs, grows straight up and is the tallest.

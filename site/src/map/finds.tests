@@ -1,14 +1,13 @@
 import test_tabs { css, wait }
 import ../evolution { tree_of_life }
-import ../testing/ruler { center_of, press_at, species_of }
-import ../testing/steps {
-  find, open_device, open_still, scattered_tips, selected_name, store_finds,
-}
+import ../testing/ruler { center_of, species_of }
+import ../testing/steps { find, scattered_tips, selected_name, store_finds }
+import ../testing/windows { desktop, open_page, phone, press_at }
 
 with test_tabs
 
 test "a find is starred on its picture, and its neighbors aren't" {
-  tab = open_still()
+  tab = open_page()
   find(tab, "Oradilla grallator")
   expect tab.count(css(".find")) == 0
   tab.click("Place the specimen here")
@@ -21,9 +20,8 @@ test "a find is starred on its picture, and its neighbors aren't" {
 
 test "zoomed right out, a star is where its find's pin points, and a press on it goes there" {
   set_time_limit(2m)
-  (width, height) = each((1400, 860), (390, 800))
-  tab = open_still()
-  tab.resize(width, height)
+  size = each(desktop, phone)
+  tab = open_page(size: size)
   store_finds(tab, [25_795, 48_918, 12])
   find(tab, "Rhoduna striata")
   tab.click("Whole tree")
@@ -34,18 +32,18 @@ test "zoomed right out, a star is where its find's pin points, and a press on it
   expect stars.all(star => star.width > 12.0 and star.overlaps(tab.bounding_box(css("#map"))))
   expect (center_of(stars[1]) - point(center_of(pin).x, pin.y + pin.height + 10.0)).length() < 2.0
 
-  press_at(tab, center_of(stars[0]))
+  press_at(tab, center_of(stars[0]), target: css("#map"))
   expect selected_name(tab) == "Oradilla grallator"
 }
 
 test "all of 200 finds are starred on the whole tree" {
-  tab = open_still()
+  tab = open_page()
   store_finds(tab, scattered_tips(tree_of_life(), 200))
   expect tab.count(css(".find")) == 200
 }
 
 test "on a phone, a tap on the star of a friend's puzzle goes to that species" {
-  tab = open_device(390, 800, :finger, address: "/?puzzle=5348243351")
+  tab = open_page(size: phone, pointer: :finger, address: "/?puzzle=5348243351")
   tab.tap("Accept the puzzle")
   find(tab, "Lamacira erecta")
   tab.tap("Place the specimen here")
@@ -58,7 +56,7 @@ test "on a phone, a tap on the star of a friend's puzzle goes to that species" {
 
 test "on a phone, a tap on a star near the foot of the map goes to that find" {
   (id, name) = each((41_622, "Galubalis cochleata"), (41_086, "Rhoderix viridis"))
-  tab = open_device(390, 800, :finger)
+  tab = open_page(size: phone, pointer: :finger)
   store_finds(tab, [id])
   tab.tap(css(".find"))
   wait(1s)

@@ -3,7 +3,8 @@ import ../evolution { tree_of_life }
 import ../names { name_of }
 import ../point { Point, point }
 import ../testing/ruler { center_of }
-import ../testing/steps { Pointer, find, open_device, press_with, selected_name, store_finds }
+import ../testing/steps { find, selected_name, store_finds }
+import ../testing/windows { Pointer, open_page, phone, press_at }
 
 with test_tabs
 
@@ -26,7 +27,7 @@ fn bring(tab: BrowserTab, target: Str, to: Point) {
 test "wherever a star or a picture lies on the map, one press goes to its species and stays" {
   set_time_limit(5m)
   pointer = each(Pointer.finger, Pointer.mouse)
-  (tab, tree) = (open_device(390, 800, pointer), tree_of_life())
+  (tab, tree) = (open_page(size: phone, pointer: pointer), tree_of_life())
   store_finds(tab, [41_519])
   for (target, id) in [(".find", 41_519), (".medallion[data-species='1'] > circle", 1)] {
     // Most of these are along the foot, where the trail grows as she arrives.
@@ -41,15 +42,14 @@ test "wherever a star or a picture lies on the map, one press goes to its specie
 
 test "a press on any part of a star goes to its find, even inside the common ancestor's ring" {
   set_time_limit(3m)
-  tab = open_device(390, 800, :finger)
+  tab = open_page(size: phone, pointer: :finger)
   store_finds(tab, [25_795])
 
   // These are its middle and the ends of its five arms.
   for (x, y) in [(0, 0), (0, -9), (8, -3), (5, 7), (-5, 7), (-8, -3)] {
     tab.click(css(".trail button:first-child"))
-    (map, star) = (tab.bounding_box(css("#map")), tab.bounding_box(css(".find")))
-    at = center_of(star) + point(F64(x) - map.x, F64(y) + 0.76 - map.y)
-    press_with(tab, :finger, css("#map"), at)
+    at = center_of(tab.bounding_box(css(".find"))) + point(F64(x), F64(y) + 0.76)
+    press_at(tab, at, pointer: :finger, target: css("#map"))
     wait(1s)
     expect selected_name(tab) == "Oradilla grallator"
   }
@@ -64,7 +64,7 @@ test "a press on any part of a star goes to its find, even inside the common anc
 }
 
 test "a tap just after a quick drag counts, and the drag itself picks nothing" {
-  tab = open_device(390, 800, :finger)
+  tab = open_page(size: phone, pointer: :finger)
   tab.finger_down(css("#map"), 60.0, 60.0)
   tab.finger_move(css("#map"), 140.0, 60.0)
   tab.finger_up()

@@ -4,11 +4,11 @@ import ../evolution { tree_of_life }
 import ../features { Feature }
 import ../names { name_of }
 import ../point { point }
-import ../testing/ruler { center_of, circles, is_inside, press_at, species_of }
+import ../testing/ruler { center_of, circles, is_inside, species_of }
 import ../testing/steps {
-  Pointer, climb, drawing, find, mount_at, open_device, open_still, selected_name,
-  show_with_lookalike, way_to_first,
+  climb, drawing, find, mount_at, selected_name, show_with_lookalike, way_to_first,
 }
+import ../testing/windows { Pointer, desktop, open_page, phone, press_at }
 import ../tree { Tree, root }
 import ./layout { place_of }
 
@@ -64,7 +64,7 @@ fn are_choices_marked(tab: BrowserTab, tree: Tree, fork: Size) -> Bool {
 
 test "all the way up the tree, each branch's changes are marked on that branch" {
   set_time_limit(3m)
-  (tab, tree) = (open_still(), tree_of_life())
+  (tab, tree) = (open_page(), tree_of_life())
   var at = root
   for branch in way_to_first {
     expect are_choices_marked(tab, tree, at)
@@ -78,7 +78,7 @@ test "all the way up the tree, each branch's changes are marked on that branch" 
 
 test "the marks stay on their branches as the map is dragged, zoomed and resized" {
   set_time_limit(2m)
-  (tab, tree) = (open_still(), tree_of_life())
+  (tab, tree) = (open_page(), tree_of_life())
   expect faults_in_marks(tab, tree) == []
 
   tab.point_at(css("#map"), 100.0, 100.0)
@@ -97,28 +97,27 @@ test "the marks stay on their branches as the map is dragged, zoomed and resized
 }
 
 test "on a phone, all three of the first fork's branches are marked" {
-  tab = open_still()
-  tab.resize(360, 740)
+  tab = open_page(size: (360, 740))
   expect tab.texts(css(".marks")) == ["six legs", "hooves lantern", "flippers"]
 }
 
 test "a press on a pin goes to its species, and not to one that's hidden under it" {
-  tab = open_still()
+  tab = open_page()
   show_with_lookalike(tab, "Oradilla grallator")
-  press_at(tab, center_of(tab.bounding_box(css(".pin.pinned"))))
+  press_at(tab, center_of(tab.bounding_box(css(".pin.pinned"))), target: css("#map"))
   expect selected_name(tab) == "Oradilla grallator"
 }
 
 test "whichever animal on the map is pressed, she arrives at that animal" {
   set_time_limit(3m)
   picture = each(".pin.pinned", ".pin:not(.pinned)", ".medallion[data-species='1']")
-  tab = open_still()
+  tab = open_page()
 
   // Each is pressed near its rim, on opposite sides.
   for side in [point(0.3, -0.3), point(-0.3, 0.3)] {
     show_with_lookalike(tab, "Arctagix grallator")
     (animal, box) = (drawing(tab, picture), tab.bounding_box(css(picture)))
-    press_at(tab, center_of(box) + side * box.width)
+    press_at(tab, center_of(box) + side * box.width, target: css("#map"))
     expect drawing(tab, ".fork header") == animal
     tab.click("Stop comparing")
   }
@@ -140,7 +139,7 @@ fn hidden_marks(tab: BrowserTab, tree: Tree, fork: Size) -> List<Text> {
 
 test "on a phone, a fork's marks can be read clear of the trail, the buttons and each other" {
   set_time_limit(2m)
-  (tab, tree) = (open_device(390, 800, :finger), tree_of_life())
+  (tab, tree) = (open_page(size: phone, pointer: :finger), tree_of_life())
   for (name, fork) in [
     ("Halopuna binocula", 43_463),
     ("Loraryma curta", 32_046),
@@ -172,13 +171,13 @@ fn forks_all_round(tree: Tree) -> List<Size> {
 
 test "whichever way a fork points, she arrives with all of its marks in sight" {
   set_time_limit(5m)
-  (width, height, pointer) = each(
-    (390, 800, Pointer.finger),
-    (320, 640, Pointer.mouse),
-    (932, 430, Pointer.finger),
-    (1400, 860, Pointer.mouse),
+  (size, pointer) = each(
+    (phone, Pointer.finger),
+    ((320, 640), Pointer.mouse),
+    ((932, 430), Pointer.finger),
+    (desktop, Pointer.mouse),
   )
-  (tab, tree) = (open_device(width, height, pointer), tree_of_life())
+  (tab, tree) = (open_page(size: size, pointer: pointer), tree_of_life())
   expect hidden_marks(tab, tree, root) == []
   for fork in forks_all_round(tree) {
     find(tab, name_of(tree, fork))
@@ -187,8 +186,8 @@ test "whichever way a fork points, she arrives with all of its marks in sight" {
 }
 
 test "a short trail is as tall as its room, and a long one is no taller or wider" {
-  (width, height, pointer) = each((390, 800, Pointer.finger), (1400, 860, Pointer.mouse))
-  tab = open_device(width, height, pointer)
+  (size, pointer) = each((phone, Pointer.finger), (desktop, Pointer.mouse))
+  tab = open_page(size: size, pointer: pointer)
   room = tab.bounding_box(css(".trail-room"))
   expect tab.bounding_box(css(".trail")).y == room.y
   find(tab, "Lamomica fimbriata")
@@ -196,7 +195,7 @@ test "a short trail is as tall as its room, and a long one is no taller or wider
 }
 
 test "a reload on an expedition leaves the marks at its base in sight" {
-  tab = open_device(390, 800, :finger)
+  tab = open_page(size: phone, pointer: :finger)
   mount_at(tab, "Halopuna binocula")
   tab.reload()
   expect hidden_marks(tab, tree_of_life(), 43_463) == []

@@ -1,10 +1,11 @@
 import test_tabs { css }
-import ../testing/steps { find, open_device }
+import ../testing/steps { find }
+import ../testing/windows { open_page, phone }
 
 with test_tabs
 
 test "Back to the selected species brings back the very view that she arrived with" {
-  tab = open_device(390, 800, :finger)
+  tab = open_page(size: phone, pointer: :finger)
   picture = css(".selected > circle")
   find(tab, "Halopuna binocula")
   arrived = tab.bounding_box(picture)

@@ -26,13 +26,6 @@ pub fn circles(tab: BrowserTab) -> List<Circle> {
   })
 }
 
-pub fn press_at(tab: BrowserTab, at: Point) {
-  map = tab.bounding_box(css("#map"))
-  tab.point_at(css("#map"), at.x - map.x, at.y - map.y)
-  tab.pointer_down()
-  tab.pointer_up()
-}
-
 pub fn is_inside(box: BoundingBox, frame: BoundingBox) -> Bool {
   frame.x <= box.x <= frame.x + frame.width - box.width
     and frame.y <= box.y <= frame.y + frame.height - box.height

@@ -1,57 +1,15 @@
 // Steps that the page tests share.
-import test_tabs { BrowserTab, css, open_blank_tab }
+import test_tabs { BrowserTab, css }
 import ../art/animal
 import ../art/look { Look }
-import ../features { Feature }
+import ../features { Feature, part_count }
 import ../genome { Genome }
 import ../names { name_of }
-import ../point { Point, point }
 import ../tree { Tree }
 import ./ruler { center_of }
 
 // The branches that lead to the first specimen.
 pub const way_to_first = [2, 1, 2, 2, 1, 2, 3, 3, 2, 2]
-
-// Opens the page with flights turned off, which most tests needn't sit through.
-pub fn open_still(address: Str = "/", browser: Str = "tab") -> BrowserTab {
-  tab = open_blank_tab(browser: browser)
-  tab.resize(1400, 860)
-  tab.set_reduced_motion(true)
-  tab.visit(address)
-  tab
-}
-
-// A touch screen has larger controls, and its taps reach the page in another way than clicks do.
-pub type Pointer = mouse | finger
-
-// The same in a window of this size, on a device that has this pointer.
-pub fn open_device(width: Int, height: Int, pointer: Pointer, address: Str = "/") -> BrowserTab {
-  tab = open_blank_tab()
-  if pointer == :finger { tab.add_touch_screen() }
-  tab.resize(width, height)
-  tab.set_reduced_motion(true)
-  tab.visit(address)
-  tab
-}
-
-// Presses at a point of an element, in pixels from its top left corner.
-pub fn press_with(tab: BrowserTab, pointer: Pointer, target: Str, at: Point) {
-  if pointer == :finger {
-    tab.finger_down(target, at.x, at.y)
-    tab.finger_up()
-  } else {
-    tab.point_at(target, at.x, at.y)
-    tab.pointer_down()
-    tab.pointer_up()
-  }
-}
-
-// Presses whatever is at a point of the window.
-pub fn press_window(tab: BrowserTab, pointer: Pointer, at: Point) {
-  top = css(if tab.count(css("dialog")) > 0 { "dialog" } else { "html" })
-  box = tab.bounding_box(top)
-  press_with(tab, pointer, top, at - point(box.x, box.y))
-}
 
 // Takes the given branch, counting from 1, at each fork in turn.
 pub fn climb(tab: BrowserTab, branches: [Int]) {
@@ -90,13 +48,18 @@ pub fn mount_at(tab: BrowserTab, base: Str) {
   tab.click("Mount an expedition")
 }
 
-// The name of the one species that has all the features in the tray.
-pub fn name_in_hand(tab: BrowserTab, tree: Tree) -> Text {
+// The one species that has all the features in the tray, which is all that she has to go by.
+pub fn species_in_hand(tab: BrowserTab, tree: Tree) -> Size {
   labels = tab.texts(css(".features li"))
-  genome = Genome.first().gaining(Feature.all.filter(feature => labels.has(feature.label)))
+  features = Feature.all.filter(feature => labels.has(feature.label))
+  genome = Genome.first().gaining(features)
   matches = List.filled_by(tree.size(), id => id).filter(id => tree.genome(id) == genome)
-  expect matches.size == 1
-  name_of(tree, matches[0])
+  expect features.size == part_count and matches.size == 1
+  matches[0]
+}
+
+pub fn name_in_hand(tab: BrowserTab, tree: Tree) -> Text {
+  name_of(tree, species_in_hand(tab, tree))
 }
 
 // Places the specimen in hand and leaves its film. Returns its name.
