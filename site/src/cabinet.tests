@@ -1,4 +1,6 @@
 import test_tabs { css }
+import ./testing/notebooks { SavedFind, SavedNotebook, store }
+import ./testing/species { arctagix_grallator, oradilla_grallator }
 import ./testing/steps { climb, find, selected_name, way_to_first }
 import ./testing/windows { open_page }
 
@@ -24,11 +26,11 @@ test "the cabinet starts empty, and a hint costs the first specimen a star" {
 
 test "the newest comes first, and a click on one plays its ancestry" {
   tab = open_page()
-  tab.store(
-    :local,
-    "notebook",
-    `{"cabinet":[{"species":25795,"misses":0,"hints":0},{"species":25793,"misses":4,"hints":1}]}`,
-  )
+  cabinet = [
+    SavedFind { species: oradilla_grallator },
+    SavedFind { species: arctagix_grallator, misses: 4, hints: 1 },
+  ]
+  store(tab, SavedNotebook { cabinet })
   tab.click("Cabinet 2")
   expect tab.texts(css(".total")) == ["2 specimens, 4 stars"]
   expect tab.texts(css(".tag b")) == ["Arctagix grallator", "Oradilla grallator"]
@@ -42,11 +44,11 @@ test "the newest comes first, and a click on one plays its ancestry" {
 
 test "each specimen in the cabinet plays its own ancestry, with its own stars" {
   tab = open_page()
-  tab.store(
-    :local,
-    "notebook",
-    `{"cabinet":[{"species":25795,"misses":0,"hints":0},{"species":25793,"misses":1,"hints":0}]}`,
-  )
+  cabinet = [
+    SavedFind { species: oradilla_grallator },
+    SavedFind { species: arctagix_grallator, misses: 1 },
+  ]
+  store(tab, SavedNotebook { cabinet })
   tab.click("Cabinet 2")
   tab.click("Play the ancestry of Arctagix grallator")
   expect tab.texts(css(".film h2, .film .stars")) == ["Arctagix grallator", "★★☆"]
@@ -61,7 +63,7 @@ test "each specimen in the cabinet plays its own ancestry, with its own stars" {
 test "nothing that she does takes a specimen or a star from her cabinet" {
   set_time_limit(3m)
   tab = open_page()
-  tab.store(:local, "notebook", `{"cabinet":[{"species":25795,"misses":1,"hints":0}]}`)
+  store(tab, SavedNotebook { cabinet: [SavedFind { species: oradilla_grallator, misses: 1 }] })
   find(tab, "Arctagix grallator")
   for control in [
     "Place the specimen here",

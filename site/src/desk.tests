@@ -1,7 +1,8 @@
-import json
 import test_tabs { BrowserTab, css }
 import ./evolution { tree_of_life }
 import ./names { name_of }
+import ./testing/notebooks { SavedNotebook, saved_notebook, saved_text, store, store_finds }
+import ./testing/species { arctagix_grallator, oradilla_grallator, umbrosida_laevis }
 import ./testing/steps {
   climb, drawing, drawing_of, find, selected_name, species_in_hand, way_to_first,
 }
@@ -11,10 +12,6 @@ with test_tabs
 
 // This leads to Arctagix grallator, whose parent is the first specimen's sibling.
 const way_to_cousin = [2, 1, 2, 2, 1, 2, 3, 3, 2, 1, 1]
-
-fn saved_notebook(tab: BrowserTab) -> Notebook {
-  json.try_decode<Notebook>(tab.stored(:local, "notebook") else "") else panic("nothing is saved")
-}
 
 test "a wrong guess shows the common ancestor, and what only looks inherited" {
   tab = open_page()
@@ -38,7 +35,9 @@ test "a wrong guess pictures the specimen, the ancestor and the guess, and keeps
   tab.click("Place the specimen here")
   pictures = [1, 2, 3].map(n => drawing(tab, ".trio figure:nth-child({n})"))
   expect tab.texts(css(".trio b")) == ["Your specimen", "Umbrosida laevis", "Arctagix grallator"]
-  expect pictures == [25_795, 25_791, 25_793].map(id => drawing_of(tree.genome(id)))
+  expect pictures == [oradilla_grallator, umbrosida_laevis, arctagix_grallator].map(
+    id => drawing_of(tree.genome(id))
+  )
   expect pictures[0] == drawing(tab, ".tray") and Set.of(pictures).size == 3
   expect not tab.has_text(css("dialog"), "Oradilla")
 
@@ -94,12 +93,7 @@ test "a guess at a specimen that another tab has just placed isn't held against 
   tab = open_page()
   tab.type("Find a species", "Oradilla grallator")
   tab.press("enter")
-  tab.store(
-    :local,
-    "notebook",
-    `{"cabinet":[{"species":25795,"misses":0,"hints":0}]}`,
-    is_heard: false,
-  )
+  store_finds(tab, [oradilla_grallator], is_heard: false)
   tab.click("Place the specimen here")
   expect tab.count(css("dialog")) == 0
   expect tab.texts(css(".tray h2")) == ["Specimen no. 2"]
@@ -107,20 +101,15 @@ test "a guess at a specimen that another tab has just placed isn't held against 
 
 test "a hint about a specimen that another tab has just placed doesn't cost the next a star" {
   tab = open_page()
-  tab.store(
-    :local,
-    "notebook",
-    `{"cabinet":[{"species":25795,"misses":0,"hints":0}]}`,
-    is_heard: false,
-  )
+  store_finds(tab, [oradilla_grallator], is_heard: false)
   tab.click("Hint")
-  expect saved_notebook(tab).slips.value.hints == 0
+  expect saved_notebook(tab).hints == 0
   expect tab.texts(css(".tray h2")) == ["Specimen no. 2"]
   expect selected_name(tab) == "Mater omnium"
 
   // Now that she's seen the new specimen, a hint is about that one.
   tab.click("Hint")
-  expect saved_notebook(tab).slips.value.hints == 1
+  expect saved_notebook(tab).hints == 1
   expect selected_name(tab) == "Alaba ungulata"
 }
 
@@ -151,17 +140,15 @@ test "specimen after specimen is one of a kind, and they come from all over the 
 test "a double click on Hint takes one hint" {
   tab = open_page()
   tab.double_click("Hint")
-  expect saved_notebook(tab).slips.value.hints == 1
+  expect saved_notebook(tab).hints == 1
   expect selected_name(tab) == "Alaba ungulata"
 }
 
 // The hints and wrong guesses that she's been charged for, with this specimen and those before it.
 fn charges(tab: BrowserTab) -> Int {
-  if tab.stored(:local, "notebook") is none { return 0 }
+  if saved_text(tab) is none { return 0 }
   book = saved_notebook(tab)
-  book.slips.value.hints
-    + book.slips.value.ruled_out.size
-    + book.cabinet.sum(entry => entry.hints + entry.misses)
+  book.hints + book.ruled_out.size + book.cabinet.sum(entry => entry.hints + entry.misses)
 }
 
 test "no double click costs more than the one press that she meant" {
@@ -183,7 +170,7 @@ test "no double click costs more than the one press that she meant" {
 
 test "a saved notebook that rules out its own specimen doesn't stop her from placing it" {
   tab = open_page()
-  tab.store(:local, "notebook", `{"ruled_out":[25795]}`)
+  store(tab, SavedNotebook { ruled_out: [oradilla_grallator] })
   find(tab, "Oradilla grallator")
   expect tab.texts(css(".verdict")) == []
   tab.click("Place the specimen here")

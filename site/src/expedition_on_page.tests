@@ -1,9 +1,11 @@
 // Expeditions, as they're played on the page.
 import test_tabs { BrowserTab, css }
 import ./evolution { tree_of_life }
-import ./testing/steps {
-  find, mount_at, name_in_hand, open_drawer, place_specimen, selected_name, two_hunts,
+import ./testing/notebooks {
+  SavedExpedition, SavedNotebook, at_merebina, merebinas_five, saved_text, store,
 }
+import ./testing/species { galedotha_unguifera, merebina_clavata, rhoduna_striata }
+import ./testing/steps { find, mount_at, name_in_hand, open_drawer, place_specimen, selected_name }
 import ./testing/windows { open_page }
 
 with test_tabs
@@ -15,14 +17,14 @@ fn stage(tab: BrowserTab) -> List<Text> { tab.texts(css(".expedition .link, .exp
 test "an expedition with fewer than five to be had is refused, and nothing changes" {
   tab = open_page()
   tab.click("Hint")
-  (saved, features) = (tab.stored(:local, "notebook"), tab.texts(css(".features li")))
+  (saved, features) = (saved_text(tab), tab.texts(css(".features li")))
   mount_at(tab, "Brachomella spinosa")
   expect tab.has_text(
     css(".toasts"),
     "fewer than five specimens to be had from Brachomella spinosa",
   )
   expect stage(tab) == [] and tab.is_checked("Mark matches")
-  expect tab.stored(:local, "notebook") == saved and tab.texts(css(".features li")) == features
+  expect saved_text(tab) == saved and tab.texts(css(".features li")) == features
 }
 
 test "an expedition survives a reload, and giving it up keeps the finds and the specimen set aside" {
@@ -103,11 +105,6 @@ test "a find in one tab takes the other back to the base, with the second specim
   expect name_in_hand(other, tree) == name_in_hand(tab, tree)
 }
 
-const at_first = `{"expedition":{"base":10,"specimens":[12,13,15,16,17]}}`
-
-const at_second = `{"cabinet":[{"species":12,"misses":0,"hints":0}],"expedition":{"base":10,`
-  + `"specimens":[12,13,15,16,17],"finds":[{"species":12,"misses":0,"hints":0}]}}`
-
 test "a late guess or hint about the first specimen costs the second nothing" {
   set_time_limit(3m)
   (species, control) = each(
@@ -117,9 +114,9 @@ test "a late guess or hint about the first specimen costs the second nothing" {
     ("Xanecodon cygnea", "Place the specimen here"),
   )
   tab = open_page()
-  tab.store(:local, "notebook", at_first)
+  store(tab, at_merebina(0))
   find(tab, species)
-  tab.store(:local, "notebook", at_second, is_heard: false)
+  store(tab, at_merebina(1), is_heard: false)
   tab.click(control)
   expect stage(tab) == ["Merebina clavata", "2 of 5"] and tab.count(css("dialog")) == 0
 
@@ -130,7 +127,7 @@ test "a late guess or hint about the first specimen costs the second nothing" {
 
 test "a tab that hasn't heard of an expedition can't mount a second over it" {
   tab = open_page()
-  tab.store(:local, "notebook", at_second, is_heard: false)
+  store(tab, at_merebina(1), is_heard: false)
   tab.click("Mount an expedition")
   expect tab.has_text(css(".toasts"), "You're already on an expedition.")
   expect stage(tab) == ["Merebina clavata", "2 of 5"]
@@ -140,7 +137,7 @@ test "giving up doesn't end an expedition that another tab mounted meanwhile" {
   tab = open_page()
   tab.click("Mount an expedition")
   tab.click("Give up")
-  tab.store(:local, "notebook", at_second)
+  store(tab, at_merebina(1))
   tab.click("Give it up")
   expect stage(tab) == ["Merebina clavata", "2 of 5"]
 }
@@ -152,6 +149,17 @@ test "on a small laptop, the banner leaves all sixteen features in sight" {
   expect tab.bounding_boxes(css(".features li")).count(it => it.y + it.height <= footer.y) == 16
 }
 
+// An ordinary hunt and an expedition, each with slips of its own.
+const two_hunts = SavedNotebook {
+  ruled_out: [rhoduna_striata],
+  expedition: SavedExpedition {
+    base: merebina_clavata,
+    specimens: merebinas_five,
+    ruled_out: [galedotha_unguifera],
+    hints: 1,
+  },
+}
+
 fn has_tried(tab: BrowserTab, name: Str) -> Bool {
   find(tab, name)
   tab.is_visible("You've tried the specimen here, and it didn't belong.")
@@ -160,7 +168,7 @@ fn has_tried(tab: BrowserTab, name: Str) -> Bool {
 test "an expedition and the specimen set aside each keep their own hints and wrong guesses" {
   set_time_limit(2m)
   tab = open_page()
-  tab.store(:local, "notebook", two_hunts)
+  store(tab, two_hunts)
   expect has_tried(tab, "Galedotha unguifera") and not has_tried(tab, "Rhoduna striata")
   find(tab, "Galedotha ungulata")
   tab.click("Place the specimen here")
@@ -177,7 +185,7 @@ test "an expedition and the specimen set aside each keep their own hints and wro
 
 test "an expedition outlasts a hint that leads back past its base, and Escape at Give up" {
   tab = open_page()
-  tab.store(:local, "notebook", two_hunts)
+  store(tab, two_hunts)
   find(tab, "Oradilla grallator")
   tab.click("Hint")
   expect selected_name(tab) == "Mater omnium" and stage(tab) == ["Merebina clavata", "1 of 5"]

@@ -1,9 +1,13 @@
 import test_tabs { BoundingBox, BrowserTab, css, wait }
 import ./evolution { tree_of_life }
 import ./names { name_of }
+import ./testing/notebooks {
+  SavedNotebook, expedition_beginning_with, store, store_finds, three_star_finds,
+}
 import ./testing/ruler { center_of }
+import ./testing/species { galedotha_ungulata, lamacira_erecta }
 import ./testing/steps {
-  climb, drawing, drawing_of, find, greatest_tip, selected_name, store_finds, way_to_first,
+  climb, drawing, drawing_of, find, greatest_tip, selected_name, way_to_first,
 }
 import ./testing/windows { WindowSize, is_in_window, open_page }
 import ./tree { root }
@@ -172,7 +176,7 @@ test "on a phone held sideways, the first find's film opens with its name, stars
 
 test "so does a later find's film, and an ancestry" {
   tab = open_page(size: (740, 360), pointer: :finger)
-  store_finds(tab, [41_519])
+  store_finds(tab, [lamacira_erecta])
   find(tab, "Oradilla grallator")
   tab.tap("Place the specimen here")
   expect tab.texts(css(".film :is(h2, .stars)")) == ["Oradilla grallator", "★★★"]
@@ -189,13 +193,13 @@ test "every kind of film opens with its name, stars and animal, in any window do
   width = each(320, 568, 1400)
   (tab, tree) = (open_page(size: (width, 340), pointer: :finger), tree_of_life())
   longest_name = greatest_tip(tree, id => name_of(tree, id).size)
-  hunt = "\"expedition\":\{\"base\":0,\"specimens\":[{longest_name},13,15,16,17]}"
+  expedition = expedition_beginning_with(longest_name)
   for i, height in [340, 341, 400, 460, 520, 521, 600] {
     tab.resize(width, height)
 
     // First finds, which have more to say, take turns with later ones.
-    cabinet = if i % 2 == 0 { "" } else { `{"species":12,"misses":0,"hints":0}` }
-    tab.store(:local, "notebook", "\{\"cabinet\":[{cabinet}],{hunt}}")
+    cabinet = three_star_finds(if i % 2 == 0 { [] } else { [galedotha_ungulata] })
+    store(tab, SavedNotebook { cabinet, expedition })
     for control in ["Ancestry", "Place the specimen here"] {
       find(tab, name_of(tree, longest_name))
       tab.tap(control)

@@ -1,6 +1,8 @@
 import test_tabs { css }
 import ./evolution { tree_of_life }
-import ./testing/steps { find, mount_at, name_in_hand, store_finds }
+import ./testing/notebooks { saved_text, store_finds }
+import ./testing/species { lamomica_fimbriata }
+import ./testing/steps { find, mount_at, name_in_hand }
 import ./testing/windows { open_page }
 
 with test_tabs
@@ -17,11 +19,11 @@ test "a link gives a friend that very animal, doesn't name it, and changes nothi
   set_time_limit(2m)
   tab = open_page()
   tab.click("Hint")
-  saved = tab.stored(:local, "notebook")
+  saved = saved_text(tab)
   find(tab, "Rhoduna striata")
   tab.click("Copy a puzzle link")
   expect tab.has_text(css(".toasts"), "Puzzle link copied.")
-  expect tab.stored(:local, "notebook") == saved and tab.address() == "/"
+  expect saved_text(tab) == saved and tab.address() == "/"
 
   link = tab.copied() else panic("it was copied")
   expect not ["rhoduna", "striata"].any(word => link.lower_ascii().contains(word))
@@ -31,7 +33,7 @@ test "a link gives a friend that very animal, doesn't name it, and changes nothi
 test "an ancestor offers no link, but a species in her cabinet does, on an expedition too" {
   set_time_limit(2m)
   tab = open_page()
-  store_finds(tab, [24_305])
+  store_finds(tab, [lamomica_fimbriata])
   find(tab, "Umbrosida laevis")
   expect not tab.is_visible("Copy a puzzle link")
   mount_at(tab, "Merebina clavata")

@@ -2,6 +2,7 @@
 import test_tabs { BrowserTab, css }
 import ./evolution { tree_of_life }
 import ./names { name_of }
+import ./testing/notebooks { SavedNotebook, expedition_beginning_with, store }
 import ./testing/steps {
   climb, drawing, find, greatest_tip, mount_at, scattered_tips, selected_name, way_to_first,
 }
@@ -18,11 +19,7 @@ fn is_all_in_sight(tab: BrowserTab) -> Bool {
 // Puts her on an expedition, with the specimen whose features make the tray tallest.
 fn hunt_wordiest(tab: BrowserTab, tree: Tree) {
   wordiest = greatest_tip(tree, id => tree.genome(id).features.sum(feature => feature.label.size))
-  tab.store(
-    :local,
-    "notebook",
-    "\{\"expedition\":\{\"base\":0,\"specimens\":[{wordiest},13,15,16,17]}}",
-  )
+  store(tab, SavedNotebook { expedition: expedition_beginning_with(wordiest) })
   expect tab.is_visible("1 of 5")
 }
 

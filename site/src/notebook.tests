@@ -1,5 +1,10 @@
 import json
 import ./evolution { tree_of_life }
+import ./testing/notebooks { SavedExpedition, SavedNotebook, merebinas_five, three_star_finds }
+import ./testing/species {
+  arctagix_grallator, galedotha_unguifera, galedotha_ungulata, halenera_murina, lamomica_fimbriata,
+  merebina_clavata, oradilla_grallator, rhoduna_striata, xanecodon_anota, xanecodon_cygnea,
+}
 
 test "a specimen goes in the cabinet with what it cost, and the next starts afresh" {
   tree = tree_of_life()
@@ -36,9 +41,6 @@ test "the next specimen is the first that will do from where the search begins" 
   expect found == [40_001, 40_002, 12_345, 49_999, 12, 13, 30_002]
 }
 
-const oradilla = 25_795
-const merebina = 10
-
 fn in_hand(notebook: Notebook, tree: Tree) -> SpeciesId {
   SpeciesId(notebook.specimen(tree) else panic("there's a specimen"))
 }
@@ -47,13 +49,15 @@ test "an expedition keeps its own hints and misses, and hands back the specimen 
   tree = tree_of_life()
   var notebook = Notebook.new()
   notebook.count_hint(tree)
-  expect not notebook.place(tree, 12, 7)
-  notebook.mount(tree, merebina, 1)
+  expect not notebook.place(tree, galedotha_ungulata, 7)
+  notebook.mount(tree, merebina_clavata, 1)
 
   // What was wrong for the specimen that's set aside may be right for one of the five.
-  expect notebook.standing(tree, 12) == :open and notebook.standing(tree, oradilla) == :open
-  expect not notebook.place(tree, oradilla, 7) and not notebook.place(tree, oradilla, 7)
-  expect notebook.standing(tree, oradilla) == :tried
+  expect notebook.standing(tree, galedotha_ungulata) == :open
+    and notebook.standing(tree, oradilla_grallator) == :open
+  expect not notebook.place(tree, oradilla_grallator, 7)
+    and not notebook.place(tree, oradilla_grallator, 7)
+  expect notebook.standing(tree, oradilla_grallator) == :tried
   for number in 1..=5 {
     if number == 3 { notebook.count_hint(tree) }
     expect notebook.plates.is_empty() and notebook.place(tree, in_hand(notebook, tree), 7)
@@ -61,11 +65,11 @@ test "an expedition keeps its own hints and misses, and hands back the specimen 
   }
 
   expect notebook.cabinet.map(entry => entry.stars()) == [2, 3, 2, 3, 3]
-  expect notebook.plates == [Plate { base: merebina, finds: notebook.cabinet }]
-  expect notebook.under_way(tree) is none and notebook.standing(tree, oradilla) == :open
-  expect notebook.place(tree, oradilla, 7)
-  expect notebook.cabinet[5] == Entry { species: oradilla, misses: 1, hints: 1 }
-  expect notebook.mount(tree, merebina, 2) fails Refusal.too_few
+  expect notebook.plates == [Plate { base: merebina_clavata, finds: notebook.cabinet }]
+  expect notebook.under_way(tree) is none and notebook.standing(tree, oradilla_grallator) == :open
+  expect notebook.place(tree, oradilla_grallator, 7)
+  expect notebook.cabinet[5] == Entry { species: oradilla_grallator, misses: 1, hints: 1 }
+  expect notebook.mount(tree, merebina_clavata, 2) fails Refusal.too_few
 }
 
 test "the specimen that's set aside is never one of the five" {
@@ -74,18 +78,18 @@ test "the specimen that's set aside is never one of the five" {
   for seed in 0..20 {
     var notebook = Notebook.new()
     notebook.mount(tree, 25_784, seed)
-    expect notebook.under_way(tree) is some(trip) and not trip.specimens.has(oradilla)
+    expect notebook.under_way(tree) is some(trip) and not trip.specimens.has(oradilla_grallator)
   }
 
   // It's one of the only five here.
-  var notebook = Notebook { search_from: 12 }
-  expect notebook.mount(tree, merebina, 1) fails Refusal.too_few
+  var notebook = Notebook { search_from: galedotha_ungulata }
+  expect notebook.mount(tree, merebina_clavata, 1) fails Refusal.too_few
 }
 
 test "only one runs at a time, and giving up one that's over leaves the next alone" {
   tree = tree_of_life()
   var notebook = Notebook.new()
-  notebook.mount(tree, merebina, 1)
+  notebook.mount(tree, merebina_clavata, 1)
   first = copy (notebook.under_way(tree)?.specimens else [])
   expect notebook.mount(tree, 2, 1) fails Refusal.one_at_a_time
   notebook.give_up(tree, first)
@@ -97,52 +101,52 @@ test "only one runs at a time, and giving up one that's over leaves the next alo
 }
 
 test "a saved expedition counts only if its specimens keep the rules" {
-  (base, ids, counts) = each(
-    (10, "12,13,15,16,17", true),
-    (10, "12,13,15,16,12", false),     // A repeat.
-    (10, "12,13,15,16,14", false),     // An ancestor.
-    (10, "12,13,15,16,25793", false),  // From elsewhere.
-    (0, "12,13,15,16,4682", false),    // A twin.
-    (0, "12,13,15,16,24305", false),   // In the cabinet.
-    (0, "12,13,15,16,25795", false),   // Set aside.
-    (0, "12,13,15,16,50000", false),
+  (base, last, counts) = each(
+    (merebina_clavata, xanecodon_cygnea, true),
+    (merebina_clavata, galedotha_ungulata, false),  // A repeat.
+    (merebina_clavata, xanecodon_anota, false),     // An ancestor.
+    (merebina_clavata, arctagix_grallator, false),  // From elsewhere.
+    (root, halenera_murina, false),                 // A twin.
+    (root, lamomica_fimbriata, false),              // In the cabinet.
+    (root, oradilla_grallator, false),              // Set aside.
+    (root, species_count, false),                   // No such species.
   )
-  tree = tree_of_life()
-  cabinet = `[{"species":24305,"misses":0,"hints":0}]`
-  notebook = json.decode<Notebook>(
-    "\{\"cabinet\":{cabinet},\"expedition\":\{\"base\":{base},\"specimens\":[{ids}]}}"
-  )
-  expect notebook.specimen(tree) == (if counts { 12 } else { oradilla })
-}
+  saved = SavedNotebook {
+    cabinet: three_star_finds([lamomica_fimbriata]),
+    expedition: SavedExpedition { base, specimens: merebinas_five[..4] + [last] },
+  }
 
-const rhoduna = 48_918
+  notebook = json.decode<Notebook>(json.encode(saved))
+  expect notebook.specimen(tree_of_life())
+    == (if counts { galedotha_ungulata } else { oradilla_grallator })
+}
 
 test "a puzzle takes the specimen's place, and owes nothing for its hints and misses" {
   tree = tree_of_life()
   var notebook = Notebook.new()
   notebook.count_hint(tree)
-  expect not notebook.place(tree, rhoduna, 7)
-  expect notebook.accept_puzzle(tree, rhoduna) and notebook.place(tree, rhoduna, 7)
-  expect notebook.cabinet == [Entry { species: rhoduna, misses: 0, hints: 0 }]
+  expect not notebook.place(tree, rhoduna_striata, 7)
+  expect notebook.accept_puzzle(tree, rhoduna_striata) and notebook.place(tree, rhoduna_striata, 7)
+  expect notebook.cabinet == [Entry { species: rhoduna_striata, misses: 0, hints: 0 }]
 }
 
 test "a puzzle that can't be accepted has its reason, and changes nothing" {
   (id, obstacle) = each(
-    (0, Obstacle.extinct),
-    (14, Obstacle.extinct),
-    (4682, Obstacle.has_twin),
-    (12, Obstacle.collected),
-    (13, Obstacle.in_expedition),  // In hand.
-    (17, Obstacle.in_expedition),  // Still to come.
-    (oradilla, Obstacle.already_hers),
+    (root, Obstacle.extinct),
+    (xanecodon_anota, Obstacle.extinct),
+    (halenera_murina, Obstacle.has_twin),
+    (galedotha_ungulata, Obstacle.collected),
+    (galedotha_unguifera, Obstacle.in_expedition),  // In hand.
+    (xanecodon_cygnea, Obstacle.in_expedition),     // Still to come.
+    (oradilla_grallator, Obstacle.already_hers),
   )
   tree = tree_of_life()
   var notebook = Notebook {
     slips: Flat(Slips { hints: 1 }),
-    expedition: Expedition { base: merebina, specimens: [12, 13, 15, 16, 17] },
+    expedition: Expedition { base: merebina_clavata, specimens: merebinas_five },
   }
 
-  expect notebook.place(tree, 12, 7)
+  expect notebook.place(tree, galedotha_ungulata, 7)
   before = copy notebook
   expect notebook.obstacle_to(tree, SpeciesId(id)) == obstacle
   expect not notebook.accept_puzzle(tree, SpeciesId(id)) and notebook == before
@@ -151,20 +155,21 @@ test "a puzzle that can't be accepted has its reason, and changes nothing" {
 test "a puzzle waits for an expedition, which keeps its hints and misses" {
   tree = tree_of_life()
   var notebook = Notebook.new()
-  notebook.mount(tree, merebina, 1)
+  notebook.mount(tree, merebina_clavata, 1)
   notebook.count_hint(tree)
-  expect not notebook.place(tree, rhoduna, 7)
+  expect not notebook.place(tree, rhoduna_striata, 7)
   trip = notebook.under_way(tree) else panic("she's on one")
-  expect notebook.accept_puzzle(tree, rhoduna) and notebook.under_way(tree) == trip
+  expect notebook.accept_puzzle(tree, rhoduna_striata) and notebook.under_way(tree) == trip
   notebook.give_up(tree, trip.specimens)
-  expect notebook.specimen(tree) == rhoduna
+  expect notebook.specimen(tree) == rhoduna_striata
 }
 
 test "a puzzle doesn't revive a saved expedition that held the old specimen" {
   tree = tree_of_life()
   var notebook = Notebook {
-    expedition: Expedition { base: 0, specimens: [12, 13, 15, 16, oradilla] },
+    expedition: Expedition { base: root, specimens: merebinas_five[..4] + [oradilla_grallator] },
   }
 
-  expect notebook.accept_puzzle(tree, rhoduna) and notebook.specimen(tree) == rhoduna
+  expect notebook.accept_puzzle(tree, rhoduna_striata)
+    and notebook.specimen(tree) == rhoduna_striata
 }

@@ -1,8 +1,13 @@
 import test_tabs { BoundingBox, BrowserTab, css }
 import ./evolution { tree_of_life }
+import ./testing/notebooks { merebinas_five, store_finds }
+import ./testing/species {
+  arctagix_grallator, galedotha_unguifera, galedotha_ungulata, lamacira_erecta, lamomica_fimbriata,
+  loreparia_spinosa, loreparia_unguifera, oradilla_grallator, rhoduna_striata, xanecodon_cygnea,
+  zephibyla_fimbriata,
+}
 import ./testing/steps {
-  drawing, drawing_of, name_in_hand, open_drawer, scattered_tips, selected_name, store_finds,
-  upright_tree,
+  drawing, drawing_of, name_in_hand, open_drawer, scattered_tips, selected_name, upright_tree,
 }
 import ./testing/windows { desktop, open_page, phone }
 
@@ -34,7 +39,7 @@ test "a cabinet from before expeditions opens as it was, and has a family tree o
 test "a find from another bough puts the first animal at the foot, and a press goes to the map" {
   size = each(desktop, phone)
   tab = open_page(size: size)
-  store_finds(tab, [25_795, 25_793, 24_305, 48_918])
+  store_finds(tab, [oradilla_grallator, arctagix_grallator, lamomica_fimbriata, rhoduna_striata])
   open_drawer(tab, "Family tree")
   expect upright_tree(tab) == [
     "Mater omnium",
@@ -55,7 +60,7 @@ test "with no finds there's no tree, and one find stands alone" {
   tab = open_page()
   open_drawer(tab, "Family tree")
   expect tab.is_visible("Your finds will grow into a family tree here.")
-  store_finds(tab, [25_795])
+  store_finds(tab, [oradilla_grallator])
   expect tab.texts(css(".seat")) == ["Oradilla grallator ★★★"]
   expect tab.count(css(".upright > svg path")) == 0
 }
@@ -123,8 +128,21 @@ test "in the tallest tree of five, and in one of ten that has rows, nothing over
   set_time_limit(3m)
   size = each(desktop, (360, 740))
   tab = open_page(size: size)
-  five: List<Int> = [12, 13, 15, 4_681, 48_918]
-  for finds in [five, five + [16, 17, 24_305, 25_793, 25_795]] {
+  five: List<Int> = [
+    galedotha_ungulata,
+    galedotha_unguifera,
+    loreparia_unguifera,
+    zephibyla_fimbriata,
+    rhoduna_striata,
+  ]
+  more = [
+    loreparia_spinosa,
+    xanecodon_cygnea,
+    lamomica_fimbriata,
+    arctagix_grallator,
+    oradilla_grallator,
+  ]
+  for finds in [five, five + more] {
     store_finds(tab, finds)
     open_drawer(tab, "Family tree")
     boxes = tab.bounding_boxes(css(".member .picture, .member .name"))
@@ -139,7 +157,8 @@ test "nine finds stand abreast in a wide window and five on a phone, and one mor
   set_time_limit(2m)
   (size, most) = each((desktop, 9), (phone, 5))
   (tab, tree) = (open_page(size: size), tree_of_life())
-  finds = [12, 13, 15, 16, 17, 24_305, 25_793, 25_795, 48_918, 41_519]
+  finds = merebinas_five
+    + [lamomica_fimbriata, arctagix_grallator, oradilla_grallator, rhoduna_striata, lamacira_erecta]
   store_finds(tab, finds[..most])
   open_drawer(tab, "Family tree")
   tops = tab.bounding_boxes(css(".seat .find .picture")).map(box => box.y)

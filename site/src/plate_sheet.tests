@@ -1,5 +1,7 @@
 import test_tabs { css }
 import ./evolution { tree_of_life }
+import ./testing/notebooks { SavedNotebook, SavedPlate, merebinas_five, store, three_star_finds }
+import ./testing/species { merebina_clavata }
 import ./testing/steps {
   drawing, drawing_of, mount_at, name_in_hand, open_drawer, place_specimen, selected_name,
   upright_tree,
@@ -55,8 +57,8 @@ test "five finds by eye at Merebina clavata earn gold, and a plate of eight spec
 
 test "Escape leads from a plate back to the drawer that it was opened from" {
   tab = open_page()
-  finds = [12, 13, 15, 16, 17].map(id => "\{\"species\":{id},\"misses\":0,\"hints\":0}")
-  tab.store(:local, "notebook", "\{\"plates\":[\{\"base\":10,\"finds\":[{finds.join(",")}]}]}")
+  plate = SavedPlate { base: merebina_clavata, finds: three_star_finds(merebinas_five) }
+  store(tab, SavedNotebook { plates: [plate] })
   open_drawer(tab, "Plates")
   tab.click(css(".plate-card"))
   expect tab.texts(css("dialog h2")) == ["Merebina clavata"]

@@ -2,6 +2,8 @@ import test_tabs { css }
 import ./art/color { Color }
 import ./evolution { tree_of_life }
 import ./names { name_of }
+import ./testing/notebooks { store_finds }
+import ./testing/species { arctagix_grallator, oradilla_grallator }
 import ./testing/steps { climb, drawing, drawing_of }
 import ./testing/windows { open_page }
 
@@ -11,7 +13,7 @@ fn rgb(color: Color) -> Text { "rgb({color.red} {color.green} {color.blue})" }
 
 test "the specimen is painted in its own colors" {
   tab = open_page()
-  shapes = animal.draw(Look.of(tree_of_life().genome(25_795)))
+  shapes = animal.draw(Look.of(tree_of_life().genome(oradilla_grallator)))
   expect drawing(tab, ".tray").size == shapes.size
   for i, shape in shapes {
     path = css(".tray .animal path:nth-child({i + 1})")
@@ -41,13 +43,13 @@ test "the pictures on the map, the cards and the trail are of the species that t
 test "the pictures in the search, at a tip and in the cabinet are of their species" {
   set_time_limit(2m)
   tab = open_page()
-  cousin = drawing_of(tree_of_life().genome(25_793))
+  cousin = drawing_of(tree_of_life().genome(arctagix_grallator))
   tab.type("Find a species", "Arctagix grallator")
   expect drawing(tab, "[role=option]") == cousin
   tab.press("enter")
   expect drawing(tab, ".tip-picture") == cousin
 
-  tab.store(:local, "notebook", `{"cabinet":[{"species":25793,"misses":0,"hints":0}]}`)
+  store_finds(tab, [arctagix_grallator])
   tab.click(css(".trail button:first-child"))
   tab.click("Cabinet 1")
   expect drawing(tab, "button.niche") == cousin

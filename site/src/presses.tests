@@ -1,8 +1,14 @@
 import test_tabs { BrowserTab, css, wait }
 import ./evolution { tree_of_life }
 import ./point { Point, point }
+import ./testing/notebooks {
+  SavedNotebook, expedition_ending_with, merebinas_five, saved_notebook, store, store_finds,
+}
 import ./testing/ruler { center_of }
-import ./testing/steps { find, name_in_hand, open_drawer, selected_name, store_finds }
+import ./testing/species {
+  halacera_fulgurata, lamacira_erecta, lamomica_fimbriata, rhoduna_striata, xanecodon_cygnea,
+}
+import ./testing/steps { find, name_in_hand, open_drawer, selected_name }
 import ./testing/windows { Pointer, desktop, open_page, phone, press_at }
 
 with test_tabs
@@ -66,9 +72,6 @@ test "a double click on See both on the tree leaves the same two on the map" {
 // Each `press` opens or closes a sheet, and the other steps lead up to one.
 type Step = press(Text) | click(Text) | search(Text) | open_link(Text)
 
-const four_finds = `[{"species":12,"misses":0,"hints":0},{"species":13,"misses":0,"hints":0},`
-  + `{"species":15,"misses":0,"hints":0},{"species":16,"misses":0,"hints":0}]`
-
 fn tour() -> List<Step> {
   [
     :press("Field guide"),
@@ -124,8 +127,10 @@ fn tour() -> List<Step> {
 // What she sees after each press of the tour. The specimens are left out, since they're random.
 fn take_tour(tab: BrowserTab, press: fn(Point)) -> List<Text> {
   tab.set_frame_rate(2)
-  expedition = "\{\"base\":2,\"specimens\":[12,13,15,16,17],\"finds\":{four_finds}}"
-  tab.store(:local, "notebook", "\{\"expedition\":{expedition}}")
+  store(tab, SavedNotebook {
+    expedition: expedition_ending_with(xanecodon_cygnea, halacera_fulgurata),
+  })
+
   tab.visit("/")
   var seen = List<Text>()
   for step in tour() {
@@ -170,7 +175,7 @@ test "wherever a press outside a sheet closes it, a second one there does nothin
 
 test "the second half of a double tap doesn't wind on the film that the first half opened" {
   tab = open_page(size: phone, pointer: :finger)
-  store_finds(tab, [41_519, 12, 13, 15, 16, 17, 48_918, 24_305])
+  store_finds(tab, [lamacira_erecta] + merebinas_five + [rhoduna_striata, lamomica_fimbriata])
   open_drawer(tab, "Shelves")
   tab.click("Play the ancestry of Rhoduna striata")
   slider = middle(tab, "Time")
@@ -231,5 +236,5 @@ test "Enter pressed twice on Hint takes two hints" {
   tab.press_in("Hint", "enter")
   tab.press("enter")
   expect selected_name(tab) == "Quiligys cochleata"
-  expect (tab.stored(:local, "notebook") else "").contains(`"hints":2`)
+  expect saved_notebook(tab).hints == 2
 }

@@ -1,11 +1,13 @@
 // The notebook's saved form. It's spelled out here, since people's browsers hold this very text.
 import test_tabs { css }
-import ./testing/steps { two_hunts }
+import ./testing/notebooks { saved_text }
 import ./testing/windows { open_page }
 
 with test_tabs
 
 test "a hint on an expedition is saved with the expedition, and the rest as it was" {
+  two_hunts = `{"ruled_out":[48918],`
+    + `"expedition":{"base":10,"specimens":[12,13,15,16,17],"ruled_out":[13],"hints":1}}`
   tab = open_page()
   tab.store(:local, "notebook", two_hunts)
   tab.click("Hint")
@@ -22,4 +24,18 @@ test "the text of a notebook that can't be read is kept when a new one is saved 
   tab.click("Hint")
   expect tab.texts(css(".count")) == ["0"]
   expect tab.stored(:local, "notebook.unread") == damaged
+}
+
+test "what a saved notebook leaves out is as it is in a new one" {
+  (saved, count, stage) = each(
+    (`{}`, "0", ""),
+    (`{"cabinet":[{"species":25795,"misses":0,"hints":0}]}`, "1", ""),
+    (`{"expedition":{"base":10,"specimens":[12,13,15,16,17]}}`, "0", "1 of 5"),
+  )
+  tab = open_page()
+  tab.store(:local, "notebook", saved)
+  expect tab.texts(css(".count")) == [count] and tab.texts(css(".stage")).join("") == stage
+  tab.click("Hint")
+  expect tab.stored(:local, "notebook.unread") is none
+  expect (saved_text(tab) else "").contains(`"ruled_out":[],"hints":1`)
 }

@@ -1,6 +1,10 @@
 import test_tabs { BrowserTab, css }
 import ./evolution { tree_of_life }
+import ./testing/notebooks { six_surveyed, store }
 import ./testing/ruler { is_inside }
+import ./testing/species {
+  ambrecosa_clavata, halacera_fulgurata, rhoduna_striata, xanecodon_cygnea,
+}
 import ./testing/steps {
   drawing, drawing_of, find, name_in_hand, open_drawer, place_specimen, selected_name,
 }
@@ -73,21 +77,12 @@ test "twelve stars at a founder earn silver, which a later bronze there doesn't 
   expect tab.count(css(".plate-card")) == 2
 }
 
-// Six founders are surveyed, and an expedition at `base` has one specimen to go, which is `last`.
-fn all_but_one(base: Int, last: Int) -> Text {
-  finds = [12, 13, 15, 16, 17].map(id => "\{\"species\":{id},\"misses\":0,\"hints\":0}")
-  six = [2, 10_910, 20_001, 27_858, 35_716, 40_978].map(
-    id => "\{\"base\":{id},\"finds\":[{finds.join(",")}]}"
-  )
-  "\{\"plates\":[{six.join(",")}],\"expedition\":\{\"base\":{base},"
-    + "\"specimens\":[12,13,15,16,{last}],\"finds\":[{finds[..4].join(",")}]}}"
-}
-
 test "the seventh founder is celebrated, and a second plate from the first isn't" {
   set_time_limit(3m)
-  (base, last, count) = each((45_490, 48_918, 7), (2, 17, 6))
+  (base, last, count) =
+    each((ambrecosa_clavata, rhoduna_striata, 7), (halacera_fulgurata, xanecodon_cygnea, 6))
   tab = open_page()
-  tab.store(:local, "notebook", all_but_one(base, last))
+  store(tab, six_surveyed(base, last))
   _ = place_specimen(tab, tree_of_life())
   expect tab.is_visible("The survey is complete!") == (count == 7)
   tab.click("Back to the tree")
@@ -122,7 +117,7 @@ test "the guide tells of expeditions, the survey and puzzle links" {
 test "nothing that she does on an expedition takes a medal, or a star from the specimen set aside" {
   set_time_limit(4m)
   (tab, tree) = (open_page(), tree_of_life())
-  tab.store(:local, "notebook", all_but_one(2, 17))
+  store(tab, six_surveyed(halacera_fulgurata, xanecodon_cygnea))
   tab.click("Hint")
   _ = place_specimen(tab, tree)
   tab.click("Back to the tree")
@@ -161,7 +156,7 @@ test "however she leaves the fifth film, the plate opens at its title, even in a
   set_time_limit(3m)
   is_by_escape = each(true, false)
   tab = open_page(size: (932, 430))
-  tab.store(:local, "notebook", all_but_one(2, 17))
+  store(tab, six_surveyed(halacera_fulgurata, xanecodon_cygnea))
   find(tab, "Xanecodon cygnea")
   tab.click("Place the specimen here")
   if is_by_escape { tab.press("escape") } else { tab.double_click("See your plate") }

@@ -1,7 +1,11 @@
 import test_tabs { css, wait }
 import ../evolution { tree_of_life }
+import ../testing/notebooks { store_finds }
 import ../testing/ruler { center_of, species_of }
-import ../testing/steps { find, scattered_tips, selected_name, store_finds }
+import ../testing/species {
+  galedotha_ungulata, galubalis_cochleata, oradilla_grallator, rhoderix_viridis, rhoduna_striata,
+}
+import ../testing/steps { find, scattered_tips, selected_name }
 import ../testing/windows { desktop, open_page, phone, press_at }
 
 with test_tabs
@@ -13,7 +17,7 @@ test "a find is starred on its picture, and its neighbors aren't" {
   tab.click("Place the specimen here")
   tab.click("Next specimen")
   find(tab, "Umbrosida laevis")
-  expect species_of(tab, ".find") == [25_795]
+  expect species_of(tab, ".find") == [oradilla_grallator]
   picture = tab.bounding_box(css(".medallion[data-species='25795'] > circle"))
   expect picture.overlaps(tab.bounding_box(css(".find")))
 }
@@ -22,13 +26,13 @@ test "zoomed right out, a star is where its find's pin points, and a press on it
   set_time_limit(2m)
   size = each(desktop, phone)
   tab = open_page(size: size)
-  store_finds(tab, [25_795, 48_918, 12])
+  store_finds(tab, [oradilla_grallator, rhoduna_striata, galedotha_ungulata])
   find(tab, "Rhoduna striata")
   tab.click("Whole tree")
   for _ in 0..2 { tab.click("Zoom out") }
 
   (stars, pin) = (tab.bounding_boxes(css(".find")), tab.bounding_box(css(".pin")))
-  expect species_of(tab, ".find") == [25_795, 48_918, 12]
+  expect species_of(tab, ".find") == [oradilla_grallator, rhoduna_striata, galedotha_ungulata]
   expect stars.all(star => star.width > 12.0 and star.overlaps(tab.bounding_box(css("#map"))))
   expect (center_of(stars[1]) - point(center_of(pin).x, pin.y + pin.height + 10.0)).length() < 2.0
 
@@ -55,7 +59,8 @@ test "on a phone, a tap on the star of a friend's puzzle goes to that species" {
 }
 
 test "on a phone, a tap on a star near the foot of the map goes to that find" {
-  (id, name) = each((41_622, "Galubalis cochleata"), (41_086, "Rhoderix viridis"))
+  (id, name) =
+    each((galubalis_cochleata, "Galubalis cochleata"), (rhoderix_viridis, "Rhoderix viridis"))
   tab = open_page(size: phone, pointer: :finger)
   store_finds(tab, [id])
   tab.tap(css(".find"))

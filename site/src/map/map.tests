@@ -2,8 +2,10 @@ import test_tabs { BrowserTab, css, wait }
 import ../evolution { tree_of_life }
 import ../names { name_of }
 import ../point { Point, point }
+import ../testing/notebooks { store_finds }
 import ../testing/ruler { center_of }
-import ../testing/steps { find, selected_name, store_finds }
+import ../testing/species { lamacira_erecta, oradilla_grallator }
+import ../testing/steps { find, selected_name }
 import ../testing/windows { Pointer, open_page, phone, press_at }
 
 with test_tabs
@@ -28,8 +30,8 @@ test "wherever a star or a picture lies on the map, one press goes to its specie
   set_time_limit(5m)
   pointer = each(Pointer.finger, Pointer.mouse)
   (tab, tree) = (open_page(size: phone, pointer: pointer), tree_of_life())
-  store_finds(tab, [41_519])
-  for (target, id) in [(".find", 41_519), (".medallion[data-species='1'] > circle", 1)] {
+  store_finds(tab, [lamacira_erecta])
+  for (target, id) in [(".find", lamacira_erecta), (".medallion[data-species='1'] > circle", 1)] {
     // Most of these are along the foot, where the trail grows as she arrives.
     for (x, y) in [(40, 50), (250, 70)][..] + List.filled_by(6, i => (70 + 40 * i, 224)) {
       bring(tab, css(target), point(F64(x), F64(y)))
@@ -43,7 +45,7 @@ test "wherever a star or a picture lies on the map, one press goes to its specie
 test "a press on any part of a star goes to its find, even inside the common ancestor's ring" {
   set_time_limit(3m)
   tab = open_page(size: phone, pointer: :finger)
-  store_finds(tab, [25_795])
+  store_finds(tab, [oradilla_grallator])
 
   // These are its middle and the ends of its five arms.
   for (x, y) in [(0, 0), (0, -9), (8, -3), (5, 7), (-5, 7), (-8, -3)] {

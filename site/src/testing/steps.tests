@@ -92,12 +92,6 @@ pub fn upright_tree(tab: BrowserTab) -> List<Text> {
   })
 }
 
-// Saves a cabinet as the page did before there were expeditions. Each find has three stars.
-pub fn store_finds(tab: BrowserTab, ids: [Int]) {
-  entries = ids.map(id => "\{\"species\":{id},\"misses\":0,\"hints\":0}")
-  tab.store(:local, "notebook", "\{\"cabinet\":[{entries.join(",")}]}")
-}
-
 // Living species from all over the tree.
 pub fn scattered_tips(tree: Tree, count: Size) -> List<Int> {
   tips = List.filled_by(tree.size(), id => id).filter(id => tree.is_living(id))
@@ -114,7 +108,3 @@ pub fn open_drawer(tab: BrowserTab, title: Str) {
   tab.press("c")
   tab.click(title)
 }
-
-// An ordinary hunt and an expedition, each with slips of its own.
-pub const two_hunts = `{"ruled_out":[48918],`
-  + `"expedition":{"base":10,"specimens":[12,13,15,16,17],"ruled_out":[13],"hints":1}}`
