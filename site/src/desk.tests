@@ -1,7 +1,7 @@
-import test_tabs { BrowserTab, css }
+import test_tabs { css }
 import ./evolution { tree_of_life }
 import ./names { name_of }
-import ./testing/notebooks { SavedNotebook, saved_notebook, saved_text, store, store_finds }
+import ./testing/notebooks { SavedNotebook, saved_notebook, store, store_finds }
 import ./testing/species { arctagix_grallator, oradilla_grallator, umbrosida_laevis }
 import ./testing/steps {
   climb, drawing, drawing_of, find, selected_name, species_in_hand, way_to_first,
@@ -135,37 +135,6 @@ test "specimen after specimen is one of a kind, and they come from all over the 
 
   // Near neighbors would all descend from the same great-grandchild of the first animal.
   expect Set.of(placed.map(id => tree.lineage(id)[3])).size >= 4
-}
-
-test "a double click on Hint takes one hint" {
-  tab = open_page()
-  tab.double_click("Hint")
-  expect saved_notebook(tab).hints == 1
-  expect selected_name(tab) == "Alaba ungulata"
-}
-
-// The hints and wrong guesses that she's been charged for, with this specimen and those before it.
-fn charges(tab: BrowserTab) -> Int {
-  if saved_text(tab) is none { return 0 }
-  book = saved_notebook(tab)
-  book.hints + book.ruled_out.size + book.cabinet.sum(entry => entry.hints + entry.misses)
-}
-
-test "no double click costs more than the one press that she meant" {
-  set_time_limit(3m)
-  (species, control, cost) = each(
-    ("Alaba ungulata", "Hint", 1),
-    ("Arctagix grallator", "Hint", 1),
-    ("Oradilla grallator", "Hint", 0),
-    ("Arctagix grallator", "Place the specimen here", 1),
-    ("Oradilla grallator", "Place the specimen here", 0),
-    // This card gives way to a tip that's the wrong one, and to its Place button.
-    ("Oradilla pennata", css(".branch:nth-of-type(2)"), 0),
-  )
-  tab = open_page()
-  find(tab, species)
-  tab.double_click(control)
-  expect charges(tab) == cost
 }
 
 test "a saved notebook that rules out its own specimen doesn't stop her from placing it" {

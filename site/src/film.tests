@@ -61,13 +61,6 @@ test "leaving in the middle of the film doesn't lose the specimen" {
   expect tab.texts(css(".tray h2")) == ["Specimen no. 2"]
 }
 
-test "a double click on Place doesn't close the film that it opens" {
-  tab = open_page()
-  climb(tab, way_to_first)
-  tab.double_click("Place the specimen here")
-  expect tab.is_visible("Next specimen")
-}
-
 test "between two species, the animal passes through shapes that are neither" {
   tab = open_page()
   climb(tab, [1])

@@ -37,15 +37,13 @@ test "a species is picked on the map, and the trail leads back" {
   expect selected_name(tab) == "Mater omnium"
 }
 
-test "a double click takes one branch, and a drag that ends on a species doesn't pick it" {
+test "a drag that ends on a species doesn't pick it" {
   tab = open_page()
   tab.drag(
     css(".medallion[data-species='1'] > circle"),
     css(".medallion[data-species='2'] > circle"),
   )
   expect selected_name(tab) == "Mater omnium"
-  tab.double_click(css(".branch:nth-of-type(1)"))
-  expect selected_name(tab) == "Alaba hexapus"
 }
 
 test "a flight that's interrupted by another ends at the second species" {

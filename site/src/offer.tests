@@ -175,9 +175,9 @@ test "a puzzle that's accepted in one tab is in hand in another, which stops off
   expect name_in_hand(other, tree_of_life()) == "Rhoduna striata"
 }
 
-test "on a phone, the whole animal and both answers are in sight, and a double press is one" {
+test "on a phone, the whole animal and both answers are in sight" {
   set_time_limit(2m)
-  (saved, start) = each((SavedNotebook {}, "Mater omnium"), (at_merebina(2), "Merebina clavata"))
+  saved = each(SavedNotebook {}, at_merebina(2))
   tab = open_page(size: phone)
   store(tab, saved)
   tab.visit(link_to(rhoduna_striata))
@@ -187,7 +187,4 @@ test "on a phone, the whole animal and both answers are in sight, and a double p
   for part in tab.bounding_boxes(css("dialog :is(h2, .portrait, p)")) {
     expect is_inside(part, sheet) and not part.overlaps(footer)
   }
-
-  tab.double_click("Accept the puzzle")
-  expect selected_name(tab) == start and not tab.is_visible("1 of 5") and not is_asking(tab)
 }

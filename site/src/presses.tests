@@ -1,14 +1,16 @@
+// Double clicks and double taps, wherever they land. map/map.tests has single presses on the map.
 import test_tabs { BrowserTab, css, wait }
 import ./evolution { tree_of_life }
 import ./point { Point, point }
 import ./testing/notebooks {
-  SavedNotebook, expedition_ending_with, merebinas_five, saved_notebook, store, store_finds,
+  SavedNotebook, at_merebina, expedition_ending_with, merebinas_five, saved_notebook, saved_text,
+  six_surveyed, store, store_finds,
 }
-import ./testing/ruler { center_of }
+import ./testing/ruler { center_of, is_inside }
 import ./testing/species {
   halacera_fulgurata, lamacira_erecta, lamomica_fimbriata, rhoduna_striata, xanecodon_cygnea,
 }
-import ./testing/steps { find, name_in_hand, open_drawer, selected_name }
+import ./testing/steps { climb, find, name_in_hand, open_drawer, selected_name, way_to_first }
 import ./testing/windows { Pointer, desktop, open_page, phone, press_at }
 
 with test_tabs
@@ -44,6 +46,17 @@ test "a double click on Accept starts at the first animal, and a click a second 
   expect selected_name(tab) == "Alaba hexapus"
 }
 
+test "on a phone, a double click on Accept leaves her at the start, on an expedition too" {
+  set_time_limit(2m)
+  (saved, start) = each((SavedNotebook {}, "Mater omnium"), (at_merebina(2), "Merebina clavata"))
+  tab = open_page(size: phone)
+  store(tab, saved)
+  tab.visit("/?puzzle=6123133222")
+  tab.double_click("Accept the puzzle")
+  expect selected_name(tab) == start and not tab.is_visible("1 of 5")
+  expect tab.count(css("dialog")) == 0
+}
+
 test "a double click on a founder's Expedition button begins the hunt at its base" {
   set_time_limit(2m)
   tab = open_page(has_flights: true)
@@ -67,6 +80,25 @@ test "a double click on See both on the tree leaves the same two on the map" {
   expect tab.texts(css(".pairing p"))
     == ["Lamomica fimbriata and Ceridalis piscina last shared an ancestor in Mater omnium."]
   expect tab.count(css(".pin")) == 2
+}
+
+test "a double click on Place doesn't close the film that it opens" {
+  tab = open_page()
+  climb(tab, way_to_first)
+  tab.double_click("Place the specimen here")
+  expect tab.is_visible("Next specimen")
+}
+
+test "a double click on See your plate leaves the plate open at its title, in a short window" {
+  set_time_limit(2m)
+  tab = open_page(size: (932, 430))
+  store(tab, six_surveyed(halacera_fulgurata, xanecodon_cygnea))
+  find(tab, "Xanecodon cygnea")
+  tab.click("Place the specimen here")
+  tab.double_click("See your plate")
+  for part in [".folio h2", ".folio :focus"] {
+    expect is_inside(tab.bounding_box(css(part)), tab.bounding_box(css("dialog")))
+  }
 }
 
 // Each `press` opens or closes a sheet, and the other steps lead up to one.
@@ -212,6 +244,54 @@ test "after a sheet closes, a press elsewhere counts at once, and one in the sam
   wait(400ms)
   press_at(tab, card, pointer: pointer)
   expect selected_name(tab) == "Halacera fulgurata"
+}
+
+test "a double click on Hint takes one hint" {
+  tab = open_page()
+  tab.double_click("Hint")
+  expect saved_notebook(tab).hints == 1
+  expect selected_name(tab) == "Alaba ungulata"
+}
+
+test "a double click on a card takes one branch" {
+  tab = open_page()
+  tab.double_click(css(".branch:nth-of-type(1)"))
+  expect selected_name(tab) == "Alaba hexapus"
+}
+
+// The hints and wrong guesses that she's been charged for, with this specimen and those before it.
+fn charges(tab: BrowserTab) -> Int {
+  if saved_text(tab) is none { return 0 }
+  book = saved_notebook(tab)
+  book.hints + book.ruled_out.size + book.cabinet.sum(entry => entry.hints + entry.misses)
+}
+
+test "no double click costs more than the one press that she meant" {
+  set_time_limit(3m)
+  (species, control, cost) = each(
+    ("Alaba ungulata", "Hint", 1),
+    ("Arctagix grallator", "Hint", 1),
+    ("Oradilla grallator", "Hint", 0),
+    ("Arctagix grallator", "Place the specimen here", 1),
+    ("Oradilla grallator", "Place the specimen here", 0),
+    // This card gives way to a tip that's the wrong one, and to its Place button.
+    ("Oradilla pennata", css(".branch:nth-of-type(2)"), 0),
+  )
+  tab = open_page()
+  find(tab, species)
+  tab.double_click(control)
+  expect charges(tab) == cost
+}
+
+test "a double click on a card, just where the Place button will appear, makes no guess" {
+  tab = open_page()
+  find(tab, "Arctagix erecta")
+  place = tab.bounding_box("Place the specimen here")
+  tab.click("Its parent")
+  card = css(".branch:nth-of-type(2)")
+  tab.point_at(card, 50.0, place.y + 3.0 - tab.bounding_box(card).y)
+  tab.double_click(card)
+  expect selected_name(tab) == "Arctagix erecta" and charges(tab) == 0
 }
 
 test "quick presses on a control that stays where it is all count" {

@@ -159,7 +159,7 @@ test "however she leaves the fifth film, the plate opens at its title, even in a
   store(tab, six_surveyed(halacera_fulgurata, xanecodon_cygnea))
   find(tab, "Xanecodon cygnea")
   tab.click("Place the specimen here")
-  if is_by_escape { tab.press("escape") } else { tab.double_click("See your plate") }
+  if is_by_escape { tab.press("escape") } else { tab.click("See your plate") }
   for part in [".folio h2", ".folio :focus"] {
     expect is_inside(tab.bounding_box(css(part)), tab.bounding_box(css("dialog")))
   }
