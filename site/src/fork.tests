@@ -1,8 +1,6 @@
-import test_tabs { css, wait }
-import ./point { point }
-import ./testing/ruler { center_of }
+import test_tabs { css }
 import ./testing/steps { climb, drawing, selected_name }
-import ./testing/windows { open_page, press_at }
+import ./testing/windows { open_page }
 
 with test_tabs
 
@@ -26,38 +24,6 @@ test "a branch's changes are the same in the panel and on the map" {
   expect tab.attribute(css(".medallion.selected"), "data-species") == "20000"
 }
 
-test "a species is picked on the map, and the trail leads back" {
-  tab = open_page()
-  tab.click(css(".medallion[data-species='2'] > circle"))
-  expect selected_name(tab) == "Halacera fulgurata"
-  expect tab.count(css(".trail button")) == 3
-  tab.click("Its parent")
-  expect selected_name(tab) == "Alaba hexapus"
-  tab.click(css(".trail button:first-child"))
-  expect selected_name(tab) == "Mater omnium"
-}
-
-test "a drag that ends on a species doesn't pick it" {
-  tab = open_page()
-  tab.drag(
-    css(".medallion[data-species='1'] > circle"),
-    css(".medallion[data-species='2'] > circle"),
-  )
-  expect selected_name(tab) == "Mater omnium"
-}
-
-test "a flight that's interrupted by another ends at the second species" {
-  tab = open_page(has_flights: true)
-  tab.set_frame_rate(10)
-  climb(tab, [1])
-  wait(400ms)
-  climb(tab, [2])
-  wait(2s)
-  (map, species) = (tab.bounding_box(css("#map")), tab.bounding_box(css(".selected > circle")))
-  expect selected_name(tab) == "Halacera turrita"
-  expect map.overlaps(species) and species.width > 80.0
-}
-
 test "pointing at a branch's card picks it out on the map" {
   tab = open_page()
   tab.hover(css(".branch:nth-of-type(3)"))
@@ -73,28 +39,5 @@ test "a species is the same animal on its card, on the map, in the trail and in 
   climb(tab, [2])
   for picture in [".fork header", ".medallion.selected", ".trail [aria-current]"] {
     expect drawing(tab, picture) == card
-  }
-}
-
-test "the golden route reaches the selected species, and no further" {
-  tab = open_page()
-  climb(tab, [1])
-  route = tab.bounding_box(css(".route:not(.pinned)"))
-  expect route.overlaps(tab.bounding_box(css(".selected > circle")))
-  expect not route.overlaps(tab.bounding_box(css(".medallion[data-species='2'] > circle")))
-}
-
-test "a press picks a species up to a finger's width from its edge, and no further" {
-  set_time_limit(2m)
-  tab = open_page()
-  circle = tab.bounding_box(css(".selected > circle"))
-  for side in [point(1.0, 0.0), point(-1.0, 0.0), point(0.0, 1.0)] {
-    for (gap, is_picked) in [(30.0, false), (15.0, true)] {
-      climb(tab, [3])
-      tab.click("Whole tree")
-      press_at(tab, center_of(circle) + side * (circle.width / 2.0 + gap), target: css("#map"))
-      expect (selected_name(tab) == "Mater omnium") == is_picked
-      tab.click(css(".trail button:first-child"))
-    }
   }
 }

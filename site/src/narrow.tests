@@ -23,6 +23,11 @@ fn hunt_wordiest(tab: BrowserTab, tree: Tree) {
   expect tab.is_visible("1 of 5")
 }
 
+test "the page is no wider than a small phone" {
+  tab = open_page(size: (360, 740), pointer: :finger)
+  expect not tab.overflows_horizontally(css("html"))
+}
+
 test "on a phone, the specimen, its features and each fork's cards are in sight together" {
   set_time_limit(2m)
   tab = open_page(size: phone)

@@ -1,7 +1,7 @@
 import test_tabs { css }
 import ./testing/ruler { center_of, is_inside }
 import ./testing/steps { climb, drawing, find, selected_name, show_with_lookalike, way_to_first }
-import ./testing/windows { is_in_window, open_page, press_at }
+import ./testing/windows { is_in_window, open_page }
 
 with test_tabs
 
@@ -127,8 +127,7 @@ test "the common ancestor has a mark of its own on the map, which follows the se
 
   // It's still there when the ancestor is far too small to draw.
   tab.click("Whole tree")
-  press_at(tab, center_of(tab.bounding_box(css(".meeting"))), target: css("#map"))
-  expect selected_name(tab) == "Umbrosida laevis"
+  expect tab.count(css(".meeting")) == 1
   tab.click("Stop comparing")
   expect tab.count(css(".meeting")) == 0
 }

@@ -61,6 +61,14 @@ fn spike_of(tab: BrowserTab, pin: Str) -> Point {
   point(center_of(box).x, box.y + box.height + 10.0)
 }
 
+test "the golden route reaches the selected species, and no further" {
+  tab = open_page()
+  climb(tab, [1])
+  route = tab.bounding_box(css(".route:not(.pinned)"))
+  expect route.overlaps(tab.bounding_box(css(".selected > circle")))
+  expect not route.overlaps(tab.bounding_box(css(".medallion[data-species='2'] > circle")))
+}
+
 test "the two lines of a comparison reach their species, and part at the common ancestor" {
   set_time_limit(2m)
   tab = open_page()

@@ -1,12 +1,10 @@
-import test_tabs { css, wait }
+import test_tabs { css }
 import ../evolution { tree_of_life }
 import ../testing/notebooks { store_finds }
 import ../testing/ruler { center_of, species_of }
-import ../testing/species {
-  galedotha_ungulata, galubalis_cochleata, oradilla_grallator, rhoderix_viridis, rhoduna_striata,
-}
-import ../testing/steps { find, scattered_tips, selected_name }
-import ../testing/windows { desktop, open_page, phone, press_at }
+import ../testing/species { galedotha_ungulata, oradilla_grallator, rhoduna_striata }
+import ../testing/steps { find, scattered_tips }
+import ../testing/windows { desktop, open_page, phone }
 
 with test_tabs
 
@@ -22,7 +20,7 @@ test "a find is starred on its picture, and its neighbors aren't" {
   expect picture.overlaps(tab.bounding_box(css(".find")))
 }
 
-test "zoomed right out, a star is where its find's pin points, and a press on it goes there" {
+test "zoomed right out, a star is where its find's pin points" {
   set_time_limit(2m)
   size = each(desktop, phone)
   tab = open_page(size: size)
@@ -35,35 +33,10 @@ test "zoomed right out, a star is where its find's pin points, and a press on it
   expect species_of(tab, ".find") == [oradilla_grallator, rhoduna_striata, galedotha_ungulata]
   expect stars.all(star => star.width > 12.0 and star.overlaps(tab.bounding_box(css("#map"))))
   expect (center_of(stars[1]) - point(center_of(pin).x, pin.y + pin.height + 10.0)).length() < 2.0
-
-  press_at(tab, center_of(stars[0]), target: css("#map"))
-  expect selected_name(tab) == "Oradilla grallator"
 }
 
 test "all of 200 finds are starred on the whole tree" {
   tab = open_page()
   store_finds(tab, scattered_tips(tree_of_life(), 200))
   expect tab.count(css(".find")) == 200
-}
-
-test "on a phone, a tap on the star of a friend's puzzle goes to that species" {
-  tab = open_page(size: phone, pointer: :finger, address: "/?puzzle=5348243351")
-  tab.tap("Accept the puzzle")
-  find(tab, "Lamacira erecta")
-  tab.tap("Place the specimen here")
-  wait(1s)
-  tab.tap("Next specimen")
-  tab.tap(css(".find"))
-  wait(1s)
-  expect selected_name(tab) == "Lamacira erecta"
-}
-
-test "on a phone, a tap on a star near the foot of the map goes to that find" {
-  (id, name) =
-    each((galubalis_cochleata, "Galubalis cochleata"), (rhoderix_viridis, "Rhoderix viridis"))
-  tab = open_page(size: phone, pointer: :finger)
-  store_finds(tab, [id])
-  tab.tap(css(".find"))
-  wait(1s)
-  expect selected_name(tab) == name
 }

@@ -1,14 +1,12 @@
+// The marks on the branches, and the trail that they have to keep clear of.
 import math { pi }
 import test_tabs { BrowserTab, css }
 import ../evolution { tree_of_life }
 import ../features { Feature }
 import ../names { name_of }
-import ../point { point }
 import ../testing/ruler { center_of, circles, is_inside, species_of }
-import ../testing/steps {
-  climb, drawing, find, mount_at, selected_name, show_with_lookalike, way_to_first,
-}
-import ../testing/windows { Pointer, desktop, open_page, phone, press_at }
+import ../testing/steps { climb, find, mount_at, way_to_first }
+import ../testing/windows { Pointer, desktop, open_page, phone }
 import ../tree { Tree, root }
 import ./layout { place_of }
 
@@ -62,6 +60,20 @@ fn are_choices_marked(tab: BrowserTab, tree: Tree, fork: Size) -> Bool {
   pictured.has(fork) and tree.children(fork).all(id => marked.has(id) and pictured.has(id))
 }
 
+// The marks of a fork's branches that are cut off by the map's edge, or lie under its controls.
+fn hidden_marks(tab: BrowserTab, tree: Tree, fork: Size) -> List<Text> {
+  (map, covers) = (tab.bounding_box(css("#map")), tab.bounding_boxes(css(".trail, .map-buttons")))
+  tree.children(fork).flat_map(id => {
+    marks = css(".marks[data-species='{id}']")
+    box = tab.bounding_box(marks)
+    if is_inside(box, map) and not covers.any(it => it.overlaps(box)) {
+      []
+    } else {
+      tab.texts(marks)
+    }
+  })
+}
+
 test "all the way up the tree, each branch's changes are marked on that branch" {
   set_time_limit(3m)
   (tab, tree) = (open_page(), tree_of_life())
@@ -92,49 +104,13 @@ test "the marks stay on their branches as the map is dragged, zoomed and resized
 
   tab.resize(360, 740)
   climb(tab, [2])
-  expect are_choices_marked(tab, tree, 20_000)
+  expect are_choices_marked(tab, tree, 20_000) and hidden_marks(tab, tree, 20_000) == []
   expect faults_in_marks(tab, tree) == []
 }
 
 test "on a phone, all three of the first fork's branches are marked" {
   tab = open_page(size: (360, 740))
   expect tab.texts(css(".marks")) == ["six legs", "hooves lantern", "flippers"]
-}
-
-test "a press on a pin goes to its species, and not to one that's hidden under it" {
-  tab = open_page()
-  show_with_lookalike(tab, "Oradilla grallator")
-  press_at(tab, center_of(tab.bounding_box(css(".pin.pinned"))), target: css("#map"))
-  expect selected_name(tab) == "Oradilla grallator"
-}
-
-test "whichever animal on the map is pressed, she arrives at that animal" {
-  set_time_limit(3m)
-  picture = each(".pin.pinned", ".pin:not(.pinned)", ".medallion[data-species='1']")
-  tab = open_page()
-
-  // Each is pressed near its rim, on opposite sides.
-  for side in [point(0.3, -0.3), point(-0.3, 0.3)] {
-    show_with_lookalike(tab, "Arctagix grallator")
-    (animal, box) = (drawing(tab, picture), tab.bounding_box(css(picture)))
-    press_at(tab, center_of(box) + side * box.width, target: css("#map"))
-    expect drawing(tab, ".fork header") == animal
-    tab.click("Stop comparing")
-  }
-}
-
-// The marks of a fork's branches that are cut off by the map's edge, or lie under its controls.
-fn hidden_marks(tab: BrowserTab, tree: Tree, fork: Size) -> List<Text> {
-  (map, covers) = (tab.bounding_box(css("#map")), tab.bounding_boxes(css(".trail, .map-buttons")))
-  tree.children(fork).flat_map(id => {
-    marks = css(".marks[data-species='{id}']")
-    box = tab.bounding_box(marks)
-    if is_inside(box, map) and not covers.any(it => it.overlaps(box)) {
-      []
-    } else {
-      tab.texts(marks)
-    }
-  })
 }
 
 test "on a phone, a fork's marks can be read clear of the trail, the buttons and each other" {

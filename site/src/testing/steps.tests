@@ -16,6 +16,14 @@ pub fn climb(tab: BrowserTab, branches: [Int]) {
   for branch in branches { tab.click(css(".branch:nth-of-type({branch})")) }
 }
 
+// Spreads two fingers on a phone's map to twice as far apart, until the touch is interrupted.
+pub fn pinch_open(tab: BrowserTab) {
+  tab.finger_down(css("#map"), 170.0, 210.0)
+  tab.finger_down(css("#map"), 210.0, 210.0, finger: 2)
+  tab.finger_move(css("#map"), 250.0, 210.0, finger: 2)
+  tab.cancel_touch()
+}
+
 pub fn selected_name(tab: BrowserTab) -> Text { tab.texts(css(".fork h2")).join("") }
 
 // The outlines of the animal in a picture.
