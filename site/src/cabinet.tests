@@ -24,7 +24,7 @@ test "the cabinet starts empty, and a hint costs the first specimen a star" {
   expect tab.texts(css(".tag small")) == ["No. 1 ★★☆"]
 }
 
-test "the newest comes first, and a click on one plays its ancestry" {
+test "the cabinet's newest find comes first, and a click on a find plays its ancestry" {
   tab = open_page()
   cabinet = [
     SavedFind { species: oradilla_grallator },

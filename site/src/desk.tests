@@ -1,7 +1,8 @@
+// The ordinary hunt on the page: guesses, hints, and a second tab that gets there first.
 import test_tabs { css }
 import ./evolution { tree_of_life }
 import ./names { name_of }
-import ./testing/notebooks { SavedNotebook, saved_notebook, store, store_finds }
+import ./testing/notebooks { saved_notebook, store_finds }
 import ./testing/species { arctagix_grallator, oradilla_grallator, umbrosida_laevis }
 import ./testing/steps {
   climb, drawing, drawing_of, find, selected_name, species_in_hand, way_to_first,
@@ -71,22 +72,45 @@ test "the right guess brings a new specimen, in every tab" {
   expect other.is_visible("This one is in your cabinet.")
 }
 
-test "a notebook that names a species that doesn't exist is started again" {
-  tab = open_page()
-  tab.store(:local, "notebook", `{"cabinet":[{"species":50000,"misses":0,"hints":0}]}`)
-  tab.reload()
-  expect tab.texts(css(".tray h2")) == ["Specimen no. 1"]
+test "specimen after specimen is one of a kind, and they come from all over the tree" {
+  set_time_limit(3m)
+  (tab, tree) = (open_page(), tree_of_life())
+  var placed = List<Size>()
+  for number in 1..=7 {
+    expect tab.texts(css(".tray h2")) == ["Specimen no. {number}"]
+    id = species_in_hand(tab, tree)
+    find(tab, name_of(tree, id))
+    tab.click("Place the specimen here")
+    tab.click("Next specimen")
+    placed.push(id)
+  }
+
+  // Near neighbors would all descend from the same great-grandchild of the first animal.
+  expect Set.of(placed.map(id => tree.lineage(id)[3])).size >= 4
 }
 
-test "a notebook that has a species in its cabinet twice is started again" {
+test "following the six legs leads to a dead end, and a hint leads back" {
   tab = open_page()
-  entry = `{"species":25795,"misses":0,"hints":0}`
-  tab.store(:local, "notebook", "\{\"cabinet\":[{entry},{entry}]}")
-  tab.reload()
-  expect tab.texts(css(".count")) == ["0"]
+  expect tab.has_text(css(".advice"), "More than one fits")
+  climb(tab, [1])
+  expect tab.has_text(css(".advice"), "None of these fits")
+  tab.click("Hint")
+  expect selected_name(tab) == "Mater omnium"
+  tab.click("Hint")
+  expect selected_name(tab) == "Alaba ungulata"
+  expect tab.is_visible("Right so far. Next: hooves and lantern.")
+}
 
-  tab.store(:local, "notebook", "\{\"cabinet\":[{entry}]}")
-  expect tab.texts(css(".count")) == ["1"]
+test "a hint leads back to a wrong turn that's far from the root, and that costs a star too" {
+  set_time_limit(2m)
+  tab = open_page()
+  climb(tab, [2, 1, 1, 1])
+  tab.click("Hint")
+  expect selected_name(tab) == "Quiligys cochleata"
+
+  climb(tab, way_to_first[2..])
+  tab.click("Place the specimen here")
+  expect tab.texts(css(".film .stars")) == ["★★☆"]
 }
 
 test "a guess at a specimen that another tab has just placed isn't held against the next" {
@@ -111,44 +135,4 @@ test "a hint about a specimen that another tab has just placed doesn't cost the 
   tab.click("Hint")
   expect saved_notebook(tab).hints == 1
   expect selected_name(tab) == "Alaba ungulata"
-}
-
-test "the first animal, which has no ancestry to play, can't be put in the cabinet by hand" {
-  tab = open_page()
-  tab.store(:local, "notebook", `{"cabinet":[{"species":0,"misses":0,"hints":0}]}`)
-  tab.reload()
-  expect tab.texts(css(".count")) == ["0"]
-}
-
-test "specimen after specimen is one of a kind, and they come from all over the tree" {
-  set_time_limit(3m)
-  (tab, tree) = (open_page(), tree_of_life())
-  var placed = List<Size>()
-  for number in 1..=7 {
-    expect tab.texts(css(".tray h2")) == ["Specimen no. {number}"]
-    id = species_in_hand(tab, tree)
-    find(tab, name_of(tree, id))
-    tab.click("Place the specimen here")
-    tab.click("Next specimen")
-    placed.push(id)
-  }
-
-  // Near neighbors would all descend from the same great-grandchild of the first animal.
-  expect Set.of(placed.map(id => tree.lineage(id)[3])).size >= 4
-}
-
-test "a saved notebook that rules out its own specimen doesn't stop her from placing it" {
-  tab = open_page()
-  store(tab, SavedNotebook { ruled_out: [oradilla_grallator] })
-  find(tab, "Oradilla grallator")
-  expect tab.texts(css(".verdict")) == []
-  tab.click("Place the specimen here")
-  expect tab.texts(css(".tray h2")) == ["Specimen no. 2"]
-}
-
-test "in a short window, a wrong guess opens at the words that say that it's wrong" {
-  tab = open_page(size: (932, 430))
-  find(tab, "Arctagix grallator")
-  tab.click("Place the specimen here")
-  expect tab.bounding_box(css("dialog h2")).y > tab.bounding_box(css("dialog")).y
 }

@@ -11,7 +11,7 @@ test "twins, ancestors and what's taken aren't drawn" (seed: Int) {
   expect draw(tree, 2, [6], seed) == []
 }
 
-test "as many are drawn as can be had, up to five, and from every branch" (
+test "as many specimens are drawn as can be had, up to five, and from every branch" (
   steps: List<(u8, Feature)>,
   taken: List<u8>,
   seed: Int,

@@ -2,9 +2,11 @@
 import test_tabs { BrowserTab, css }
 import ./evolution { tree_of_life }
 import ./testing/notebooks {
-  SavedExpedition, SavedNotebook, at_merebina, merebinas_five, saved_text, store,
+  SavedExpedition, SavedNotebook, at_merebina, merebinas_five, saved_text, six_surveyed, store,
 }
-import ./testing/species { galedotha_unguifera, merebina_clavata, rhoduna_striata }
+import ./testing/species {
+  galedotha_unguifera, halacera_fulgurata, merebina_clavata, rhoduna_striata, xanecodon_cygnea,
+}
 import ./testing/steps { find, mount_at, name_in_hand, open_drawer, place_specimen, selected_name }
 import ./testing/windows { open_page }
 
@@ -27,7 +29,7 @@ test "an expedition with fewer than five to be had is refused, and nothing chang
   expect saved_text(tab) == saved and tab.texts(css(".features li")) == features
 }
 
-test "an expedition survives a reload, and giving it up keeps the finds and the specimen set aside" {
+test "an expedition survives a reload, and giving up keeps the finds and the specimen set aside" {
   set_time_limit(3m)
   (tab, tree) = (open_page(), tree_of_life())
   tab.click("Hint")
@@ -66,7 +68,7 @@ test "an expedition survives a reload, and giving it up keeps the finds and the 
   expect tab.texts(css(".film .stars")) == ["★★☆"]
 }
 
-test "if she had Mark matches off, it's still off afterwards" {
+test "if she had Mark matches off, it's still off after an expedition" {
   tab = open_page()
   tab.click("Mark matches")
   mount_at(tab, "Merebina clavata")
@@ -105,7 +107,7 @@ test "a find in one tab takes the other back to the base, with the second specim
   expect name_in_hand(other, tree) == name_in_hand(tab, tree)
 }
 
-test "a late guess or hint about the first specimen costs the second nothing" {
+test "a late guess or hint about an expedition's first specimen costs its second nothing" {
   set_time_limit(3m)
   (species, control) = each(
     ("Merebina clavata", "Hint"),
@@ -142,7 +144,7 @@ test "giving up doesn't end an expedition that another tab mounted meanwhile" {
   expect stage(tab) == ["Merebina clavata", "2 of 5"]
 }
 
-test "on a small laptop, the banner leaves all sixteen features in sight" {
+test "on a small laptop, an expedition's banner leaves all sixteen features in sight" {
   tab = open_page(size: (1366, 650))
   mount_at(tab, "Merebina clavata")
   footer = tab.bounding_box(css(".tray footer"))
@@ -195,4 +197,42 @@ test "an expedition outlasts a hint that leads back past its base, and Escape at
   expect tab.count(css("dialog")) == 1
   tab.press("escape")
   expect tab.count(css("dialog")) == 0 and stage(tab) == ["Merebina clavata", "1 of 5"]
+}
+
+test "nothing that she does on an expedition takes a medal, or a star from the specimen set aside" {
+  set_time_limit(4m)
+  (tab, tree) = (open_page(), tree_of_life())
+  store(tab, six_surveyed(halacera_fulgurata, xanecodon_cygnea))
+  tab.click("Hint")
+  _ = place_specimen(tab, tree)
+  tab.click("Back to the tree")
+  open_drawer(tab, "Survey")
+  tab.click("Mount an expedition at Halacera turrita")
+  find(tab, "Oradilla grallator")
+  for control in [
+    "Place the specimen here",
+    "Stay here",
+    "Hint",
+    "Enlarge the specimen",
+    "Close",
+    "Cabinet 1",
+    "Plates",
+    css(".plate-card:first-child"),
+    css(".member[data-species='10']"),
+    "Give up",
+    "Give it up",
+  ] {
+    tab.click(control)
+  }
+
+  tab.reload()
+  find(tab, "Oradilla grallator")
+  tab.click("Place the specimen here")
+  expect tab.texts(css(".film .stars")) == ["★★★"]
+  tab.click("Next specimen")
+  open_drawer(tab, "Survey")
+  expect tab.texts(css(".total")) == ["2 specimens, 5 stars"]
+    and tab.count(css(".founder .gold")) == 6
+  tab.click("Plates")
+  expect tab.count(css(".plate-card")) == 7
 }

@@ -167,7 +167,7 @@ test "on a phone held sideways, the first find's film opens with its name, stars
   expect tab.count(css(".film")) == 0
 }
 
-test "so does a later find's film, and an ancestry" {
+test "on a phone held sideways, a later find's film and an ancestry open with the animal in sight" {
   tab = open_page(size: (740, 360), pointer: :finger)
   store_finds(tab, [lamacira_erecta])
   find(tab, "Oradilla grallator")

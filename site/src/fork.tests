@@ -1,5 +1,5 @@
 import test_tabs { css }
-import ./testing/steps { climb, drawing, selected_name }
+import ./testing/steps { climb, find, selected_name }
 import ./testing/windows { open_page }
 
 with test_tabs
@@ -32,12 +32,16 @@ test "pointing at a branch's card picks it out on the map" {
   expect tab.count(css(".pointed-at")) == 0
 }
 
-test "a species is the same animal on its card, on the map, in the trail and in the heading" {
+test "there's no warning at a fork where just one branch fits" {
   tab = open_page()
-  (parent, card) = (drawing(tab, ".fork header"), drawing(tab, ".branch:nth-of-type(2)"))
-  expect card != parent
   climb(tab, [2])
-  for picture in [".fork header", ".medallion.selected", ".trail [aria-current]"] {
-    expect drawing(tab, picture) == card
-  }
+  expect tab.texts(css(".branch:not(.ruled-out) .name")) == ["Quiligys cochleata"]
+  expect not tab.has_text(css(".fork"), "fits")
+}
+
+test "at the last fork, the matches tell the specimen from its sibling" {
+  tab = open_page()
+  find(tab, "Umbrosida laevis")
+  expect tab.texts(css(".branch:not(.ruled-out) .name")) == ["Oradilla grallator"]
+  expect tab.texts(css(".branch:nth-of-type(2) [role=img]")) == ["✓", "✓"]
 }

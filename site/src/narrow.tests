@@ -4,7 +4,7 @@ import ./evolution { tree_of_life }
 import ./names { name_of }
 import ./testing/notebooks { SavedNotebook, expedition_beginning_with, store }
 import ./testing/steps {
-  climb, drawing, find, greatest_tip, mount_at, scattered_tips, selected_name, way_to_first,
+  climb, find, greatest_tip, mount_at, scattered_tips, selected_name, way_to_first,
 }
 import ./testing/windows { Pointer, is_in_window, open_page, phone }
 import ./tree { Tree }
@@ -40,7 +40,7 @@ test "on a phone, the specimen, its features and each fork's cards are in sight 
   expect is_in_window(tab.bounding_box("Place the specimen here"), phone)
 }
 
-test "they're in sight on an expedition too, with the longest of features" {
+test "on a phone, an expedition's wordiest specimen and each fork's cards are in sight together" {
   set_time_limit(2m)
   (tab, tree) = (open_page(size: phone), tree_of_life())
   hunt_wordiest(tab, tree)
@@ -48,19 +48,6 @@ test "they're in sight on an expedition too, with the longest of features" {
     expect is_all_in_sight(tab)
     climb(tab, [branch])
   }
-}
-
-test "the specimen is enlarged with all sixteen features, which can be traced from there" {
-  tab = open_page(size: phone)
-  tab.click("Enlarge the specimen")
-  expect drawing(tab, "dialog") == drawing(tab, ".tray")
-  expect tab.bounding_box(css("dialog .portrait")).width > 300.0
-  expect tab.texts(css("dialog .chip")) == tab.texts(css(".features li"))
-  expect tab.bounding_boxes(css("dialog .chip")).count(chip => is_in_window(chip, phone)) == 16
-
-  tab.click(css("dialog .chip", text: "tusks"))
-  tab.click("Close")
-  expect tab.texts(css(".legend b")) == ["tusks"]
 }
 
 test "picking a search result leaves the whole map in sight, below the tray" {

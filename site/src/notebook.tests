@@ -72,7 +72,7 @@ test "an expedition keeps its own hints and misses, and hands back the specimen 
   expect notebook.mount(tree, merebina_clavata, 2) fails Refusal.too_few
 }
 
-test "the specimen that's set aside is never one of the five" {
+test "the specimen that's set aside is never one of an expedition's five" {
   set_time_limit(2m)
   tree = tree_of_life()
   for seed in 0..20 {
@@ -86,7 +86,7 @@ test "the specimen that's set aside is never one of the five" {
   expect notebook.mount(tree, merebina_clavata, 1) fails Refusal.too_few
 }
 
-test "only one runs at a time, and giving up one that's over leaves the next alone" {
+test "only one expedition runs at a time, and giving up one that's over leaves the next alone" {
   tree = tree_of_life()
   var notebook = Notebook.new()
   notebook.mount(tree, merebina_clavata, 1)

@@ -54,7 +54,7 @@ test "a friend sees the animal unnamed, accepts it, and hunts for it as for any 
   expect refusal_of(tab, link_to(rhoduna_striata)) == "That animal is already in your cabinet."
 }
 
-test "declining changes nothing, and only an answer stops a reload from asking again" {
+test "declining a puzzle changes nothing, and only an answer stops a reload from asking again" {
   set_time_limit(2m)
   is_by_escape = each(false, true)
   tab = open_page()
@@ -159,7 +159,7 @@ test "an offer that another tab has overtaken costs her neither an expedition no
   expect stars_for(tab, "Loreparia unguifera") == [stars]
 }
 
-test "accepting keeps the finds and the expedition that this tab hasn't heard of" {
+test "accepting a puzzle keeps the finds and the expedition that this tab hasn't heard of" {
   tab = open_page(address: link_to(rhoduna_striata))
   store(tab, at_merebina(2), is_heard: false)
   tab.click("Accept the puzzle")
@@ -175,7 +175,7 @@ test "a puzzle that's accepted in one tab is in hand in another, which stops off
   expect name_in_hand(other, tree_of_life()) == "Rhoduna striata"
 }
 
-test "on a phone, the whole animal and both answers are in sight" {
+test "on a phone, a puzzle's whole animal and both answers are in sight" {
   set_time_limit(2m)
   saved = each(SavedNotebook {}, at_merebina(2))
   tab = open_page(size: phone)

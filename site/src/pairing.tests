@@ -45,7 +45,7 @@ test "a lookalike is shown beside its double, and both are pinned on the map" {
   expect selected_name(tab) == "Mater omnium"
 }
 
-test "the three pictures are of the two species and their common ancestor" {
+test "a comparison's three pictures are of the two species and their common ancestor" {
   tab = open_page()
   ancestor = drawing(tab, ".fork header")
   (first, second) = (drawing(tab, ".branch:nth-of-type(1)"), drawing(tab, ".branch:nth-of-type(3)"))
@@ -81,7 +81,7 @@ test "side by side, two cousins are framed with their ancestor, and the way back
     == ["8 branches later", "Most recent common ancestor", "The ancestor itself"]
 }
 
-test "on a phone, See both on the tree doesn't leave them under the notice or the tray" {
+test "on a phone, See both on the tree leaves neither pin under the notice or the tray" {
   tab = open_page(size: (360, 740))
   show_with_lookalike(tab, "Oradilla grallator")
   (pins, covers) = (tab.bounding_boxes(css(".pin")), tab.bounding_boxes(css(".notice, .tray")))

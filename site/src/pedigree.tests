@@ -7,26 +7,16 @@ import ./testing/species {
   zephibyla_fimbriata,
 }
 import ./testing/steps {
-  drawing, drawing_of, name_in_hand, open_drawer, scattered_tips, selected_name, upright_tree,
+  drawing, drawing_of, open_drawer, scattered_tips, selected_name, upright_tree,
 }
 import ./testing/windows { desktop, open_page, phone }
 
 with test_tabs
 
-test "a cabinet from before expeditions opens as it was, and has a family tree of five" {
-  (tab, tree) = (open_page(), tree_of_life())
-  tab.store(
-    :local,
-    "notebook",
-    `{"cabinet":[{"species":25795,"misses":0,"hints":0},{"species":25793,"misses":1,"hints":0},`
-      + `{"species":24305,"misses":1,"hints":2}],"ruled_out":[13],"hints":1,"search_from":11}`,
-  )
-  tab.reload()
-  expect name_in_hand(tab, tree) == "Galedotha ungulata"
-  tab.click("Cabinet 3")
-  expect tab.texts(css(".tag small")) == ["No. 3 ★☆☆", "No. 2 ★★☆", "No. 1 ★★★"]
-
-  tab.click("Family tree")
+test "three finds have a family tree of five" {
+  tab = open_page()
+  store_finds(tab, [oradilla_grallator, arctagix_grallator, lamomica_fimbriata])
+  open_drawer(tab, "Family tree")
   expect upright_tree(tab) == [
     "Calimuga pinguis",
     "Lamomica fimbriata, 9 branches from Calimuga pinguis",

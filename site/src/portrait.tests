@@ -40,6 +40,16 @@ test "the pictures on the map, the cards and the trail are of the species that t
   }
 }
 
+test "a species is the same animal on its card, on the map, in the trail and in the heading" {
+  tab = open_page()
+  (parent, card) = (drawing(tab, ".fork header"), drawing(tab, ".branch:nth-of-type(2)"))
+  expect card != parent
+  climb(tab, [2])
+  for picture in [".fork header", ".medallion.selected", ".trail [aria-current]"] {
+    expect drawing(tab, picture) == card
+  }
+}
+
 test "the pictures in the search, at a tip and in the cabinet are of their species" {
   set_time_limit(2m)
   tab = open_page()

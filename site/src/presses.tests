@@ -302,7 +302,7 @@ test "quick presses on a control that stays where it is all count" {
   expect selected_name(tab) == "Mater omnium"
 }
 
-test "both halves of a double click count on Compare and on a feature, so each is turned off again" {
+test "a double click on Compare or on a feature turns it on and off again" {
   (control, notice) = each(("Compare", ".pairing"), ("tusks", ".legend"))
   tab = open_page()
   tab.double_click(control)

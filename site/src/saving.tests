@@ -1,6 +1,9 @@
 // The notebook's saved form. It's spelled out here, since people's browsers hold this very text.
 import test_tabs { css }
-import ./testing/notebooks { saved_text }
+import ./evolution { tree_of_life }
+import ./testing/notebooks { SavedNotebook, saved_text, store }
+import ./testing/species { oradilla_grallator }
+import ./testing/steps { find, name_in_hand }
 import ./testing/windows { open_page }
 
 with test_tabs
@@ -16,14 +19,18 @@ test "a hint on an expedition is saved with the expedition, and the rest as it w
       + `"specimens":[12,13,15,16,17],"finds":[],"ruled_out":[13],"hints":2},"plates":[]}`
 }
 
-test "the text of a notebook that can't be read is kept when a new one is saved over it" {
-  damaged = `{"cabinet":[{"species":50000,"misses":0,"hints":0}]}`
-  tab = open_page()
-  tab.store(:local, "notebook", damaged)
+test "a cabinet from before expeditions opens as it was" {
+  (tab, tree) = (open_page(), tree_of_life())
+  tab.store(
+    :local,
+    "notebook",
+    `{"cabinet":[{"species":25795,"misses":0,"hints":0},{"species":25793,"misses":1,"hints":0},`
+      + `{"species":24305,"misses":1,"hints":2}],"ruled_out":[13],"hints":1,"search_from":11}`,
+  )
   tab.reload()
-  tab.click("Hint")
-  expect tab.texts(css(".count")) == ["0"]
-  expect tab.stored(:local, "notebook.unread") == damaged
+  expect name_in_hand(tab, tree) == "Galedotha ungulata"
+  tab.click("Cabinet 3")
+  expect tab.texts(css(".tag small")) == ["No. 3 ★☆☆", "No. 2 ★★☆", "No. 1 ★★★"]
 }
 
 test "what a saved notebook leaves out is as it is in a new one" {
@@ -38,4 +45,48 @@ test "what a saved notebook leaves out is as it is in a new one" {
   tab.click("Hint")
   expect tab.stored(:local, "notebook.unread") is none
   expect (saved_text(tab) else "").contains(`"ruled_out":[],"hints":1`)
+}
+
+test "a saved notebook that rules out its own specimen doesn't stop her from placing it" {
+  tab = open_page()
+  store(tab, SavedNotebook { ruled_out: [oradilla_grallator] })
+  find(tab, "Oradilla grallator")
+  expect tab.texts(css(".verdict")) == []
+  tab.click("Place the specimen here")
+  expect tab.texts(css(".tray h2")) == ["Specimen no. 2"]
+}
+
+test "a notebook that names a species that doesn't exist is started again" {
+  tab = open_page()
+  tab.store(:local, "notebook", `{"cabinet":[{"species":50000,"misses":0,"hints":0}]}`)
+  tab.reload()
+  expect tab.texts(css(".tray h2")) == ["Specimen no. 1"]
+}
+
+test "a notebook that has a species in its cabinet twice is started again" {
+  tab = open_page()
+  entry = `{"species":25795,"misses":0,"hints":0}`
+  tab.store(:local, "notebook", "\{\"cabinet\":[{entry},{entry}]}")
+  tab.reload()
+  expect tab.texts(css(".count")) == ["0"]
+
+  tab.store(:local, "notebook", "\{\"cabinet\":[{entry}]}")
+  expect tab.texts(css(".count")) == ["1"]
+}
+
+test "the first animal, which has no ancestry to play, can't be put in the cabinet by hand" {
+  tab = open_page()
+  tab.store(:local, "notebook", `{"cabinet":[{"species":0,"misses":0,"hints":0}]}`)
+  tab.reload()
+  expect tab.texts(css(".count")) == ["0"]
+}
+
+test "the text of a notebook that can't be read is kept when a new one is saved over it" {
+  damaged = `{"cabinet":[{"species":50000,"misses":0,"hints":0}]}`
+  tab = open_page()
+  tab.store(:local, "notebook", damaged)
+  tab.reload()
+  tab.click("Hint")
+  expect tab.texts(css(".count")) == ["0"]
+  expect tab.stored(:local, "notebook.unread") == damaged
 }

@@ -1,7 +1,6 @@
 import test_tabs { BrowserTab, css }
 import ./evolution { tree_of_life }
 import ./testing/notebooks { six_surveyed, store }
-import ./testing/ruler { is_inside }
 import ./testing/species {
   ambrecosa_clavata, halacera_fulgurata, rhoduna_striata, xanecodon_cygnea,
 }
@@ -105,62 +104,4 @@ test "a newcomer is told of the survey after her first find, and not after her s
   find(tab, name_in_hand(tab, tree))
   tab.click("Place the specimen here")
   expect tab.is_visible("Next specimen") and tab.count(css(".invitation")) == 0
-}
-
-test "the guide tells of expeditions, the survey and puzzle links" {
-  tab = open_page()
-  tab.click("Field guide")
-  expect tab.texts(css(".guide li b"))[3..]
-    == ["Mount an expedition", "Complete the survey", "Set a friend a puzzle"]
-}
-
-test "nothing that she does on an expedition takes a medal, or a star from the specimen set aside" {
-  set_time_limit(4m)
-  (tab, tree) = (open_page(), tree_of_life())
-  store(tab, six_surveyed(halacera_fulgurata, xanecodon_cygnea))
-  tab.click("Hint")
-  _ = place_specimen(tab, tree)
-  tab.click("Back to the tree")
-  open_drawer(tab, "Survey")
-  tab.click("Mount an expedition at Halacera turrita")
-  find(tab, "Oradilla grallator")
-  for control in [
-    "Place the specimen here",
-    "Stay here",
-    "Hint",
-    "Enlarge the specimen",
-    "Close",
-    "Cabinet 1",
-    "Plates",
-    css(".plate-card:first-child"),
-    css(".member[data-species='10']"),
-    "Give up",
-    "Give it up",
-  ] {
-    tab.click(control)
-  }
-
-  tab.reload()
-  find(tab, "Oradilla grallator")
-  tab.click("Place the specimen here")
-  expect tab.texts(css(".film .stars")) == ["★★★"]
-  tab.click("Next specimen")
-  open_drawer(tab, "Survey")
-  expect tab.texts(css(".total")) == ["2 specimens, 5 stars"]
-    and tab.count(css(".founder .gold")) == 6
-  tab.click("Plates")
-  expect tab.count(css(".plate-card")) == 7
-}
-
-test "however she leaves the fifth film, the plate opens at its title, even in a short window" {
-  set_time_limit(3m)
-  is_by_escape = each(true, false)
-  tab = open_page(size: (932, 430))
-  store(tab, six_surveyed(halacera_fulgurata, xanecodon_cygnea))
-  find(tab, "Xanecodon cygnea")
-  tab.click("Place the specimen here")
-  if is_by_escape { tab.press("escape") } else { tab.click("See your plate") }
-  for part in [".folio h2", ".folio :focus"] {
-    expect is_inside(tab.bounding_box(css(part)), tab.bounding_box(css("dialog")))
-  }
 }

@@ -18,7 +18,7 @@ test "traced features are counted on each branch, and lit where they're inherite
   expect tab.count(css(".legend, .carriers, .traced")) == 0
 }
 
-test "a fourth feature replaces the first, and a second press stops tracing one" {
+test "a fourth traced feature replaces the first, and a second press stops tracing one" {
   tab = open_page()
   for label in ["tusks", "frill", "stilts", "hooves", "stilts"] {
     tab.click(css(".chip", text: label))

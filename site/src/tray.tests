@@ -1,6 +1,6 @@
 import test_tabs { css }
-import ./testing/steps { climb, find, selected_name, way_to_first }
-import ./testing/windows { open_page }
+import ./testing/steps { climb, drawing, selected_name, way_to_first }
+import ./testing/windows { is_in_window, open_page, phone }
 
 with test_tabs
 
@@ -28,18 +28,6 @@ test "matches are marked on the branches and in the tray, until that's turned of
   expect tab.count(css(".clue [role=img], .ruled-out, .shared, .progress")) == 0
 }
 
-test "following the six legs leads to a dead end, and a hint leads back" {
-  tab = open_page()
-  expect tab.has_text(css(".advice"), "More than one fits")
-  climb(tab, [1])
-  expect tab.has_text(css(".advice"), "None of these fits")
-  tab.click("Hint")
-  expect selected_name(tab) == "Mater omnium"
-  tab.click("Hint")
-  expect selected_name(tab) == "Alaba ungulata"
-  expect tab.is_visible("Right so far. Next: hooves and lantern.")
-}
-
 test "the way to the first specimen ends at a species with all of its features" {
   tab = open_page()
   climb(tab, way_to_first)
@@ -47,28 +35,15 @@ test "the way to the first specimen ends at a species with all of its features" 
   expect tab.texts(css(".progress")) == ["Selected species has 16 of 16"]
 }
 
-test "a hint leads back to a wrong turn that's far from the root, and that costs a star too" {
-  set_time_limit(2m)
-  tab = open_page()
-  climb(tab, [2, 1, 1, 1])
-  tab.click("Hint")
-  expect selected_name(tab) == "Quiligys cochleata"
+test "the specimen is enlarged with all sixteen features, which can be traced from there" {
+  tab = open_page(size: phone)
+  tab.click("Enlarge the specimen")
+  expect drawing(tab, "dialog") == drawing(tab, ".tray")
+  expect tab.bounding_box(css("dialog .portrait")).width > 300.0
+  expect tab.texts(css("dialog .chip")) == tab.texts(css(".features li"))
+  expect tab.bounding_boxes(css("dialog .chip")).count(chip => is_in_window(chip, phone)) == 16
 
-  climb(tab, way_to_first[2..])
-  tab.click("Place the specimen here")
-  expect tab.texts(css(".film .stars")) == ["★★☆"]
-}
-
-test "there's no warning at a fork where just one branch fits" {
-  tab = open_page()
-  climb(tab, [2])
-  expect tab.texts(css(".branch:not(.ruled-out) .name")) == ["Quiligys cochleata"]
-  expect not tab.has_text(css(".fork"), "fits")
-}
-
-test "at the last fork, the matches tell the specimen from its sibling" {
-  tab = open_page()
-  find(tab, "Umbrosida laevis")
-  expect tab.texts(css(".branch:not(.ruled-out) .name")) == ["Oradilla grallator"]
-  expect tab.texts(css(".branch:nth-of-type(2) [role=img]")) == ["✓", "✓"]
+  tab.click(css("dialog .chip", text: "tusks"))
+  tab.click("Close")
+  expect tab.texts(css(".legend b")) == ["tusks"]
 }
