@@ -220,6 +220,7 @@ pub fn Notebook.place(edit self, tree: Tree, guess: SpeciesId, next: SpeciesId) 
     return false
   }
 
+  // Checking an expedition searches the whole tree, so this doesn't ask `slips_in_hand` to as well.
   trip = @under_way(tree)
   slips = trip?.slips.value else @slips.value
   find = Entry { species: guess, misses: slips.ruled_out.size, hints: slips.hints }

@@ -60,8 +60,9 @@ pub fn has_twin(tree: Tree, id: Size) -> Bool {
   require id < tree.size()
   claim result == not is_one_of_a_kind(tree, id)
 
+  genome = tree.genome(id)
   for other in 0..tree.size() {
-    if other != id and tree.genome(other) == tree.genome(id) { return true }
+    if other != id and tree.genome(other) == genome { return true }
   }
 
   false
